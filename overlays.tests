@@ -1,0 +1,35 @@
+// A color popup, opened from a menu inside a dialog.
+fn nested() -> Stack {
+  var stack = Stack.new()
+  stack.open(Overlay { name: "dialog" })
+  stack.open(Overlay { name: "menu", parent: "dialog" })
+  stack.open(Overlay { name: "color", parent: "menu" })
+  stack
+}
+
+test "a name can't be open twice, and a parent has to be open" {
+  var stack = nested()
+  expect stack.open(Overlay { name: "menu" }) fails :already_open("menu")
+  expect stack.open(Overlay { name: "tip", parent: "help" }) fails :not_open("help")
+  expect stack.open(Overlay { name: "tip", parent: "tip" }) fails :not_open("tip")
+  expect stack.overlays.size == 3
+}
+
+expect "{Problem.already_open("menu")}" == `the overlay "menu" is already open`
+expect "{Problem.not_open("menu")}" == `the overlay "menu" isn't open`
+
+test "children close before their parents, and other overlays stay" {
+  var stack = nested()
+  stack.open(Overlay { name: "toast" })
+  stack.open(Overlay { name: "tip", parent: "dialog" })
+  expect stack.discard("dialog").closed == ["tip", "color", "menu", "dialog"]
+  expect stack.is_open("toast") and not stack.is_open("color")
+}
+
+test "an overlay closes only once, and its name can be used again" {
+  var stack = nested()
+  expect stack.discard("color").closed == ["color"]
+  expect stack.discard("color").closed == []
+  stack.open(Overlay { name: "color" })
+  expect stack.discard("dialog").closed == ["menu", "dialog"]
+}
