@@ -6,14 +6,65 @@ part of overlays
 pub data Outcome {
   // These are off the stack now. Take them off the screen in this order, which has children first.
   closed: List<Text>,
+  // These would have closed, but they have unsaved work.
+  objectors: List<Text>,
+  // All that the objections kept open, children first. If the user gives the work up, discard
+  // these.
+  kept_open: List<Text>,
 }
 
-// Closes an overlay and all that belongs to it. Does nothing if it isn't open.
+// Closes an overlay and all that belongs to it, unless any of them objects. Does nothing if it
+// isn't open.
+pub fn Stack.close(edit self, name: Str) -> Outcome {
+  claim closes_safely(old @overlays, @overlays, result.closed)
+  claim if result.objectors.is_empty() { not @is_open(name) }
+
+  @dismiss(Set<Text>.of([name]))
+}
+
+// Closes an overlay and all that belongs to it, even if work is lost. Does nothing if it isn't
+// open.
 pub fn Stack.discard(edit self, name: Str) -> Outcome {
   claim closes_in_order(old @overlays, @overlays, result.closed)
   claim not @is_open(name)
 
-  Outcome { closed: @remove(with_descendants(@overlays, Set<Text>.of([name]))) }
+  closed = @remove(with_descendants(@overlays, Set<Text>.of([name])))
+  Outcome { closed, objectors: [], kept_open: [] }
+}
+
+// Closes each of the wanted overlays with its descendants, unless one of those has unsaved work.
+fn Stack.dismiss(edit self, wanted: Set<Text>) -> Outcome {
+  claim closes_safely(old @overlays, @overlays, result.closed)
+  claim every overlay in old @overlays {
+    if result.closed.has(overlay.name) {
+      wanted.has(overlay.name) or (overlay.parent is some(parent) and result.closed.has(parent))
+    }
+  }
+
+  claim every overlay in old @overlays {
+    if wanted.has(overlay.name) and result.objectors.is_empty() { result.closed.has(overlay.name) }
+  }
+
+  claim every overlay in old @overlays {
+    if result.objectors.has(overlay.name) { overlay.has_unsaved_work }
+  }
+
+  unsaved = names_where(@overlays, overlay => overlay.has_unsaved_work)
+  kept = with_ancestors(@overlays, unsaved)
+  free = wanted.difference(kept)
+  closing = with_descendants(@overlays, free)
+  proof kept_are_not_descendants(@overlays, kept, free, closing, @overlays.size)
+
+  at_stake = with_descendants(@overlays, wanted)
+  objectors = top_first(@overlays, at_stake.intersection(unsaved))
+  prove if objectors.is_empty() {
+    every overlay in @overlays { not (at_stake.has(overlay.name) and kept.has(overlay.name)) }
+  } by {
+    no_ancestors_without_roots(@overlays, at_stake, unsaved, kept, 0)
+  }
+
+  kept_open = top_first(@overlays, at_stake.difference(closing))
+  Outcome { closed: @remove(closing), objectors, kept_open }
 }
 
 // This is the only function that takes an overlay off the stack.
@@ -52,6 +103,12 @@ fn top_first(overlays: [Overlay], names: Set<Text>) -> List<Text> {
   }
 
   listed
+}
+
+spec fn closes_safely(before: [Overlay], after: [Overlay], closed: [Text]) -> Bool {
+  closes_in_order(before, after, closed) and every overlay in before {
+    if overlay.has_unsaved_work { not closed.has(overlay.name) }
+  }
 }
 
 // `closed` lists just the overlays that left, once each, and each comes after all of its children.

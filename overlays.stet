@@ -12,6 +12,8 @@ pub data Overlay {
   name: Text,
   // The overlay that this one belongs to, wherever it's drawn. With none, it belongs to the page.
   parent: Text? = none,
+  // While this is true, the overlay objects to being closed, and that keeps its ancestors open too.
+  has_unsaved_work: Bool = false,
 }
 
 // The open overlays, from the bottom up. Each opens on top of the others.
@@ -47,4 +49,20 @@ pub fn Stack.open(edit self, take overlay: Overlay) fails Problem {
   if @is_open(overlay.name) { fail :already_open(overlay.name) }
   if overlay.parent is some(parent) and not @is_open(parent) { fail :not_open(parent) }
   @overlays.push(overlay)
+}
+
+pub fn Stack.set_unsaved_work(edit self, name: Str, has_unsaved_work: Bool) fails Problem {
+  at = @position(name)
+  @replace_at(at, Overlay { ..@overlays[at], has_unsaved_work })
+}
+
+fn Stack.position(self, name: Str) -> Int fails Problem {
+  @overlays.find_where(overlay => overlay.name == name) else fail :not_open(name)
+}
+
+fn Stack.replace_at(edit self, at: Int, take overlay: Overlay) {
+  require 0 <= at < @overlays.size
+  proved require overlay.name == @overlays[at].name and overlay.parent == @overlays[at].parent
+
+  @overlays[at] = overlay
 }

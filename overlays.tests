@@ -33,3 +33,28 @@ test "an overlay closes only once, and its name can be used again" {
   stack.open(Overlay { name: "color" })
   expect stack.discard("dialog").closed == ["menu", "dialog"]
 }
+
+test "unsaved work keeps an overlay and its ancestors open, until it's saved" {
+  var stack = nested()
+  stack.set_unsaved_work("menu", true)
+  refused = stack.close("dialog")
+  expect refused.closed == [] and refused.objectors == ["menu"]
+  expect refused.kept_open == ["color", "menu", "dialog"]
+
+  stack.set_unsaved_work("menu", false)
+  expect stack.close("dialog").closed == ["color", "menu", "dialog"]
+  expect stack.set_unsaved_work("menu", true) fails :not_open("menu")
+}
+
+test "a parent's unsaved work doesn't keep its children open" {
+  var stack = nested()
+  stack.set_unsaved_work("dialog", true)
+  outcome = stack.close("menu")
+  expect outcome.closed == ["color", "menu"] and outcome.objectors == []
+}
+
+test "discarding overrules an objection" {
+  var stack = nested()
+  stack.set_unsaved_work("color", true)
+  expect stack.discard("menu").closed == ["color", "menu"]
+}
