@@ -11,6 +11,9 @@ pub data Outcome {
   // All that the objections kept open, children first. If the user gives the work up, discard
   // these.
   kept_open: List<Text>,
+  // What the stack's methods of the same names return, now that the closures are done.
+  interactive: List<Layer>,
+  scroll_locked: List<Layer>,
 }
 
 // Closes an overlay and all that belongs to it, unless any of them objects. Does nothing if it
@@ -29,7 +32,7 @@ pub fn Stack.discard(edit self, name: Str) -> Outcome {
   claim not @is_open(name)
 
   closed = @remove(with_descendants(@overlays, Set<Text>.of([name])))
-  Outcome { closed, objectors: [], kept_open: [] }
+  Outcome { ..@outcome(), closed }
 }
 
 // Closes each of the wanted overlays with its descendants, unless one of those has unsaved work.
@@ -64,7 +67,19 @@ fn Stack.dismiss(edit self, wanted: Set<Text>) -> Outcome {
   }
 
   kept_open = top_first(@overlays, at_stake.difference(closing))
-  Outcome { closed: @remove(closing), objectors, kept_open }
+  closed = @remove(closing)
+  Outcome { ..@outcome(), closed, objectors, kept_open }
+}
+
+// The outcome of a call that closes nothing.
+fn Stack.outcome(self) -> Outcome {
+  Outcome {
+    closed: [],
+    objectors: [],
+    kept_open: [],
+    interactive: @interactive(),
+    scroll_locked: @scroll_locked(),
+  }
 }
 
 // This is the only function that takes an overlay off the stack.

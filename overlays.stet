@@ -3,7 +3,7 @@
 
 pub module
 
-part family, closing
+part policy, family, layers, closing
 
 must only panic explicitly
 
@@ -12,6 +12,7 @@ pub data Overlay {
   name: Text,
   // The overlay that this one belongs to, wherever it's drawn. With none, it belongs to the page.
   parent: Text? = none,
+  policy: Policy = popover,
   // While this is true, the overlay objects to being closed, and that keeps its ancestors open too.
   has_unsaved_work: Bool = false,
 }
@@ -49,6 +50,11 @@ pub fn Stack.open(edit self, take overlay: Overlay) fails Problem {
   if @is_open(overlay.name) { fail :already_open(overlay.name) }
   if overlay.parent is some(parent) and not @is_open(parent) { fail :not_open(parent) }
   @overlays.push(overlay)
+}
+
+pub fn Stack.set_policy(edit self, name: Str, policy: Policy) fails Problem {
+  at = @position(name)
+  @replace_at(at, Overlay { ..@overlays[at], policy })
 }
 
 pub fn Stack.set_unsaved_work(edit self, name: Str, has_unsaved_work: Bool) fails Problem {

@@ -1,0 +1,22 @@
+// How an overlay responds to input.
+
+part of overlays
+
+pub type OutsideScroll =
+  | allow
+  // Nothing below the overlay scrolls while it's open.
+  | lock
+
+pub data Policy {
+  // Nothing below a modal overlay gets input, scrolls or is dismissed by input.
+  is_modal: Bool = false,
+  outside_scroll: OutsideScroll = :allow,
+}
+
+fn Policy.locks_scrolling(self) -> Bool { @is_modal or @outside_scroll is :lock }
+
+// These are the usual policies. To vary one, write `Policy { ..dialog, outside_scroll: :lock }`.
+
+pub const popover: Policy = Policy {}
+pub const menu: Policy = Policy { outside_scroll: :lock }
+pub const dialog: Policy = Policy { is_modal: true }
