@@ -11,10 +11,14 @@ pub data Outcome {
   // All that the objections kept open, children first. If the user gives the work up, discard
   // these.
   kept_open: List<Text>,
+  // Who gets the input. If it's none, the input has been used up, and nobody may act on it.
+  receiver: Layer?,
   // What the stack's methods of the same names return, now that the closures are done.
   interactive: List<Layer>,
   scroll_locked: List<Layer>,
 }
+
+pub fn Outcome.reaches_page(self) -> Bool { @receiver == :page }
 
 // Closes an overlay and all that belongs to it, unless any of them objects. Does nothing if it
 // isn't open.
@@ -38,9 +42,12 @@ pub fn Stack.discard(edit self, name: Str) -> Outcome {
 // Closes each of the wanted overlays with its descendants, unless one of those has unsaved work.
 fn Stack.dismiss(edit self, wanted: Set<Text>) -> Outcome {
   claim closes_safely(old @overlays, @overlays, result.closed)
+  claim closes_only_families(old @overlays, wanted, result.closed)
   claim every overlay in old @overlays {
-    if result.closed.has(overlay.name) {
-      wanted.has(overlay.name) or (overlay.parent is some(parent) and result.closed.has(parent))
+    if wanted.has(overlay.name)
+        and not overlay.has_unsaved_work
+        and not has_children(old @overlays, overlay.name) {
+      result.closed.has(overlay.name)
     }
   }
 
@@ -51,6 +58,8 @@ fn Stack.dismiss(edit self, wanted: Set<Text>) -> Outcome {
   claim every overlay in old @overlays {
     if result.objectors.has(overlay.name) { overlay.has_unsaved_work }
   }
+
+  claim result.receiver is none
 
   unsaved = names_where(@overlays, overlay => overlay.has_unsaved_work)
   kept = with_ancestors(@overlays, unsaved)
@@ -77,6 +86,7 @@ fn Stack.outcome(self) -> Outcome {
     closed: [],
     objectors: [],
     kept_open: [],
+    receiver: none,
     interactive: @interactive(),
     scroll_locked: @scroll_locked(),
   }
@@ -145,6 +155,14 @@ spec fn has_children_first(overlays: [Overlay], names: [Text]) -> Bool {
       if child.parent == name {
         any j in 0..i { names[j] == child.name }
       }
+    }
+  }
+}
+
+spec fn closes_only_families(overlays: [Overlay], wanted: Set<Text>, closed: [Text]) -> Bool {
+  every overlay in overlays {
+    if closed.has(overlay.name) {
+      wanted.has(overlay.name) or (overlay.parent is some(parent) and closed.has(parent))
     }
   }
 }

@@ -16,6 +16,10 @@ fn Overlay.has_parent_in(self, names: Set<Text>) -> Bool {
   @parent is some(parent) and names.has(parent)
 }
 
+fn has_children(overlays: [Overlay], name: Str) -> Bool {
+  overlays.any(overlay => overlay.parent == name)
+}
+
 spec fn includes_children(overlays: [Overlay], names: Set<Text>) -> Bool {
   every overlay in overlays {
     if overlay.has_parent_in(names) { names.has(overlay.name) }

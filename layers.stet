@@ -28,6 +28,11 @@ fn Stack.top_modal(self) -> Int? {
   @overlays.find_last_where(overlay => overlay.policy.is_modal)
 }
 
+fn Stack.lowest_interactive(self) -> Layer {
+  modal = @top_modal() else return :page
+  :overlay(@overlays[modal].name)
+}
+
 fn as_layers(overlays: [Overlay]) -> List<Layer> {
   overlays.map(overlay => Layer.overlay(overlay.name))
 }
@@ -38,4 +43,14 @@ spec fn has_modal(overlays: [Overlay]) -> Bool {
 
 spec fn is_behind_modal(overlays: [Overlay], at: Int) -> Bool {
   any i, above in overlays { i > at and above.policy.is_modal }
+}
+
+// Nothing that's behind a modal gets the input, or is closed by it.
+spec fn respects_modals(overlays: [Overlay], outcome: Outcome) -> Bool {
+  not (has_modal(overlays) and outcome.receiver == :page) and every i, overlay in overlays {
+    if is_behind_modal(overlays, i) {
+      not outcome.closed.has(overlay.name)
+        and not (outcome.receiver is some(:overlay(name)) and name == overlay.name)
+    }
+  }
 }

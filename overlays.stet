@@ -3,7 +3,7 @@
 
 pub module
 
-part policy, family, layers, closing
+part policy, family, layers, closing, keys
 
 must only panic explicitly
 
@@ -17,8 +17,12 @@ pub data Overlay {
   has_unsaved_work: Bool = false,
 }
 
-// The open overlays, from the bottom up. Each opens on top of the others.
-pub type Stack { pub readonly overlays: List<Overlay> }
+pub type Stack {
+  // The open overlays, from the bottom up. Each opens on top of the others.
+  pub readonly overlays: List<Overlay>,
+  // The keys whose latest press went to an overlay.
+  taken_keys: Set<Keystroke>,
+}
   claim is_well_formed(@overlays)
 
 pub type Problem = already_open(Text) | not_open(Text)
@@ -35,7 +39,7 @@ Problem is Shown {
 pub fn Stack.new() -> Stack {
   claim result.overlays.is_empty()
 
-  Stack { overlays: [] }
+  Stack { overlays: [], taken_keys: Set() }
 }
 
 pub fn Stack.is_open(self, name: Str) -> Bool { @overlays.any(overlay => overlay.name == name) }

@@ -10,6 +10,8 @@ pub type OutsideScroll =
 pub data Policy {
   // Nothing below a modal overlay gets input, scrolls or is dismissed by input.
   is_modal: Bool = false,
+  closes_on_escape: Bool = true,
+  closes_on_back: Bool = true,
   outside_scroll: OutsideScroll = :allow,
 }
 
@@ -20,3 +22,4 @@ fn Policy.locks_scrolling(self) -> Bool { @is_modal or @outside_scroll is :lock 
 pub const popover: Policy = Policy {}
 pub const menu: Policy = Policy { outside_scroll: :lock }
 pub const dialog: Policy = Policy { is_modal: true }
+pub const toast: Policy = Policy { closes_on_escape: false, closes_on_back: false }

@@ -1,0 +1,69 @@
+import overlays { Overlay, Policy, Stack }
+
+fn dialog_with_menu() -> Stack {
+  var stack = Stack.new()
+  stack.open(Overlay { name: "dialog", policy: overlays.dialog })
+  stack.open(Overlay { name: "menu", parent: "dialog" })
+  stack
+}
+
+test "each Escape or back closes one overlay, and only then reaches the page" {
+  key = each(overlays.Keystroke.escape, overlays.Keystroke.back)
+  var stack = dialog_with_menu()
+  for name in ["menu", "dialog"] {
+    outcome = stack.key(key)
+    expect outcome.closed == [name] and outcome.receiver is none
+  }
+
+  expect stack.key(key).reaches_page()
+  expect stack.key(key, is_repeat: true).reaches_page()
+}
+
+test "holding Escape down closes nothing more, and doesn't leak to the page" {
+  var stack = dialog_with_menu()
+  for name in ["menu", "dialog"] {
+    expect stack.key(:escape).closed == [name]
+    held = stack.key(:escape, is_repeat: true)
+    expect held.closed == [] and held.receiver is none
+  }
+}
+
+test "Escape passes over a toast" {
+  var stack = dialog_with_menu()
+  stack.open(Overlay { name: "toast", policy: overlays.toast })
+  expect stack.key(:escape).closed == ["menu"]
+}
+
+test "a modal that ignores Escape shields what's behind it" {
+  var stack = dialog_with_menu()
+  stack.open(Overlay {
+    name: "busy",
+    policy: Policy { ..overlays.dialog, closes_on_escape: false },
+  })
+
+  outcome = stack.key(:escape)
+  expect outcome.closed == [] and outcome.receiver == :overlay("busy")
+  expect stack.key(:back).closed == ["busy"]
+}
+
+test "Escape leaves a parent open if its child would have to close too" {
+  var stack = dialog_with_menu()
+  stack.open(Overlay { name: "pinned", parent: "menu", policy: overlays.toast })
+  outcome = stack.key(:escape)
+  expect outcome.closed == [] and outcome.receiver is none
+}
+
+test "an objection uses the key up, and isn't repeated while it's held" {
+  var stack = dialog_with_menu()
+  stack.set_unsaved_work("menu", true)
+  outcome = stack.key(:back)
+  expect outcome.closed == [] and outcome.objectors == ["menu"] and outcome.receiver is none
+  expect stack.key(:back, is_repeat: true).objectors == []
+}
+
+test "other keys close nothing, and reach the page unless a modal is open" {
+  var stack = dialog_with_menu()
+  expect stack.key(:other).receiver == :overlay("dialog")
+  stack.set_policy("dialog", overlays.popover)
+  expect stack.key(:other).reaches_page() and stack.overlays.size == 2
+}
