@@ -127,12 +127,23 @@ proof fn no_ancestors_without_roots(
 }
 
 fn names_where(overlays: [Overlay], matches: pure fn(Overlay) -> Bool) -> Set<Text> {
-  proved require is_well_formed(overlays)
-  claim every overlay in overlays { result.has(overlay.name) == matches(overlay) }
+  claim every overlay in overlays {
+    if matches(overlay) { result.has(overlay.name) }
+  }
+
+  claim every name in result {
+    any overlay in overlays { overlay.name == name and matches(overlay) }
+  }
 
   var names = Set<Text>()
   for at, overlay in overlays {
-    invariant every i, each in overlays { names.has(each.name) == (i < at and matches(each)) }
+    invariant every i in 0..at {
+      if matches(overlays[i]) { names.has(overlays[i].name) }
+    }
+
+    invariant every name in names {
+      any each in overlays { each.name == name and matches(each) }
+    }
 
     if matches(overlay) { names.add(overlay.name) }
   }

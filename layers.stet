@@ -28,6 +28,9 @@ fn Stack.top_modal(self) -> Int? {
   @overlays.find_last_where(overlay => overlay.policy.is_modal)
 }
 
+// The position of the lowest overlay that takes input.
+fn Stack.floor(self) -> Int { @top_modal() else 0 }
+
 fn Stack.lowest_interactive(self) -> Layer {
   modal = @top_modal() else return :page
   :overlay(@overlays[modal].name)

@@ -3,7 +3,7 @@
 
 pub module
 
-part policy, family, layers, closing, keys
+part geometry, policy, family, layers, hits, closing, keys, pointers
 
 must only panic explicitly
 
@@ -12,6 +12,8 @@ pub data Overlay {
   name: Text,
   // The overlay that this one belongs to, wherever it's drawn. With none, it belongs to the page.
   parent: Text? = none,
+  // Where it's drawn, such as its body and its arrow. A modal's backdrop isn't part of this.
+  regions: List<Rect> = [],
   policy: Policy = popover,
   // While this is true, the overlay objects to being closed, and that keeps its ancestors open too.
   has_unsaved_work: Bool = false,
@@ -54,6 +56,12 @@ pub fn Stack.open(edit self, take overlay: Overlay) fails Problem {
   if @is_open(overlay.name) { fail :already_open(overlay.name) }
   if overlay.parent is some(parent) and not @is_open(parent) { fail :not_open(parent) }
   @overlays.push(overlay)
+}
+
+// Call this when an overlay moves or changes its size.
+pub fn Stack.set_regions(edit self, name: Str, take regions: List<Rect>) fails Problem {
+  at = @position(name)
+  @replace_at(at, Overlay { ..@overlays[at], regions })
 }
 
 pub fn Stack.set_policy(edit self, name: Str, policy: Policy) fails Problem {

@@ -2,6 +2,8 @@
 
 part of overlays
 
+pub type OutsidePress = ignore | close_on_press
+
 pub type OutsideScroll =
   | allow
   // Nothing below the overlay scrolls while it's open.
@@ -12,6 +14,9 @@ pub data Policy {
   is_modal: Bool = false,
   closes_on_escape: Bool = true,
   closes_on_back: Bool = true,
+  outside_press: OutsidePress = :close_on_press,
+  // Whether a press that dismisses the overlay is kept from what it landed on.
+  swallows_press: Bool = false,
   outside_scroll: OutsideScroll = :allow,
 }
 
@@ -20,6 +25,11 @@ fn Policy.locks_scrolling(self) -> Bool { @is_modal or @outside_scroll is :lock 
 // These are the usual policies. To vary one, write `Policy { ..dialog, outside_scroll: :lock }`.
 
 pub const popover: Policy = Policy {}
-pub const menu: Policy = Policy { outside_scroll: :lock }
+pub const menu: Policy = Policy { swallows_press: true, outside_scroll: :lock }
 pub const dialog: Policy = Policy { is_modal: true }
-pub const toast: Policy = Policy { closes_on_escape: false, closes_on_back: false }
+
+pub const toast: Policy = Policy {
+  closes_on_escape: false,
+  closes_on_back: false,
+  outside_press: :ignore,
+}

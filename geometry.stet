@@ -1,0 +1,24 @@
+// Positions on the screen, in whatever unit the caller uses for all of them.
+
+part of overlays
+
+// A NaN would be outside everything, and so would dismiss overlays that the user never left.
+pub type Coordinate = F64 where it.is_finite()
+
+pub data Point { x: Coordinate, y: Coordinate }
+
+// Covers its left and top edges but not the other two, so neighbors don't overlap. It covers
+// nothing unless its width and height are positive.
+pub data Rect { x: Coordinate, y: Coordinate, width: Coordinate, height: Coordinate }
+
+pub fn Point.new(x: Coordinate, y: Coordinate) -> Point { Point { x, y } }
+
+pub fn Rect.new(x: Coordinate, y: Coordinate, width: Coordinate, height: Coordinate) -> Rect {
+  Rect { x, y, width, height }
+}
+
+fn covers(regions: [Rect], point: Point) -> Bool {
+  regions.any(
+    rect => rect.x <= point.x < rect.x + rect.width and rect.y <= point.y < rect.y + rect.height
+  )
+}
