@@ -59,7 +59,7 @@ fn Stack.dismiss(edit self, wanted: Set<Text>) -> Outcome {
     if result.objectors.has(overlay.name) { overlay.has_unsaved_work }
   }
 
-  claim result.receiver is none
+  claim result.receiver is none and identical(@drags, old @drags)
 
   unsaved = names_where(@overlays, overlay => overlay.has_unsaved_work)
   kept = with_ancestors(@overlays, unsaved)

@@ -16,6 +16,8 @@ fn Stack.hit(self, point: Point) -> Int? {
 
 // A point that's in an overlay is also inside all that it belongs to, wherever those are drawn.
 fn Stack.inside(self, point: Point) -> Set<Text> {
+  claim includes_parents(@overlays, result)
+
   at = @hit(point) else return Set()
   with_ancestors(@overlays, Set<Text>.of([@overlays[at].name]))
 }

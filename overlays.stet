@@ -24,8 +24,11 @@ pub type Stack {
   pub readonly overlays: List<Overlay>,
   // The keys whose latest press went to an overlay.
   taken_keys: Set<Keystroke>,
+  // The pointers that are down.
+  drags: Map<Pointer, Drag>,
 }
   claim is_well_formed(@overlays)
+  claim every _, drag in @drags { includes_parents(@overlays, drag.inside) }
 
 pub type Problem = already_open(Text) | not_open(Text)
 
@@ -41,7 +44,7 @@ Problem is Shown {
 pub fn Stack.new() -> Stack {
   claim result.overlays.is_empty()
 
-  Stack { overlays: [], taken_keys: Set() }
+  Stack { overlays: [], taken_keys: Set(), drags: Map() }
 }
 
 pub fn Stack.is_open(self, name: Str) -> Bool { @overlays.any(overlay => overlay.name == name) }
@@ -55,6 +58,7 @@ pub fn Stack.open(edit self, take overlay: Overlay) fails Problem {
 
   if @is_open(overlay.name) { fail :already_open(overlay.name) }
   if overlay.parent is some(parent) and not @is_open(parent) { fail :not_open(parent) }
+  for _, edit drag in @drags { drag.forget(overlay.name) }
   @overlays.push(overlay)
 }
 

@@ -2,18 +2,89 @@
 
 part of overlays
 
-// Closes the overlays that the press falls outside, as their policies say.
-pub fn Stack.press(edit self, point: Point) -> Outcome {
+// The caller's number for a finger, a pen or a mouse button.
+pub type Pointer = Int
+
+// What's remembered from a press until its release.
+type Drag {
+  // The overlay that the press landed in, and its ancestors.
+  inside: Set<Text>,
+  // The overlays that the press fell outside, which wait for the release.
+  pending: Set<Text>,
+  receiver: Layer?,
+}
+
+// Closes the overlays that the press falls outside, as their policies say. If the pointer was
+// already down, its release is taken to have been lost.
+pub fn Stack.press(edit self, point: Point, pointer: Pointer = 0) -> Outcome {
   claim closes_safely(old @overlays, @overlays, result.closed)
   claim respects_modals(old @overlays, result)
+  claim @continues_other_drags(old self, pointer)
+  claim @drags.get(pointer) is some(drag) and drag.receiver == result.receiver
+  claim every name in (old self).inside(point) { @is_dragging(pointer, name) }
+  claim @spares_drags(result.closed)
+
+  inside = @inside(point)
+  @drags[pointer] = Drag { inside, pending: Set(), receiver: none }
 
   outside = @outside(point)
-  wanted = names_where(
+  now = names_where(
     @overlays,
     overlay => outside.has(overlay.name) and overlay.policy.outside_press is :close_on_press,
   )
-  receiver = if @swallows_press(wanted) { none } else { @layer_at(point) }
-  Outcome { ..@dismiss_by_pointer(wanted), receiver }
+  later = names_where(
+    @overlays,
+    overlay => outside.has(overlay.name) and overlay.policy.outside_press is :close_on_release,
+  )
+  receiver = if @swallows_press(now.union(later)) { none } else { @layer_at(point) }
+  outcome = @dismiss_by_pointer(now)
+
+  // Whoever has objected to the press isn't asked again at its release.
+  pending = later.difference(with_ancestors(@overlays, Set.of(outcome.objectors)))
+  @drags[pointer] = Drag { inside, pending, receiver }
+  Outcome { ..outcome, receiver }
+}
+
+// Closes the overlays that wait for a release, if both it and its press were outside them.
+//
+// The release goes to whoever got the press. If that layer has since closed or been blocked, or if
+// an overlay objects, then nobody gets it, and the caller should cancel what the press began.
+pub fn Stack.release(edit self, point: Point, pointer: Pointer = 0) -> Outcome {
+  claim closes_safely(old @overlays, @overlays, result.closed)
+  claim respects_modals(old @overlays, result)
+  claim @continues_other_drags(old self, pointer)
+  claim (old self).spares_drags(result.closed)
+  claim if (old @drags).get(pointer) is some(drag) {
+    result.receiver is none or result.receiver == drag.receiver
+  }
+
+  drag = @drags.get(pointer) else return Outcome { ..@outcome(), receiver: @layer_at(point) }
+  outside = @outside(point)
+  wanted = names_where(
+    @overlays,
+    overlay => drag.pending.has(overlay.name)
+      and outside.has(overlay.name)
+      and overlay.policy.outside_press is :close_on_release,
+  )
+  is_still_interactive = drag.receiver is some(layer) and @interactive().has(layer)
+  outcome = @dismiss_by_pointer(wanted)
+  receiver = if is_still_interactive and outcome.objectors.is_empty() {
+    drag.receiver
+  } else {
+    none
+  }
+
+  @cancel(pointer)
+  Outcome { ..outcome, receiver }
+}
+
+// Ends a press that will have no release, as when a touch turns into a scroll or the window loses
+// the pointer. It closes nothing.
+pub fn Stack.cancel(edit self, pointer: Pointer = 0) {
+  claim identical(@overlays, old @overlays)
+  claim @continues_other_drags(old self, pointer) and not @drags.has(pointer)
+
+  @drags.swap_remove(pointer)
 }
 
 // A press that meets unsaved work is swallowed whatever the policy, since it might follow a link
@@ -26,6 +97,7 @@ fn Stack.swallows_press(self, wanted: Set<Text>) -> Bool {
   )
 }
 
+// Leaves alone any overlay that a pointer is down in.
 fn Stack.dismiss_by_pointer(edit self, wanted: Set<Text>) -> Outcome {
   proved require every i, overlay in @overlays {
     if is_behind_modal(@overlays, i) { not wanted.has(overlay.name) }
@@ -33,12 +105,42 @@ fn Stack.dismiss_by_pointer(edit self, wanted: Set<Text>) -> Outcome {
 
   claim closes_safely(old @overlays, @overlays, result.closed)
   claim respects_modals(old @overlays, result)
+  claim identical(@drags, old @drags) and @spares_drags(result.closed)
 
+  held = names_where(@overlays, overlay => @is_held(overlay.name))
+  free = wanted.difference(held)
   spec before = @overlays
   spec floor = @floor()
-  outcome = @dismiss(wanted)
-  proof closes_nothing_below(before, wanted, outcome.closed, floor)
+  prove includes_parents(before, held)
+  outcome = @dismiss(free)
+  proof closes_nothing_below(before, free, outcome.closed, floor)
+  proof closes_nothing_held(before, free, outcome.closed, held, before.size)
   outcome
+}
+
+fn Stack.is_held(self, name: Str) -> Bool { @drags.any((_, drag) => drag.inside.has(name)) }
+
+// A new overlay has no part in a drag that's under way, even if it has the name of one that did.
+fn Drag.forget(edit self, name: Str) {
+  @inside.swap_remove(name)
+  @pending.swap_remove(name)
+  if @receiver is some(:overlay(receiver)) and receiver == name { @receiver = none }
+}
+
+spec fn Stack.is_dragging(self, pointer: Pointer, name: Text) -> Bool {
+  @drags.get(pointer) is some(drag) and drag.inside.has(name)
+}
+
+spec fn Stack.spares_drags(self, closed: [Text]) -> Bool {
+  every _, drag in @drags {
+    every name in closed { not drag.inside.has(name) }
+  }
+}
+
+spec fn Stack.continues_other_drags(self, before: Stack, pointer: Pointer) -> Bool {
+  every other: Pointer {
+    other == pointer or identical(@drags.get(other), before.drags.get(other))
+  }
 }
 
 proof fn closes_nothing_below(overlays: [Overlay], wanted: Set<Text>, closed: [Text], end: Int) {
@@ -47,4 +149,21 @@ proof fn closes_nothing_below(overlays: [Overlay], wanted: Set<Text>, closed: [T
   claim every i in 0..end { not closed.has(overlays[i].name) }
 
   if end > 0 { closes_nothing_below(overlays, wanted, closed, end - 1) }
+}
+
+proof fn closes_nothing_held(
+  overlays: [Overlay],
+  wanted: Set<Text>,
+  closed: [Text],
+  held: Set<Text>,
+  end: Int,
+) {
+  require is_well_formed(overlays), closes_only_families(overlays, wanted, closed)
+  require includes_parents(overlays, held), every name in held { not wanted.has(name) }
+  require 0 <= end <= overlays.size
+  claim every i in 0..end {
+    not (held.has(overlays[i].name) and closed.has(overlays[i].name))
+  }
+
+  if end > 0 { closes_nothing_held(overlays, wanted, closed, held, end - 1) }
 }

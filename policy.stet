@@ -2,7 +2,11 @@
 
 part of overlays
 
-pub type OutsidePress = ignore | close_on_press
+pub type OutsidePress =
+  | ignore
+  | close_on_press
+  // The release has to be outside too, so the user can back out, and a canceled touch is harmless.
+  | close_on_release
 
 pub type OutsideScroll =
   | allow
@@ -26,7 +30,8 @@ fn Policy.locks_scrolling(self) -> Bool { @is_modal or @outside_scroll is :lock 
 
 pub const popover: Policy = Policy {}
 pub const menu: Policy = Policy { swallows_press: true, outside_scroll: :lock }
-pub const dialog: Policy = Policy { is_modal: true }
+pub const drawer: Policy = Policy { outside_press: :close_on_release }
+pub const dialog: Policy = Policy { is_modal: true, outside_press: :close_on_release }
 
 pub const toast: Policy = Policy {
   closes_on_escape: false,

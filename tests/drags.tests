@@ -1,0 +1,81 @@
+import overlays { Overlay, Stack, dialog, drawer, popover }
+import ./scene { around, in_color, in_dialog, in_menu, nested, nowhere }
+
+test "a click on the backdrop closes the popups at its press, and the dialog at its release" {
+  var stack = nested(dialog)
+  pressed = stack.press(nowhere)
+  expect pressed.closed == ["color", "menu"] and pressed.receiver is none
+  released = stack.release(nowhere)
+  expect released.closed == ["dialog"] and released.receiver is none
+  expect released.interactive == [:page] and released.scroll_locked == []
+}
+
+test "a click outside a drawer closes it, and the page gets both halves" {
+  var stack = nested(drawer)
+  expect stack.press(nowhere).reaches_page()
+  released = stack.release(nowhere)
+  expect released.closed == ["dialog"] and released.reaches_page()
+}
+
+test "a drag out of a popup dismisses neither it nor what it belongs to" {
+  var stack = nested(each(popover, drawer, dialog))
+  stack.set_policy("color", each(popover, drawer))
+  expect stack.press(in_color).closed == []
+  released = stack.release(nowhere)
+  expect released.closed == [] and released.receiver == :overlay("color")
+}
+
+test "a drag still spares the dialog if the popup that it began in has closed" {
+  var stack = nested(dialog)
+  _ = stack.press(in_color)
+  expect stack.key(:escape).closed == ["color"]
+  released = stack.release(nowhere)
+  expect released.closed == [] and released.receiver is none
+}
+
+test "a press that's dragged back in, or canceled, doesn't close a dialog" {
+  var stack = nested(dialog)
+  _ = stack.press(nowhere)
+  if each(true, false) { expect stack.release(in_dialog).closed == [] } else { stack.cancel() }
+  expect stack.release(nowhere).closed == [] and stack.is_open("dialog")
+}
+
+test "a second finger can't dismiss what the first is dragging in" {
+  var stack = nested(dialog)
+  _ = stack.press(in_menu, 1)
+  expect stack.press(nowhere, 2).closed == [] and stack.release(nowhere, 2).closed == []
+  expect stack.release(nowhere, 1).closed == []
+  expect stack.press(nowhere, 2).closed == ["menu"]
+}
+
+test "a lost release doesn't make an overlay stick" {
+  var stack = nested(popover)
+  _ = stack.press(in_color)
+  expect stack.press(nowhere).closed == ["color", "menu", "dialog"]
+}
+
+test "the release of the press that opened a dialog doesn't close it" {
+  var stack = Stack.new()
+  expect stack.press(nowhere).reaches_page()
+  stack.open(Overlay { name: "dialog", regions: around(in_dialog), policy: dialog })
+  released = stack.release(nowhere)
+  expect released.closed == [] and released.receiver is none
+}
+
+test "an overlay that's opened again during a press isn't the one that the press fell outside" {
+  var stack = nested(dialog)
+  _ = stack.press(nowhere)
+  _ = stack.close("dialog")
+  stack.open(Overlay { name: "dialog", policy: dialog })
+  expect stack.release(nowhere).closed == []
+}
+
+test "one click raises an objection only once, and none of it reaches the page" {
+  var stack = nested(drawer)
+  unsaved = each("dialog", "color")
+  stack.set_unsaved_work(unsaved, true)
+  pressed = stack.press(nowhere)
+  released = stack.release(nowhere)
+  expect pressed.objectors + released.objectors == [unsaved]
+  expect pressed.receiver is none and released.receiver is none and stack.is_open(unsaved)
+}
