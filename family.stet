@@ -126,6 +126,19 @@ proof fn no_ancestors_without_roots(
   }
 }
 
+proof fn ancestors_are_below(overlays: [Overlay], roots: Set<Text>, family: Set<Text>, start: Int) {
+  require is_well_formed(overlays), 0 <= start <= overlays.size
+  require every name in family {
+    roots.has(name) or any child in overlays { child.parent == name and family.has(child.name) }
+  }
+
+  require every i in start..overlays.size { not roots.has(overlays[i].name) }
+  claim every i in start..overlays.size { not family.has(overlays[i].name) }
+  decreases overlays.size - start
+
+  if start < overlays.size { ancestors_are_below(overlays, roots, family, start + 1) }
+}
+
 fn names_where(overlays: [Overlay], matches: pure fn(Overlay) -> Bool) -> Set<Text> {
   claim every overlay in overlays {
     if matches(overlay) { result.has(overlay.name) }

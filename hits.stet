@@ -17,9 +17,15 @@ fn Stack.hit(self, point: Point) -> Int? {
 // A point that's in an overlay is also inside all that it belongs to, wherever those are drawn.
 fn Stack.inside(self, point: Point) -> Set<Text> {
   claim includes_parents(@overlays, result)
+  claim every i, overlay in @overlays {
+    if not is_covered(@overlays, i, point) { not result.has(overlay.name) }
+  }
 
   at = @hit(point) else return Set()
-  with_ancestors(@overlays, Set<Text>.of([@overlays[at].name]))
+  top = Set<Text>.of([@overlays[at].name])
+  inside = with_ancestors(@overlays, top)
+  proof ancestors_are_below(@overlays, top, inside, at + 1)
+  inside
 }
 
 // The interactive overlays that a point falls outside. Only its backdrop is outside a modal, so a
@@ -36,4 +42,27 @@ fn Stack.outside(self, point: Point) -> Set<Text> {
   } else {
     not inside.has(overlay.name)
   })
+}
+
+// The interactive overlays that have a trigger at the point. A trigger doesn't count where its own
+// overlay covers it, or one above that does.
+fn Stack.triggered(self, point: Point) -> Set<Text> {
+  claim every i, overlay in @overlays {
+    result.has(overlay.name) == is_on_trigger(@overlays, i, point)
+  }
+
+  first = if @hit(point) is some(at) { at + 1 } else { @floor() }
+  names_where(@overlays[first..], overlay => covers(overlay.triggers, point))
+}
+
+spec fn is_on_trigger(overlays: [Overlay], at: Int, point: Point) -> Bool {
+  0 <= at < overlays.size
+    and covers(overlays[at].triggers, point)
+    and not is_behind_modal(overlays, at)
+    and not is_covered(overlays, at, point)
+}
+
+// Whether the overlay at a position, or one above it, covers the point.
+spec fn is_covered(overlays: [Overlay], from: Int, point: Point) -> Bool {
+  any i, overlay in overlays { i >= from and covers(overlay.regions, point) }
 }

@@ -14,6 +14,9 @@ pub data Overlay {
   parent: Text? = none,
   // Where it's drawn, such as its body and its arrow. A modal's backdrop isn't part of this.
   regions: List<Rect> = [],
+  // The controls that toggle it. A press on one closes it whatever its policy says, and is kept
+  // from the control, which would open it again.
+  triggers: List<Rect> = [],
   policy: Policy = popover,
   // While this is true, the overlay objects to being closed, and that keeps its ancestors open too.
   has_unsaved_work: Bool = false,
@@ -66,6 +69,11 @@ pub fn Stack.open(edit self, take overlay: Overlay) fails Problem {
 pub fn Stack.set_regions(edit self, name: Str, take regions: List<Rect>) fails Problem {
   at = @position(name)
   @replace_at(at, Overlay { ..@overlays[at], regions })
+}
+
+pub fn Stack.set_triggers(edit self, name: Str, take triggers: List<Rect>) fails Problem {
+  at = @position(name)
+  @replace_at(at, Overlay { ..@overlays[at], triggers })
 }
 
 pub fn Stack.set_policy(edit self, name: Str, policy: Policy) fails Problem {

@@ -14,8 +14,8 @@ type Drag {
   receiver: Layer?,
 }
 
-// Closes the overlays that the press falls outside, as their policies say. If the pointer was
-// already down, its release is taken to have been lost.
+// Closes the overlays that the press falls outside, as their policies say, and those whose trigger
+// it's on. If the pointer was already down, its release is taken to have been lost.
 pub fn Stack.press(edit self, point: Point, pointer: Pointer = 0) -> Outcome {
   claim closes_safely(old @overlays, @overlays, result.closed)
   claim respects_modals(old @overlays, result)
@@ -23,20 +23,29 @@ pub fn Stack.press(edit self, point: Point, pointer: Pointer = 0) -> Outcome {
   claim @drags.get(pointer) is some(drag) and drag.receiver == result.receiver
   claim every name in (old self).inside(point) { @is_dragging(pointer, name) }
   claim @spares_drags(result.closed)
+  claim every i, overlay in old @overlays {
+    if is_on_trigger(old @overlays, i, point) {
+      result.receiver is none
+        and (result.closed.has(overlay.name)
+          or not result.objectors.is_empty()
+          or @is_held(overlay.name))
+    }
+  }
+
+  claim every i, overlay in old @overlays {
+    if not is_covered(old @overlays, i, point) { not @is_dragging(pointer, overlay.name) }
+  }
 
   inside = @inside(point)
   @drags[pointer] = Drag { inside, pending: Set(), receiver: none }
 
-  outside = @outside(point)
-  now = names_where(
-    @overlays,
-    overlay => outside.has(overlay.name) and overlay.policy.outside_press is :close_on_press,
-  )
-  later = names_where(
-    @overlays,
-    overlay => outside.has(overlay.name) and overlay.policy.outside_press is :close_on_release,
-  )
-  receiver = if @swallows_press(now.union(later)) { none } else { @layer_at(point) }
+  // A trigger is part of its popup's parent, even if it's drawn outside that parent's regions.
+  triggered = @triggered(point)
+  outside = @outside(point).difference(with_ancestors(@overlays, triggered))
+  now = @closing_on(:close_on_press, outside).union(triggered)
+  later = @closing_on(:close_on_release, outside)
+  is_swallowed = not triggered.is_empty() or @swallows_press(now.union(later))
+  receiver = if is_swallowed { none } else { @layer_at(point) }
   outcome = @dismiss_by_pointer(now)
 
   // Whoever has objected to the press isn't asked again at its release.
@@ -59,13 +68,7 @@ pub fn Stack.release(edit self, point: Point, pointer: Pointer = 0) -> Outcome {
   }
 
   drag = @drags.get(pointer) else return Outcome { ..@outcome(), receiver: @layer_at(point) }
-  outside = @outside(point)
-  wanted = names_where(
-    @overlays,
-    overlay => drag.pending.has(overlay.name)
-      and outside.has(overlay.name)
-      and overlay.policy.outside_press is :close_on_release,
-  )
+  wanted = @closing_on(:close_on_release, @outside(point).intersection(drag.pending))
   is_still_interactive = drag.receiver is some(layer) and @interactive().has(layer)
   outcome = @dismiss_by_pointer(wanted)
   receiver = if is_still_interactive and outcome.objectors.is_empty() {
@@ -87,6 +90,13 @@ pub fn Stack.cancel(edit self, pointer: Pointer = 0) {
   @drags.swap_remove(pointer)
 }
 
+fn Stack.closing_on(self, timing: OutsidePress, outside: Set<Text>) -> Set<Text> {
+  names_where(
+    @overlays,
+    overlay => outside.has(overlay.name) and overlay.policy.outside_press == timing,
+  )
+}
+
 // A press that meets unsaved work is swallowed whatever the policy, since it might follow a link
 // away from that work.
 fn Stack.swallows_press(self, wanted: Set<Text>) -> Bool {
@@ -106,6 +116,11 @@ fn Stack.dismiss_by_pointer(edit self, wanted: Set<Text>) -> Outcome {
   claim closes_safely(old @overlays, @overlays, result.closed)
   claim respects_modals(old @overlays, result)
   claim identical(@drags, old @drags) and @spares_drags(result.closed)
+  claim every overlay in old @overlays {
+    if wanted.has(overlay.name) {
+      result.closed.has(overlay.name) or not result.objectors.is_empty() or @is_held(overlay.name)
+    }
+  }
 
   held = names_where(@overlays, overlay => @is_held(overlay.name))
   free = wanted.difference(held)

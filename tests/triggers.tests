@@ -1,0 +1,70 @@
+import overlays { Overlay, Point, Stack, dialog, drawer, popover, toast }
+import ./scene { around, in_color, in_dialog, in_menu, nested, nowhere }
+
+const on_button: Point = Point(150.0, 450.0)
+
+// Acts as a page would, whose button opens the popup on any half of a click that reaches it.
+fn click_button(edit stack: Stack, policy: overlays.Policy) -> List<Text> {
+  var closed = List<Text>()
+  for is_press in [true, false] {
+    outcome = if is_press { stack.press(on_button) } else { stack.release(on_button) }
+    closed += outcome.closed
+    if outcome.reaches_page() and not stack.is_open("popup") {
+      stack.open(Overlay {
+        name: "popup",
+        regions: around(in_menu),
+        triggers: around(on_button),
+        policy,
+      })
+    }
+  }
+
+  closed
+}
+
+test "a trigger toggles its popup, whatever the policy" {
+  policy = each(popover, overlays.menu, drawer, dialog, toast)
+  var stack = Stack.new()
+  for _ in 0..2 {
+    expect click_button(edit stack, policy) == [] and stack.is_open("popup")
+    expect click_button(edit stack, policy) == ["popup"] and not stack.is_open("popup")
+  }
+}
+
+test "a submenu's trigger closes only the submenu, even if it sticks out of its parent" {
+  var stack = nested(dialog)
+  point = each(in_menu, on_button)
+  stack.set_triggers("color", around(point))
+  pressed = stack.press(point)
+  expect pressed.closed == ["color"] and pressed.receiver is none
+  released = stack.release(point)
+  expect released.closed == [] and released.receiver is none
+}
+
+test "another popup's trigger closes this one and works, in one click" {
+  var stack = nested(popover)
+  stack.set_triggers("dialog", around(nowhere))
+  expect click_button(edit stack, popover) == ["color", "menu", "dialog"] and stack.is_open("popup")
+}
+
+test "a trigger doesn't count where its popup, or one above, covers it" {
+  var stack = nested(popover)
+  point = each(in_menu, in_color)
+  stack.set_triggers("menu", around(point))
+  expect stack.press(point).receiver is some(:overlay(_)) and stack.is_open("menu")
+}
+
+test "a trigger doesn't work through another overlay's backdrop" {
+  var stack = nested(popover)
+  stack.set_triggers("menu", around(in_dialog))
+  stack.open(Overlay { name: "confirm", policy: dialog })
+  expect stack.press(in_dialog).closed == []
+}
+
+test "a popup with unsaved work objects to its trigger" {
+  var stack = nested(popover)
+  stack.set_triggers("color", around(in_menu))
+  stack.set_unsaved_work("color", true)
+  outcome = stack.press(in_menu)
+  expect outcome.closed == [] and outcome.objectors == ["color"] and outcome.receiver is none
+}
