@@ -90,6 +90,26 @@ pub fn Stack.cancel(edit self, pointer: Pointer = 0) {
   @drags.swap_remove(pointer)
 }
 
+// Closes the overlays that a scroll falls outside, as their policies say. Nobody gets the scroll if
+// the layer under it is locked, or if an overlay objects.
+pub fn Stack.scroll(edit self, point: Point) -> Outcome {
+  claim closes_safely(old @overlays, @overlays, result.closed)
+  claim respects_modals(old @overlays, result)
+  claim identical(@drags, old @drags) and @spares_drags(result.closed)
+  claim if result.receiver is some(layer) { not (old self).scroll_locked().has(layer) }
+
+  outside = @outside(point)
+  wanted = names_where(
+    @overlays,
+    overlay => outside.has(overlay.name) and overlay.policy.outside_scroll is :close,
+  )
+  under = @layer_at(point)
+  is_locked = under is some(layer) and @scroll_locked().has(layer)
+  outcome = @dismiss_by_pointer(wanted)
+  receiver = if is_locked or not outcome.objectors.is_empty() { none } else { under }
+  Outcome { ..outcome, receiver }
+}
+
 fn Stack.closing_on(self, timing: OutsidePress, outside: Set<Text>) -> Set<Text> {
   names_where(
     @overlays,

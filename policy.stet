@@ -10,6 +10,8 @@ pub type OutsidePress =
 
 pub type OutsideScroll =
   | allow
+  // For a popup that would be left behind when its anchor moves.
+  | close
   // Nothing below the overlay scrolls while it's open.
   | lock
 
@@ -30,6 +32,7 @@ fn Policy.locks_scrolling(self) -> Bool { @is_modal or @outside_scroll is :lock 
 
 pub const popover: Policy = Policy {}
 pub const menu: Policy = Policy { swallows_press: true, outside_scroll: :lock }
+pub const tooltip: Policy = Policy { closes_on_back: false, outside_scroll: :close }
 pub const drawer: Policy = Policy { outside_press: :close_on_release }
 pub const dialog: Policy = Policy { is_modal: true, outside_press: :close_on_release }
 

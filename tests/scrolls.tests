@@ -1,0 +1,33 @@
+import overlays { dialog, menu, popover, tooltip }
+import ./scene { in_color, in_dialog, in_menu, nested, nowhere }
+
+test "a scroll closes only the overlays that ask for that, and only from outside" {
+  var stack = nested(popover)
+  stack.set_policy("menu", tooltip)
+  expect stack.scroll(in_color).closed == []
+  outcome = stack.scroll(nowhere)
+  expect outcome.closed == ["color", "menu"] and outcome.reaches_page()
+}
+
+test "what's below a lock doesn't scroll, and what's above it does" {
+  var stack = nested(popover)
+  stack.set_policy("menu", each(menu, dialog))
+  expect stack.scroll(nowhere).receiver is none and stack.scroll(in_dialog).receiver is none
+  expect stack.scroll(in_menu).receiver == :overlay("menu")
+  expect stack.scroll(in_color).receiver == :overlay("color")
+}
+
+test "a drag that scrolls the page doesn't dismiss the overlay that it began in" {
+  var stack = nested(tooltip)
+  _ = stack.press(in_color)
+  expect stack.scroll(nowhere).closed == []
+  _ = stack.release(nowhere)
+  expect stack.scroll(nowhere).closed == ["color", "menu", "dialog"]
+}
+
+test "an objection stops the scroll" {
+  var stack = nested(tooltip)
+  stack.set_unsaved_work("color", true)
+  outcome = stack.scroll(nowhere)
+  expect outcome.closed == [] and outcome.objectors == ["color"] and outcome.receiver is none
+}
