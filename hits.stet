@@ -18,6 +18,14 @@ fn Stack.hit(self, point: Point) -> Int? {
 fn Stack.inside(self, point: Point) -> Set<Text> {
   claim includes_parents(@overlays, result)
   claim every i, overlay in @overlays {
+    if covers(overlay.regions, point)
+        and not is_covered(@overlays, i + 1, point)
+        and not is_behind_modal(@overlays, i) {
+      result.has(overlay.name)
+    }
+  }
+
+  claim every i, overlay in @overlays {
     if not is_covered(@overlays, i, point) { not result.has(overlay.name) }
   }
 

@@ -3,7 +3,7 @@
 
 pub module
 
-part geometry, policy, family, layers, hits, closing, keys, pointers
+part geometry, policy, family, layers, hits, closing, keys, pointers, proved
 
 must only panic explicitly
 
