@@ -1,0 +1,146 @@
+// A slow, plain version of the rules, which follows parent links one by one and calls none of the
+// package's code. The screen is a row of cells, and each opening gets a number that's never reused.
+
+import overlays { Keystroke, Layer, Outcome, Policy }
+
+pub data Pane {
+  id: Int,
+  name: Text,
+  parent: Int?,
+  cells: List<Int>,
+  trigger: Int?,
+  policy: Policy,
+  is_unsaved: Bool = false,
+}
+
+type Target = page | pane(Int) | nobody
+type Press { began_in: List<Int>, waiting: List<Int>, target: Target }
+
+pub data Model {
+  panes: List<Pane> = [],
+  presses: Map<Int, Press> = Map(),
+  used_keys: List<Keystroke> = [],
+}
+
+// A pane's id, its parent's, and so on up.
+fn Model.line(self, id: Int) -> List<Int> {
+  pane = @panes.first_where(pane => pane.id == id) else panic("an open pane's parent is open")
+  if pane.parent is some(parent) { @line(parent) + [id] } else { [id] }
+}
+
+fn Model.family(self, id: Int) -> List<Pane> { @panes.filter(pane => @line(pane.id).has(id)) }
+
+fn Model.has_unsaved(self, id: Int) -> Bool { @family(id).any(pane => pane.is_unsaved) }
+
+fn Model.targets(self) -> List<Target> { [Target.page] + @panes.map(pane => Target.pane(pane.id)) }
+
+fn Model.above(self, target: Target) -> List<Pane> {
+  @panes.filter(pane => target is not :pane(_) or (target is :pane(id) and pane.id > id))
+}
+
+fn Model.is_live(self, target: Target) -> Bool {
+  @targets().has(target) and not @above(target).any(pane => pane.policy.is_modal)
+}
+
+fn Model.is_locked(self, target: Target) -> Bool {
+  @above(target).any(pane => pane.policy.is_modal or pane.policy.outside_scroll is :lock)
+}
+
+fn Model.layer(self, target: Target) -> Layer? {
+  if target is :page { return :page }
+  :overlay((try @panes.first_where(pane => target == :pane(pane.id))).name)
+}
+
+fn Model.under(self, cell: Int) -> Target {
+  top = @panes.last_where(pane => pane.cells.has(cell))
+  target = if top is some(pane) { Target.pane(pane.id) } else { Target.page }
+  if @is_live(target) { target } else { :nobody }
+}
+
+fn Model.is_outside(self, pane: Pane, cell: Int) -> Bool {
+  is_inside = @under(cell) is :pane(id) and (pane.policy.is_modal or @line(id).has(pane.id))
+  @is_live(:pane(pane.id)) and not is_inside
+}
+
+fn Model.not_held(self, panes: [Pane]) -> List<Pane> {
+  panes.filter(pane => not @presses.any((_, press) => press.began_in.has(pane.id)))
+}
+
+// Tries to close each wanted pane's family. The target gets the input if nobody objects.
+fn Model.finish(edit self, wanted: [Pane], target: Target, is_forced: Bool = false) -> Outcome {
+  asked = @panes.reversed().filter(pane => wanted.any(root => @line(pane.id).has(root.id)))
+  free = wanted.filter(root => is_forced or not @has_unsaved(root.id))
+  closed = asked.filter(pane => free.any(root => @line(pane.id).has(root.id)))
+  kept = asked.filter(pane => not closed.has(pane))
+  @panes.retain(pane => not closed.has(pane))
+  Outcome {
+    closed: closed.map(pane => pane.name),
+    objectors: kept.filter(pane => pane.is_unsaved).map(pane => pane.name),
+    kept_open: kept.map(pane => pane.name),
+    receiver: if kept.is_empty() { @layer(target) } else { none },
+    interactive: @targets().filter(each => @is_live(each)).filter_map(each => @layer(each)),
+    scroll_locked: @targets().filter(each => @is_locked(each)).filter_map(each => @layer(each)),
+  }
+}
+
+pub fn Model.close(edit self, name: Str, is_forced: Bool) -> Outcome {
+  @finish(@panes.filter(pane => pane.name == name), :nobody, is_forced)
+}
+
+pub fn Model.key(edit self, key: Keystroke, is_repeat: Bool) -> Outcome {
+  if not is_repeat { @used_keys.retain(used => used != key) }
+  live = @targets().filter(target => @is_live(target))
+  taker = @panes.last_where(
+    pane => live.has(:pane(pane.id))
+      and ((key is :escape and pane.policy.closes_on_escape)
+        or (key is :back and pane.policy.closes_on_back))
+  )
+
+  pane = taker else return @finish([], if @used_keys.has(key) { :nobody } else { live[0] })
+  @used_keys.push(key)
+  @finish(@family(pane.id).filter(_ => not is_repeat and @family(pane.id).size == 1), :nobody)
+}
+
+pub fn Model.press(edit self, cell: Int, pointer: Int) -> Outcome {
+  under = @under(cell)
+  began_in: List<Int> = if under is :pane(id) { @line(id) } else { [] }
+  toggled = @above(under).filter(pane => pane.trigger == cell and @is_live(:pane(pane.id)))
+  leaving = @panes.filter(
+    pane => @is_outside(pane, cell)
+      and pane.policy.outside_press is not :ignore
+      and not toggled.any(popup => @line(popup.id).has(pane.id))
+  )
+
+  is_swallowed = not toggled.is_empty()
+    or leaving.any(pane => pane.policy.swallows_press or @has_unsaved(pane.id))
+  target = if is_swallowed { Target.nobody } else { under }
+  @presses[pointer] = Press { began_in, waiting: [], target }
+  outcome = @finish(
+    @not_held(toggled + leaving.filter(pane => pane.policy.outside_press is :close_on_press)),
+    target,
+  )
+  waiting = leaving.filter(
+    pane => pane.policy.outside_press is :close_on_release
+      and not @family(pane.id).any(member => outcome.objectors.has(member.name))
+  )
+
+  @presses[pointer] = Press { began_in, waiting: waiting.map(pane => pane.id), target }
+  outcome
+}
+
+pub fn Model.release(edit self, cell: Int, pointer: Int) -> Outcome {
+  press = @presses.swap_remove(pointer) else return @finish([], @under(cell))
+  leaving = @panes.filter(
+    pane => press.waiting.has(pane.id)
+      and @is_outside(pane, cell)
+      and pane.policy.outside_press is :close_on_release
+  )
+  @finish(@not_held(leaving), if @is_live(press.target) { press.target } else { :nobody })
+}
+
+pub fn Model.cancel(edit self, pointer: Int) { @presses.swap_remove(pointer) }
+
+pub fn Model.scroll(edit self, cell: Int) -> Outcome {
+  leaving = @panes.filter(pane => @is_outside(pane, cell) and pane.policy.outside_scroll is :close)
+  @finish(@not_held(leaving), if @is_locked(@under(cell)) { :nobody } else { @under(cell) })
+}

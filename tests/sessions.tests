@@ -1,0 +1,112 @@
+// Random sessions, in which every outcome has to be the model's.
+
+import overlays { Keystroke, OutsidePress, OutsideScroll, Overlay, Point, Policy, Rect, Stack }
+import random
+import ./model { Model, Pane }
+
+const names: List<Text> = ["a", "b", "c", "d", "e", "f"]
+const cell_count = 6
+
+fn rect_of(cell: Int) -> Rect { Rect(F64(cell), 0.0, 1.0, 1.0) }
+
+fn rects_of(cell: Int?) -> List<Rect> {
+  if cell is some(at) { [rect_of(at)] } else { [] }
+}
+
+fn any_cells(edit rng: random.Rng) -> List<Int> {
+  List.filled_by(rng.below(3), _ => rng.below(cell_count))
+}
+
+fn any_trigger(edit rng: random.Rng) -> Int? {
+  if rng.below(3) == 0 { rng.below(cell_count) } else { none }
+}
+
+fn any_policy(edit rng: random.Rng) -> Policy {
+  Policy {
+    is_modal: rng.below(5) == 0,
+    closes_on_escape: rng.below(3) > 0,
+    closes_on_back: rng.below(3) > 0,
+    outside_press: OutsidePress.all[rng.below(3)],
+    swallows_press: rng.below(4) == 0,
+    outside_scroll: OutsideScroll.all[rng.below(3)],
+  }
+}
+
+fn open_one(edit stack: Stack, edit model: Model, edit rng: random.Rng, id: Int, name: Str) {
+  parent = model.panes.get(rng.below(model.panes.size + 1))
+  pane = Pane {
+    id,
+    name,
+    parent: parent?.id,
+    cells: any_cells(edit rng),
+    trigger: any_trigger(edit rng),
+    policy: any_policy(edit rng),
+  }
+
+  stack.open(Overlay {
+    name,
+    parent: parent?.name,
+    regions: pane.cells.map(rect_of),
+    triggers: rects_of(pane.trigger),
+    policy: pane.policy,
+  })
+
+  model.panes.push(pane)
+}
+
+fn change_one(edit stack: Stack, edit pane: Pane, edit rng: random.Rng) {
+  match rng.below(5) {
+    0 => {
+      pane.cells = any_cells(edit rng)
+      stack.set_regions(pane.name, pane.cells.map(rect_of))
+    }
+    1 => {
+      pane.trigger = any_trigger(edit rng)
+      stack.set_triggers(pane.name, rects_of(pane.trigger))
+    }
+    2 => {
+      pane.policy = any_policy(edit rng)
+      stack.set_policy(pane.name, pane.policy)
+    }
+    else => {
+      pane.is_unsaved = not pane.is_unsaved
+      stack.set_unsaved_work(pane.name, pane.is_unsaved)
+    }
+  }
+}
+
+test "a session with three pointers goes as the model says" (seed: u32) {
+  var rng = random.new(seed), stack = Stack.new(), model = Model {}
+  for step in 0..300 {
+    name = names[rng.below(names.size)]
+    cell = rng.below(cell_count)
+    point = Point(F64(cell) + 0.5, 0.5)
+    pointer = rng.below(3)
+    match rng.below(20) {
+      0..=7 => if edit model.panes.first_where(pane => pane.name == name) is some(pane) {
+        change_one(edit stack, edit pane, edit rng)
+      } else {
+        open_one(edit stack, edit model, edit rng, step, name)
+      }
+      8..=10 => expect stack.press(point, pointer) == model.press(cell, pointer)
+      11..=14 => expect stack.release(point, pointer) == model.release(cell, pointer)
+      15 => {
+        stack.cancel(pointer)
+        model.cancel(pointer)
+      }
+      16 => expect stack.scroll(point) == model.scroll(cell)
+      17 | 18 => {
+        key = Keystroke.all[rng.below(3)]
+        is_repeat = rng.below(3) == 0
+        expect stack.key(key, is_repeat) == model.key(key, is_repeat)
+      }
+      else => if rng.below(2) == 0 {
+        expect stack.close(name) == model.close(name, is_forced: false)
+      } else {
+        expect stack.discard(name) == model.close(name, is_forced: true)
+      }
+    }
+
+    expect stack.overlays.map(overlay => overlay.name) == model.panes.map(pane => pane.name)
+  }
+}
