@@ -32,7 +32,7 @@ fn Policy.locks_scrolling(self) -> Bool { @is_modal or @outside_scroll is :lock 
 
 pub const popover: Policy = Policy {}
 pub const menu: Policy = Policy { swallows_press: true, outside_scroll: :lock }
-pub const tooltip: Policy = Policy { closes_on_back: false, outside_scroll: :close }
+pub const tooltip: Policy = Policy { outside_scroll: :close }
 pub const drawer: Policy = Policy { outside_press: :close_on_release }
 pub const dialog: Policy = Policy { is_modal: true, outside_press: :close_on_release }
 

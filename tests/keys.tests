@@ -67,3 +67,10 @@ test "other keys close nothing, and reach the page unless a modal is open" {
   stack.set_policy("dialog", overlays.popover)
   expect stack.key(:other).reaches_page() and stack.overlays.size == 2
 }
+
+test "a tooltip doesn't leave its dialog deaf to Escape or back" {
+  key = each(overlays.Keystroke.escape, overlays.Keystroke.back)
+  var stack = dialog_with_menu()
+  stack.open(Overlay { name: "tip", parent: "dialog", policy: overlays.tooltip })
+  for name in ["tip", "menu", "dialog"] { expect stack.key(key).closed == [name] }
+}
