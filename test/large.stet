@@ -5,7 +5,9 @@ import overlays { Overlay, Point, Rect, Stack }
 
 const depth = 10_000
 
-fn check(holds: Bool, what: Str) { if not holds { panic("wrong outcome for {what}") } }
+fn check(holds: Bool, what: Str) {
+  if not holds { panic("wrong outcome for {what}") }
+}
 
 fn main() {
   var stack = Stack.new()
@@ -26,5 +28,8 @@ fn main() {
   stack.set_unsaved_work("{depth - 2}", true)
   check(stack.press(nowhere).kept_open.size == depth - 1, "an objection")
   check(stack.discard("{depth - 2}").closed.size == 1, "a discard")
-  check(stack.press(nowhere).closed == List.filled_by(depth - 2, n => "{depth - 3 - n}"), "a press outside")
+  check(
+    stack.press(nowhere).closed == List.filled_by(depth - 2, n => "{depth - 3 - n}"),
+    "a press outside",
+  )
 }
