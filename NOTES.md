@@ -14,3 +14,24 @@
 4. Pressing an open popup's own trigger closes it once, and doesn't reopen it.
 5. I never lose unsaved work, unless the program discards it on purpose.
 6. Nothing behind a modal gets my input, or is dismissed by it.
+
+## Other rules that a user would notice
+- Escape and back go to the top overlay that closes on them, passing over any that don't, but never
+  past a modal.
+- Once an overlay has taken a key, that key's repeats reach nobody.
+- An overlay that opens after a modal is above it and interactive, whoever its parent is.
+- Where overlays overlap, a point is in the top one only.
+- Only its backdrop is outside a modal. A press on an unrelated overlay above it doesn't dismiss it.
+- One click on a backdrop dismisses the modal as well as the popups above it.
+- `:close_on_release` needs both the press and the release to be outside, and the overlay to have
+  been open since the press.
+- A trigger doesn't count where its own overlay, or one above that, covers it. A press on it is
+  never outside that overlay's ancestors.
+- Unsaved work keeps its overlay's ancestors open. Other overlays that the input dismisses still close.
+- An input that raises an objection reaches nobody, and one click raises each objection only once.
+- A release goes to the layer that got the press, or to nobody if that has closed or been blocked. A
+  release with no press closes nothing, and goes to the layer under it.
+- A second press by a pointer that's already down starts over, as if its release had been lost.
+- A scroll lock covers every layer below the overlay, including its ancestors. A scroll that a lock
+  stops still closes the overlays that close on an outside scroll.
+- A rectangle covers its left and top edges, and not its right and bottom ones.

@@ -1,3 +1,102 @@
 # overlays
 Decides which popovers, drawers and dialogs an outside press, Escape or back action should close,
-and whether that input also reaches the page.
+and whether that input also reaches the page. It draws nothing. You tell it what's open and where,
+pass it each input, and do what the outcome says.
+
+Add it to a Stet program with `stet add PATH/TO/THIS/FOLDER ui/overlays`.
+
+```stet
+import ui/overlays { Overlay, Point, Rect, Stack }
+
+fn main() {
+  var stack = Stack.new()
+  stack.open(Overlay {
+    name: "dialog",
+    regions: [Rect(100.0, 100.0, 400.0, 300.0)],  // x, y, width and height
+    policy: overlays.dialog,
+  })
+
+  stack.open(Overlay { name: "menu", parent: "dialog", regions: [Rect(420.0, 140.0, 160.0, 200.0)] })
+  stack.open(Overlay { name: "color", parent: "menu", regions: [Rect(580.0, 160.0, 200.0, 200.0)] })
+
+  // A click on the dialog's backdrop closes color, menu and dialog, in that order.
+  backdrop = Point(20.0, 20.0)
+  for outcome in [stack.press(backdrop), stack.release(backdrop)] {
+    for name in outcome.closed { Console.print("hide {name}") }
+    for name in outcome.objectors { Console.print("ask before closing {name}") }
+    if outcome.reaches_page() { Console.print("pass the input to the page") }
+  }
+}
+```
+
+[demo/main.stet](demo/main.stet) is a longer session, with a drag, a trigger and unsaved work. Run it
+with `stet run demo/main.stet`.
+
+## Overlays
+An `Overlay` has a `name`, a logical `parent`, the `regions` where it's drawn, the `triggers` that
+toggle it, a `policy` and `has_unsaved_work`. Each opens on top of the others. A point in an overlay
+is also inside all of its ancestors, wherever they're drawn.
+
+| Call | What it does |
+|-|-|
+| `open(overlay)` | Opens it. Fails if the name is in use or the parent isn't open. |
+| `set_regions`, `set_triggers`, `set_policy`, `set_unsaved_work` | Change an overlay, by name. They fail if it isn't open. |
+| `close(name)` | Closes it and its descendants, unless one of them has unsaved work. |
+| `discard(name)` | Closes them regardless. |
+| `overlays`, `is_open(name)`, `layer_at(point)`, `interactive()`, `scroll_locked()` | Read the stack. Read the last two again after `open` or `set_policy`. |
+
+A press on a trigger closes its overlay whatever the policy, and the control never gets that click.
+So don't give triggers to a tooltip, or to a dialog that has to be answered.
+
+| Policy | `is_modal` | `closes_on_escape`, `closes_on_back` | `outside_press` | `swallows_press` | `outside_scroll` |
+|-|-|-|-|-|-|
+| `popover` (default) | no | yes | `:close_on_press` | no | `:allow` |
+| `menu` | no | yes | `:close_on_press` | yes | `:lock` |
+| `tooltip` | no | yes | `:close_on_press` | no | `:close` |
+| `drawer` | no | yes | `:close_on_release` | no | `:allow` |
+| `dialog` | yes | yes | `:close_on_release` | no | `:allow` |
+| `toast` | no | no | `:ignore` | no | `:allow` |
+
+A modal blocks all input to what's below it, scrolling included. To vary a policy, write
+`Policy { ..overlays.drawer, is_modal: true }`.
+
+## Input
+Pass in every input before you dispatch it, even while nothing is open, since the release of a press
+that closed the last overlay may have to be swallowed.
+
+| Call | For |
+|-|-|
+| `press(point, pointer = 0)`, `release(point, pointer = 0)` | A finger, a pen or a mouse button. Give each its own number. |
+| `cancel(pointer = 0)` | A press that will have no release. Until it ends, presses and scrolls can't dismiss what it began in. |
+| `scroll(point)` | A wheel or a pan at that point. |
+| `key(:escape or :back or :other, is_repeat = false)` | A key or the back action. Pass an Escape that the focused control needs, as in a composition, as `:other`. |
+
+Coordinates have to be finite. All of these but `cancel` return an `Outcome`, as do `close` and
+`discard`:
+
+| Field | What to do with it |
+|-|-|
+| `closed` | Hide these, in this order. They're already off the stack. |
+| `objectors` | These have unsaved work, and refused to close. Ask the user. |
+| `kept_open` | If the user gives that work up, `discard` each of these. |
+| `receiver` | Dispatch the input to this layer, `:page` or `:overlay(name)`, or to nobody if it's none. Dispatch a key that has a receiver to whatever has the focus. `reaches_page()` is short for `receiver == :page`. |
+| `interactive` | Make every other layer inert. |
+| `scroll_locked` | Stop these layers from scrolling. |
+
+## What's proved
+- One Escape or back closes at most one overlay, and a held key's repeats close none. Escape does
+  close the top overlay, if its policy says so and it has no unsaved work.
+- `closed` lists exactly the overlays that left the stack, once each, with children before their
+  parents. Every open overlay's parent is open.
+- Only `discard` closes an overlay that's marked as having unsaved work.
+- The overlay that a press lands in, and its ancestors, are still open after the release, wherever
+  that is, and whatever scrolls and other pointers came between.
+- Nobody gets either half of a click on an open popup's uncovered trigger, and it closes the popup
+  once, provided that no modal is above the popup, no other pointer is down and nobody objects.
+- No input is given to a layer behind a modal, or closes one, and `interactive()` leaves out just
+  those layers.
+
+Only tested: whether a point is in a rectangle, the `set_` calls, which overlays an outside press or
+a scroll closes, who otherwise receives an input, who is listed as objecting, and which overlays are
+scroll locked. Besides examples, random sessions are compared with a plain model, and a script runs
+10,000 nested overlays.
