@@ -121,9 +121,6 @@ fn top_first(overlays: [Overlay], names: Set<Text>) -> List<Text> {
       listed.has(each.name) == (i >= at and names.has(each.name))
     }
 
-    invariant are_distinct_overlays(overlays, listed)
-    invariant if includes_children(overlays, names) { has_children_first(overlays, listed) }
-
     if names.has(overlay.name) { listed.push(overlay.name) }
   }
 

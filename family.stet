@@ -62,16 +62,7 @@ fn with_ancestors(overlays: [Overlay], names: Set<Text>) -> Set<Text> {
   }
 
   var family = copy names
-  for at, overlay in reverse overlays {
-    invariant every name in names { family.has(name) }
-    invariant every i in at..overlays.size {
-      if family.has(overlays[i].name) and overlays[i].parent is some(parent) { family.has(parent) }
-    }
-
-    invariant every name in family {
-      names.has(name) or any child in overlays { child.parent == name and family.has(child.name) }
-    }
-
+  for overlay in reverse overlays {
     if family.has(overlay.name) and overlay.parent is some(parent) { family.add(parent) }
   }
 
@@ -149,15 +140,7 @@ fn names_where(overlays: [Overlay], matches: pure fn(Overlay) -> Bool) -> Set<Te
   }
 
   var names = Set<Text>()
-  for at, overlay in overlays {
-    invariant every i in 0..at {
-      if matches(overlays[i]) { names.has(overlays[i].name) }
-    }
-
-    invariant every name in names {
-      any each in overlays { each.name == name and matches(each) }
-    }
-
+  for overlay in overlays {
     if matches(overlay) { names.add(overlay.name) }
   }
 

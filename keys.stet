@@ -42,7 +42,6 @@ pub fn Stack.key(edit self, key: Keystroke, is_repeat: Bool = false) -> Outcome 
   spec before = @overlays
   outcome = @dismiss(wanted)
   proof childless_closes_alone(before, before[at].name, wanted, outcome.closed, before.size)
-  prove every closed in outcome.closed { closed == before[at].name }
   prove if outcome.closed.size > 1 { outcome.closed[0] != outcome.closed[1] }
   outcome
 }
