@@ -11,6 +11,12 @@ pub data Point { x: Coordinate, y: Coordinate }
 // nothing unless its width and height are positive.
 pub data Rect { x: Coordinate, y: Coordinate, width: Coordinate, height: Coordinate }
 
+claim every point: Point { point.x.is_finite() and point.y.is_finite() }
+
+claim every rect: Rect {
+  rect.x.is_finite() and rect.y.is_finite() and rect.width.is_finite() and rect.height.is_finite()
+}
+
 pub fn Point.new(x: Coordinate, y: Coordinate) -> Point { Point { x, y } }
 
 pub fn Rect.new(x: Coordinate, y: Coordinate, width: Coordinate, height: Coordinate) -> Rect {
