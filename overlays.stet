@@ -32,6 +32,9 @@ pub type Stack {
 }
   claim is_well_formed(@overlays)
   claim every _, drag in @drags { includes_parents(@overlays, drag.inside) }
+  claim every pub method except [discard, set_unsaved_work] {
+    keeps_unsaved_work(old @overlays, @overlays)
+  }
 
 pub type Problem = already_open(Text) | not_open(Text)
 
@@ -58,6 +61,7 @@ pub fn Stack.open(edit self, take overlay: Overlay) fails Problem {
     == ((old self).is_open(old overlay.name)
       or (old overlay.parent is some(parent) and not (old self).is_open(parent)))
   claim identical(@overlays, if succeeds { old @overlays + [old overlay] } else { old @overlays })
+  claim if fails { identical(self, old self) }
 
   if @is_open(overlay.name) { fail :already_open(overlay.name) }
   if overlay.parent is some(parent) and not @is_open(parent) { fail :not_open(parent) }
@@ -67,21 +71,33 @@ pub fn Stack.open(edit self, take overlay: Overlay) fails Problem {
 
 // Call this when an overlay moves or changes its size.
 pub fn Stack.set_regions(edit self, name: Str, take regions: List<Rect>) fails Problem {
+  claim fails == not (old self).is_open(name)
+  claim @changes_only(old self, name, overlay => Overlay { ..overlay, regions: old regions })
+
   at = @position(name)
   @replace_at(at, Overlay { ..@overlays[at], regions })
 }
 
 pub fn Stack.set_triggers(edit self, name: Str, take triggers: List<Rect>) fails Problem {
+  claim fails == not (old self).is_open(name)
+  claim @changes_only(old self, name, overlay => Overlay { ..overlay, triggers: old triggers })
+
   at = @position(name)
   @replace_at(at, Overlay { ..@overlays[at], triggers })
 }
 
 pub fn Stack.set_policy(edit self, name: Str, policy: Policy) fails Problem {
+  claim fails == not (old self).is_open(name)
+  claim @changes_only(old self, name, overlay => Overlay { ..overlay, policy })
+
   at = @position(name)
   @replace_at(at, Overlay { ..@overlays[at], policy })
 }
 
 pub fn Stack.set_unsaved_work(edit self, name: Str, has_unsaved_work: Bool) fails Problem {
+  claim fails == not (old self).is_open(name)
+  claim @changes_only(old self, name, overlay => Overlay { ..overlay, has_unsaved_work })
+
   at = @position(name)
   @replace_at(at, Overlay { ..@overlays[at], has_unsaved_work })
 }
@@ -95,4 +111,28 @@ fn Stack.replace_at(edit self, at: Int, take overlay: Overlay) {
   proved require overlay.name == @overlays[at].name and overlay.parent == @overlays[at].parent
 
   @overlays[at] = overlay
+}
+
+// The named overlay has had this change, if it's open, and all else is as it was.
+spec fn Stack.changes_only(
+  self,
+  before: Stack,
+  name: Str,
+  change: pure fn(Overlay) -> Overlay,
+) -> Bool {
+  identical(@drags, before.drags)
+    and identical(@taken_keys, before.taken_keys)
+    and @overlays.size == before.overlays.size
+    and every i, overlay in before.overlays {
+      identical(@overlays[i], if overlay.name == name { change(overlay) } else { overlay })
+    }
+}
+
+// Each overlay that had unsaved work is still open, and still marked.
+spec fn keeps_unsaved_work(before: [Overlay], after: [Overlay]) -> Bool {
+  every was in before {
+    if was.has_unsaved_work {
+      any now in after { now.name == was.name and now.has_unsaved_work }
+    }
+  }
 }

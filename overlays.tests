@@ -46,6 +46,23 @@ test "unsaved work keeps an overlay and its ancestors open, until it's saved" {
   expect stack.set_unsaved_work("menu", true) fails :not_open("menu")
 }
 
+test "changing an overlay leaves its unsaved work marked" {
+  var stack = nested()
+  stack.set_unsaved_work("menu", true)
+  stack.set_regions("menu", [Rect(0.0, 0.0, 1.0, 1.0)])
+  stack.set_triggers("menu", [Rect(1.0, 0.0, 1.0, 1.0)])
+  stack.set_policy("menu", tooltip)
+  expect stack.close("menu").objectors == ["menu"]
+}
+
+test "an overlay that isn't open can't be changed" {
+  var stack = nested()
+  expect stack.set_regions("tip", []) fails :not_open("tip")
+  expect stack.set_triggers("tip", []) fails :not_open("tip")
+  expect stack.set_policy("tip", toast) fails :not_open("tip")
+  expect stack.overlays == nested().overlays
+}
+
 test "a parent's unsaved work doesn't keep its children open" {
   var stack = nested()
   stack.set_unsaved_work("dialog", true)
