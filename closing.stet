@@ -24,6 +24,7 @@ pub fn Outcome.reaches_page(self) -> Bool { @receiver == :page }
 // isn't open.
 pub fn Stack.close(edit self, name: Str) -> Outcome {
   claim closes_safely(old @overlays, @overlays, result.closed)
+  claim @is_described_by(result)
   claim if result.objectors.is_empty() { not @is_open(name) }
 
   @dismiss(Set<Text>.of([name]))
@@ -33,6 +34,7 @@ pub fn Stack.close(edit self, name: Str) -> Outcome {
 // open.
 pub fn Stack.discard(edit self, name: Str) -> Outcome {
   claim closes_in_order(old @overlays, @overlays, result.closed)
+  claim @is_described_by(result)
   claim not @is_open(name)
 
   closed = @remove(with_descendants(@overlays, Set<Text>.of([name])))
@@ -42,6 +44,7 @@ pub fn Stack.discard(edit self, name: Str) -> Outcome {
 // Closes each of the wanted overlays with its descendants, unless one of those has unsaved work.
 fn Stack.dismiss(edit self, wanted: Set<Text>) -> Outcome {
   claim closes_safely(old @overlays, @overlays, result.closed)
+  claim @is_described_by(result)
   claim closes_only_families(old @overlays, wanted, result.closed)
   claim every overlay in old @overlays {
     if wanted.has(overlay.name)
@@ -82,6 +85,8 @@ fn Stack.dismiss(edit self, wanted: Set<Text>) -> Outcome {
 
 // The outcome of a call that closes nothing.
 fn Stack.outcome(self) -> Outcome {
+  claim @is_described_by(result)
+
   Outcome {
     closed: [],
     objectors: [],
@@ -125,6 +130,11 @@ fn top_first(overlays: [Overlay], names: Set<Text>) -> List<Text> {
   }
 
   listed
+}
+
+spec fn Stack.is_described_by(self, outcome: Outcome) -> Bool {
+  lists_interactive(@overlays, outcome.interactive)
+    and lists_scroll_locked(@overlays, outcome.scroll_locked)
 }
 
 spec fn closes_safely(before: [Overlay], after: [Overlay], closed: [Text]) -> Bool {

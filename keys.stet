@@ -11,6 +11,7 @@ pub type Keystroke = escape | back | other
 // Set `is_repeat` for the keystrokes that holding a key down sends. They close nothing.
 pub fn Stack.key(edit self, key: Keystroke, is_repeat: Bool = false) -> Outcome {
   claim closes_safely(old @overlays, @overlays, result.closed)
+  claim @is_described_by(result)
   claim result.closed.size <= 1
   claim if is_repeat or key is :other { result.closed.is_empty() }
   claim if not result.closed.is_empty() or not result.objectors.is_empty() {

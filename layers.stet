@@ -6,10 +6,7 @@ pub type Layer = page | overlay(Text)
 
 // Lists the layers that take input, from the bottom up. Make all the others inert.
 pub fn Stack.interactive(self) -> List<Layer> {
-  claim result.has(:page) == not has_modal(@overlays)
-  claim every i, overlay in @overlays {
-    result.has(:overlay(overlay.name)) == not is_behind_modal(@overlays, i)
-  }
+  claim lists_interactive(@overlays, result)
 
   modal = @top_modal() else return [Layer.page] + as_layers(@overlays)
   as_layers(@overlays[modal..])
@@ -17,8 +14,7 @@ pub fn Stack.interactive(self) -> List<Layer> {
 
 // Lists the layers that mustn't scroll, from the bottom up.
 pub fn Stack.scroll_locked(self) -> List<Layer> {
-  claim result.has(:page)
-    == @overlays.any(overlay => overlay.policy.is_modal or overlay.policy.outside_scroll is :lock)
+  claim lists_scroll_locked(@overlays, result)
 
   lock = @overlays.find_last_where(overlay => overlay.policy.locks_scrolling()) else return []
   [Layer.page] + as_layers(@overlays[..lock])
@@ -46,6 +42,37 @@ spec fn has_modal(overlays: [Overlay]) -> Bool {
 
 spec fn is_behind_modal(overlays: [Overlay], at: Int) -> Bool {
   any i, above in overlays { i > at and above.policy.is_modal }
+}
+
+// The page is at position -1.
+spec fn is_below_lock(overlays: [Overlay], at: Int) -> Bool {
+  any i, above in overlays {
+    i > at and (above.policy.is_modal or above.policy.outside_scroll is :lock)
+  }
+}
+
+spec fn lists_interactive(overlays: [Overlay], layers: [Layer]) -> Bool {
+  are_open(overlays, layers)
+    and layers.has(:page) == not has_modal(overlays)
+    and every i, overlay in overlays {
+      layers.has(:overlay(overlay.name)) == not is_behind_modal(overlays, i)
+    }
+}
+
+spec fn lists_scroll_locked(overlays: [Overlay], layers: [Layer]) -> Bool {
+  are_open(overlays, layers)
+    and layers.has(:page) == is_below_lock(overlays, -1)
+    and every i, overlay in overlays {
+      layers.has(:overlay(overlay.name)) == is_below_lock(overlays, i)
+    }
+}
+
+spec fn are_open(overlays: [Overlay], layers: [Layer]) -> Bool {
+  every layer in layers {
+    if layer is :overlay(name) {
+      any overlay in overlays { overlay.name == name }
+    }
+  }
 }
 
 // Nothing that's behind a modal gets the input, or is closed by it.

@@ -18,6 +18,7 @@ type Drag {
 // it's on. If the pointer was already down, its release is taken to have been lost.
 pub fn Stack.press(edit self, point: Point, pointer: Pointer = 0) -> Outcome {
   claim closes_safely(old @overlays, @overlays, result.closed)
+  claim @is_described_by(result)
   claim respects_modals(old @overlays, result)
   claim @continues_other_drags(old self, pointer)
   claim @drags.get(pointer) is some(drag) and drag.receiver == result.receiver
@@ -60,6 +61,7 @@ pub fn Stack.press(edit self, point: Point, pointer: Pointer = 0) -> Outcome {
 // an overlay objects, then nobody gets it, and the caller should cancel what the press began.
 pub fn Stack.release(edit self, point: Point, pointer: Pointer = 0) -> Outcome {
   claim closes_safely(old @overlays, @overlays, result.closed)
+  claim @is_described_by(result)
   claim respects_modals(old @overlays, result)
   claim @continues_other_drags(old self, pointer)
   claim (old self).spares_drags(result.closed)
@@ -94,6 +96,7 @@ pub fn Stack.cancel(edit self, pointer: Pointer = 0) {
 // the layer under it is locked, or if an overlay objects.
 pub fn Stack.scroll(edit self, point: Point) -> Outcome {
   claim closes_safely(old @overlays, @overlays, result.closed)
+  claim @is_described_by(result)
   claim respects_modals(old @overlays, result)
   claim identical(@drags, old @drags) and @spares_drags(result.closed)
   claim if result.receiver is some(layer) { not (old self).scroll_locked().has(layer) }
@@ -134,6 +137,7 @@ fn Stack.dismiss_by_pointer(edit self, wanted: Set<Text>) -> Outcome {
   }
 
   claim closes_safely(old @overlays, @overlays, result.closed)
+  claim @is_described_by(result)
   claim respects_modals(old @overlays, result)
   claim identical(@drags, old @drags) and @spares_drags(result.closed)
   claim every overlay in old @overlays {
