@@ -26,6 +26,7 @@ pub fn Stack.close(edit self, name: Str) -> Outcome {
   claim closes_safely(old @overlays, @overlays, result.closed)
   claim @is_described_by(result)
   claim if result.objectors.is_empty() { not @is_open(name) }
+  claim dismisses(old @overlays, result, root => (old @overlays)[root].name == name)
 
   @dismiss(Set<Text>.of([name]))
 }
@@ -36,6 +37,11 @@ pub fn Stack.discard(edit self, name: Str) -> Outcome {
   claim closes_in_order(old @overlays, @overlays, result.closed)
   claim @is_described_by(result)
   claim not @is_open(name)
+  claim every i, overlay in old @overlays {
+    result.closed.has(overlay.name) == any root, ancestor in old @overlays {
+      ancestor.name == name and belongs_to(old @overlays, i, root)
+    }
+  }
 
   closed = @remove(with_descendants(@overlays, Set<Text>.of([name])))
   Outcome { ..@outcome(), closed }
@@ -46,6 +52,7 @@ fn Stack.dismiss(edit self, wanted: Set<Text>) -> Outcome {
   claim closes_safely(old @overlays, @overlays, result.closed)
   claim @is_described_by(result)
   claim closes_only_families(old @overlays, wanted, result.closed)
+  claim dismisses(old @overlays, result, root => wanted.has((old @overlays)[root].name))
   claim every overlay in old @overlays {
     if wanted.has(overlay.name)
         and not overlay.has_unsaved_work
@@ -68,14 +75,26 @@ fn Stack.dismiss(edit self, wanted: Set<Text>) -> Outcome {
   kept = with_ancestors(@overlays, unsaved)
   free = wanted.difference(kept)
   closing = with_descendants(@overlays, free)
-  proof kept_are_not_descendants(@overlays, kept, free, closing, @overlays.size)
+
+  prove every root, overlay in @overlays {
+    kept.has(overlay.name) == has_work_at_stake(@overlays, root)
+  }
 
   at_stake = with_descendants(@overlays, wanted)
   objectors = top_first(@overlays, at_stake.intersection(unsaved))
+  prove every overlay in @overlays { unsaved.has(overlay.name) == overlay.has_unsaved_work }
+  prove every overlay in @overlays {
+    objectors.has(overlay.name) == (at_stake.has(overlay.name) and overlay.has_unsaved_work)
+  }
+
+  prove every overlay in @overlays {
+    if kept.has(overlay.name) {
+      overlay.has_unsaved_work or has_children(@overlays, overlay.name)
+    }
+  }
+
   prove if objectors.is_empty() {
     every overlay in @overlays { not (at_stake.has(overlay.name) and kept.has(overlay.name)) }
-  } by {
-    no_ancestors_without_roots(@overlays, at_stake, unsaved, kept, 0)
   }
 
   kept_open = top_first(@overlays, at_stake.difference(closing))
@@ -135,6 +154,23 @@ fn top_first(overlays: [Overlay], names: Set<Text>) -> List<Text> {
 spec fn Stack.is_described_by(self, outcome: Outcome) -> Bool {
   lists_interactive(@overlays, outcome.interactive)
     and lists_scroll_locked(@overlays, outcome.scroll_locked)
+}
+
+// Each wanted overlay closes with its descendants, unless one of them has unsaved work. Then those
+// that have it object. Nothing else closes or objects.
+spec fn dismisses(overlays: [Overlay], outcome: Outcome, is_wanted: pure fn(Int) -> Bool) -> Bool {
+  are_distinct_overlays(overlays, outcome.objectors)
+    and are_distinct_overlays(overlays, outcome.kept_open)
+    and every i, overlay in overlays {
+      is_asked = any root in 0..overlays.size { is_wanted(root) and belongs_to(overlays, i, root) }
+      closes = any root in 0..overlays.size {
+        is_wanted(root) and belongs_to(overlays, i, root) and not has_work_at_stake(overlays, root)
+      }
+
+      outcome.closed.has(overlay.name) == closes
+        and outcome.objectors.has(overlay.name) == (is_asked and overlay.has_unsaved_work)
+        and outcome.kept_open.has(overlay.name) == (is_asked and not closes)
+    }
 }
 
 spec fn closes_safely(before: [Overlay], after: [Overlay], closed: [Text]) -> Bool {

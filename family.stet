@@ -12,6 +12,22 @@ spec fn is_well_formed(overlays: [Overlay]) -> Bool {
   }
 }
 
+// Whether the overlay at a position is the one at `root`, or a descendant of it.
+spec fn belongs_to(overlays: [Overlay], at: Int, root: Int) -> Bool {
+  claim if result { 0 <= root <= at < overlays.size }
+  decreases max(at, 0)
+
+  0 <= at < overlays.size
+    and (at == root or any up in 0..at {
+      overlays[at].parent == overlays[up].name and belongs_to(overlays, up, root)
+    })
+}
+
+// Whether the overlay at `root`, or a descendant of it, has unsaved work.
+spec fn has_work_at_stake(overlays: [Overlay], root: Int) -> Bool {
+  any i, overlay in overlays { overlay.has_unsaved_work and belongs_to(overlays, i, root) }
+}
+
 fn Overlay.has_parent_in(self, names: Set<Text>) -> Bool {
   @parent is some(parent) and names.has(parent)
 }
@@ -33,6 +49,12 @@ fn with_descendants(overlays: [Overlay], names: Set<Text>) -> Set<Text> {
     result.has(overlay.name) == (names.has(overlay.name) or overlay.has_parent_in(result))
   }
 
+  claim every i, overlay in overlays {
+    result.has(overlay.name) == any root, ancestor in overlays {
+      names.has(ancestor.name) and belongs_to(overlays, i, root)
+    }
+  }
+
   var family = Set<Text>()
   for at, overlay in overlays {
     invariant every i in at..overlays.size { not family.has(overlays[i].name) }
@@ -44,6 +66,7 @@ fn with_descendants(overlays: [Overlay], names: Set<Text>) -> Set<Text> {
     if names.has(overlay.name) or overlay.has_parent_in(family) { family.add(overlay.name) }
   }
 
+  proof finds_descendants(overlays, names, family, overlays.size)
   family
 }
 
@@ -61,73 +84,100 @@ fn with_ancestors(overlays: [Overlay], names: Set<Text>) -> Set<Text> {
     names.has(name) or any child in overlays { child.parent == name and result.has(child.name) }
   }
 
+  claim every root, overlay in overlays {
+    result.has(overlay.name)
+      == any i, member in overlays { names.has(member.name) and belongs_to(overlays, i, root) }
+  }
+
   var family = copy names
   for overlay in reverse overlays {
     if family.has(overlay.name) and overlay.parent is some(parent) { family.add(parent) }
   }
 
+  proof finds_only_ancestors(overlays, names, family, 0)
+  proof includes_ancestors(overlays, family, overlays.size)
   family
 }
 
-// An overlay that's kept open, with all its ancestors, isn't closed as someone's descendant.
-proof fn kept_are_not_descendants(
-  overlays: [Overlay],
-  kept: Set<Text>,
-  roots: Set<Text>,
-  family: Set<Text>,
-  end: Int,
-) {
-  require is_well_formed(overlays), includes_parents(overlays, kept), 0 <= end <= overlays.size
+proof fn finds_descendants(overlays: [Overlay], names: Set<Text>, family: Set<Text>, end: Int) {
+  require is_well_formed(overlays), 0 <= end <= overlays.size
   require every overlay in overlays {
-    if family.has(overlay.name) { roots.has(overlay.name) or overlay.has_parent_in(family) }
+    family.has(overlay.name) == (names.has(overlay.name) or overlay.has_parent_in(family))
   }
 
-  require every overlay in overlays { not (roots.has(overlay.name) and kept.has(overlay.name)) }
   claim every i in 0..end {
-    not (family.has(overlays[i].name) and kept.has(overlays[i].name))
+    family.has(overlays[i].name) == any root, ancestor in overlays {
+      names.has(ancestor.name) and belongs_to(overlays, i, root)
+    }
   }
 
-  if end > 0 {
-    kept_are_not_descendants(overlays, kept, roots, family, end - 1)
-  }
+  if end > 0 { finds_descendants(overlays, names, family, end - 1) }
 }
 
-// If nobody in a family objects, nobody in it is kept open as an objector's ancestor.
-proof fn no_ancestors_without_roots(
-  overlays: [Overlay],
-  family: Set<Text>,
-  roots: Set<Text>,
-  kept: Set<Text>,
-  start: Int,
-) {
-  require is_well_formed(overlays), includes_children(overlays, family), 0 <= start <= overlays.size
-  require every name in kept {
-    roots.has(name) or any child in overlays { child.parent == name and kept.has(child.name) }
+proof fn includes_ancestors(overlays: [Overlay], family: Set<Text>, end: Int) {
+  require includes_parents(overlays, family), 0 <= end <= overlays.size
+  claim every i in 0..end {
+    every root, ancestor in overlays {
+      if family.has(overlays[i].name) and belongs_to(overlays, i, root) {
+        family.has(ancestor.name)
+      }
+    }
   }
 
-  require every overlay in overlays { not (roots.has(overlay.name) and family.has(overlay.name)) }
-  claim every i in start..overlays.size {
-    not (family.has(overlays[i].name) and kept.has(overlays[i].name))
+  if end > 0 { includes_ancestors(overlays, family, end - 1) }
+}
+
+proof fn finds_only_ancestors(
+  overlays: [Overlay],
+  names: Set<Text>,
+  family: Set<Text>,
+  start: Int,
+) {
+  require is_well_formed(overlays), 0 <= start <= overlays.size
+  require every name in family {
+    names.has(name) or any child in overlays { child.parent == name and family.has(child.name) }
+  }
+
+  claim every root in start..overlays.size {
+    if family.has(overlays[root].name) {
+      any i, member in overlays { names.has(member.name) and belongs_to(overlays, i, root) }
+    }
   }
 
   decreases overlays.size - start
 
   if start < overlays.size {
-    no_ancestors_without_roots(overlays, family, roots, kept, start + 1)
+    finds_only_ancestors(overlays, names, family, start + 1)
+    prove every child in start + 1..overlays.size {
+      if overlays[child].parent == overlays[start].name { belongs_to(overlays, child, start) }
+    }
+
+    prove every child in 0..overlays.size {
+      every i in 0..overlays.size {
+        if belongs_to(overlays, i, child) and belongs_to(overlays, child, start) {
+          belongs_to(overlays, i, start)
+        }
+      }
+    } by {
+      belonging_is_transitive(overlays, i, child, start)
+    }
   }
 }
 
-proof fn ancestors_are_below(overlays: [Overlay], roots: Set<Text>, family: Set<Text>, start: Int) {
-  require is_well_formed(overlays), 0 <= start <= overlays.size
-  require every name in family {
-    roots.has(name) or any child in overlays { child.parent == name and family.has(child.name) }
+proof fn belonging_is_transitive(overlays: [Overlay], at: Int, middle: Int, root: Int) {
+  claim if belongs_to(overlays, at, middle) and belongs_to(overlays, middle, root) {
+    belongs_to(overlays, at, root)
   }
 
-  require every i in start..overlays.size { not roots.has(overlays[i].name) }
-  claim every i in start..overlays.size { not family.has(overlays[i].name) }
-  decreases overlays.size - start
+  decreases max(at, 0)
 
-  if start < overlays.size { ancestors_are_below(overlays, roots, family, start + 1) }
+  prove every up in 0..at {
+    if belongs_to(overlays, up, middle) and belongs_to(overlays, middle, root) {
+      belongs_to(overlays, up, root)
+    }
+  } by {
+    belonging_is_transitive(overlays, up, middle, root)
+  }
 }
 
 fn names_where(overlays: [Overlay], matches: pure fn(Overlay) -> Bool) -> Set<Text> {

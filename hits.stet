@@ -30,10 +30,7 @@ fn Stack.inside(self, point: Point) -> Set<Text> {
   }
 
   at = @hit(point) else return Set()
-  top = Set<Text>.of([@overlays[at].name])
-  inside = with_ancestors(@overlays, top)
-  proof ancestors_are_below(@overlays, top, inside, at + 1)
-  inside
+  with_ancestors(@overlays, Set<Text>.of([@overlays[at].name]))
 }
 
 // The interactive overlays that a point falls outside. Only its backdrop is outside a modal, so a
