@@ -54,14 +54,6 @@ fn Stack.dismiss(edit self, wanted: Set<Text>) -> Outcome {
   claim closes_only_families(old @overlays, wanted, result.closed)
   claim dismisses(old @overlays, result, root => wanted.has((old @overlays)[root].name))
   claim every overlay in old @overlays {
-    if wanted.has(overlay.name)
-        and not overlay.has_unsaved_work
-        and not has_children(old @overlays, overlay.name) {
-      result.closed.has(overlay.name)
-    }
-  }
-
-  claim every overlay in old @overlays {
     if wanted.has(overlay.name) and result.objectors.is_empty() { result.closed.has(overlay.name) }
   }
 
@@ -87,14 +79,8 @@ fn Stack.dismiss(edit self, wanted: Set<Text>) -> Outcome {
     objectors.has(overlay.name) == (at_stake.has(overlay.name) and overlay.has_unsaved_work)
   }
 
-  prove every overlay in @overlays {
-    if kept.has(overlay.name) {
-      overlay.has_unsaved_work or has_children(@overlays, overlay.name)
-    }
-  }
-
-  prove if objectors.is_empty() {
-    every overlay in @overlays { not (at_stake.has(overlay.name) and kept.has(overlay.name)) }
+  prove every root, overlay in @overlays {
+    if objectors.is_empty() and wanted.has(overlay.name) { not has_work_at_stake(@overlays, root) }
   }
 
   kept_open = top_first(@overlays, at_stake.difference(closing))

@@ -180,6 +180,14 @@ proof fn belonging_is_transitive(overlays: [Overlay], at: Int, middle: Int, root
   }
 }
 
+proof fn childless_is_alone(overlays: [Overlay], root: Int, end: Int) {
+  require 0 <= root < overlays.size, 0 <= end <= overlays.size
+  require every overlay in overlays { overlay.parent != overlays[root].name }
+  claim every i in 0..end { belongs_to(overlays, i, root) == (i == root) }
+
+  if end > 0 { childless_is_alone(overlays, root, end - 1) }
+}
+
 fn names_where(overlays: [Overlay], matches: pure fn(Overlay) -> Bool) -> Set<Text> {
   claim every overlay in overlays {
     if matches(overlay) { result.has(overlay.name) }

@@ -19,13 +19,25 @@ pub fn Stack.key(edit self, key: Keystroke, is_repeat: Bool = false) -> Outcome 
   }
 
   claim respects_modals(old @overlays, result)
-  claim if key is :escape
-      and not is_repeat
-      and (old @overlays).last() is some(top)
-      and top.policy.closes_on_escape
-      and not top.has_unsaved_work {
-    result.closed.has(top.name)
+  claim every i, overlay in old @overlays {
+    is_asked = not is_repeat
+      and takes_key(old @overlays, i, key)
+      and every other in old @overlays { other.parent != overlay.name }
+
+    result.closed.has(overlay.name) == (is_asked and not overlay.has_unsaved_work)
+      and result.objectors.has(overlay.name) == (is_asked and overlay.has_unsaved_work)
   }
+
+  // A keystroke that an overlay takes reaches nobody, and nor do its repeats. Any other gets
+  // through.
+  spec is_taken = (is_repeat and (old @taken_keys).has(key))
+    or any i in 0..(old @overlays).size { takes_key(old @overlays, i, key) }
+  claim (result.receiver is none) == is_taken and @taken_keys.has(key) == is_taken
+  claim if result.receiver is some(:overlay(name)) {
+    any overlay in @overlays { overlay.name == name and overlay.policy.is_modal }
+  }
+
+  claim identical(@drags, old @drags)
 
   if not is_repeat { @taken_keys.swap_remove(key) }
   at = @key_taker(key) else {
@@ -42,33 +54,38 @@ pub fn Stack.key(edit self, key: Keystroke, is_repeat: Bool = false) -> Outcome 
   wanted = Set<Text>.of([name])
   spec before = @overlays
   outcome = @dismiss(wanted)
-  proof childless_closes_alone(before, before[at].name, wanted, outcome.closed, before.size)
+  proof childless_is_alone(before, at, before.size)
+  prove every i, overlay in before {
+    wanted.has(overlay.name) == (i == at) and belongs_to(before, i, at) == (i == at)
+  }
+
+  prove has_work_at_stake(before, at) == before[at].has_unsaved_work
+  prove every i, overlay in before {
+    outcome.closed.has(overlay.name) == (i == at and not overlay.has_unsaved_work)
+      and outcome.objectors.has(overlay.name) == (i == at and overlay.has_unsaved_work)
+  }
+
   prove if outcome.closed.size > 1 { outcome.closed[0] != outcome.closed[1] }
   outcome
 }
 
-proof fn childless_closes_alone(
-  overlays: [Overlay],
-  name: Text,
-  wanted: Set<Text>,
-  closed: [Text],
-  end: Int,
-) {
-  require is_well_formed(overlays),
-    closes_only_families(overlays, wanted, closed),
-    0 <= end <= overlays.size
-  require every each in wanted { each == name }
-  require every overlay in overlays { overlay.parent != name }
-  claim every i in 0..end {
-    if closed.has(overlays[i].name) { overlays[i].name == name }
-  }
-
-  if end > 0 {
-    childless_closes_alone(overlays, name, wanted, closed, end - 1)
+// The overlay at a position closes on the key, and all those above it let the key pass.
+spec fn takes_key(overlays: [Overlay], at: Int, key: Keystroke) -> Bool {
+  0 <= at < overlays.size and is_bound_to(overlays[at].policy, key) and every i, above in overlays {
+    if i > at {
+      not is_bound_to(above.policy, key) and not above.policy.is_modal
+    }
   }
 }
 
+// This is kept apart from `closes_on`, so that a slip there can't change the claims too.
+spec fn is_bound_to(policy: Policy, key: Keystroke) -> Bool {
+  (key is :escape and policy.closes_on_escape) or (key is :back and policy.closes_on_back)
+}
+
 fn Stack.key_taker(self, key: Keystroke) -> Int? {
+  claim every i in 0..@overlays.size { takes_key(@overlays, i, key) == (result == i) }
+
   at = try @overlays.find_last_where(
     overlay => overlay.policy.closes_on(key) or overlay.policy.is_modal
   )

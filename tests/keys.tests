@@ -28,10 +28,10 @@ test "holding Escape down closes nothing more, and doesn't leak to the page" {
   }
 }
 
-test "Escape passes over a toast" {
+test "Escape and back pass over a toast" {
   var stack = dialog_with_menu()
   stack.open(Overlay { name: "toast", policy: overlays.toast })
-  expect stack.key(:escape).closed == ["menu"]
+  expect stack.key(each(overlays.Keystroke.escape, overlays.Keystroke.back)).closed == ["menu"]
 }
 
 test "a modal that ignores Escape shields what's behind it" {
