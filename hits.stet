@@ -4,12 +4,16 @@ part of overlays
 
 // Returns the layer that's under a point, or none if the point is on a modal's backdrop.
 pub fn Stack.layer_at(self, point: Point) -> Layer? {
+  claim is_under(@overlays, point, result)
+
   if @hit(point) is some(at) { return :overlay(@overlays[at].name) }
   if @top_modal() is none { :page } else { none }
 }
 
 // The position of the top interactive overlay that covers the point.
 fn Stack.hit(self, point: Point) -> Int? {
+  claim every i in 0..@overlays.size { lands_in(@overlays, i, point) == (result == i) }
+
   at = try @overlays.find_last_where(overlay => covers(overlay.regions, point))
   if at >= @floor() { at } else { none }
 }
@@ -17,14 +21,7 @@ fn Stack.hit(self, point: Point) -> Int? {
 // A point that's in an overlay is also inside all that it belongs to, wherever those are drawn.
 fn Stack.inside(self, point: Point) -> Set<Text> {
   claim includes_parents(@overlays, result)
-  claim every i, overlay in @overlays {
-    if covers(overlay.regions, point)
-        and not is_covered(@overlays, i + 1, point)
-        and not is_behind_modal(@overlays, i) {
-      result.has(overlay.name)
-    }
-  }
-
+  claim every i, overlay in @overlays { result.has(overlay.name) == is_inside(@overlays, i, point) }
   claim every i, overlay in @overlays {
     if not is_covered(@overlays, i, point) { not result.has(overlay.name) }
   }
@@ -37,7 +34,7 @@ fn Stack.inside(self, point: Point) -> Set<Text> {
 // press on a toast above it isn't.
 fn Stack.outside(self, point: Point) -> Set<Text> {
   claim every i, overlay in @overlays {
-    if is_behind_modal(@overlays, i) { not result.has(overlay.name) }
+    result.has(overlay.name) == is_outside(@overlays, i, point)
   }
 
   inside = @inside(point)
@@ -58,6 +55,40 @@ fn Stack.triggered(self, point: Point) -> Set<Text> {
 
   first = if @hit(point) is some(at) { at + 1 } else { @floor() }
   names_where(@overlays[first..], overlay => covers(overlay.triggers, point))
+}
+
+// The overlay at a position is the top one at the point, and no modal is above it.
+spec fn lands_in(overlays: [Overlay], at: Int, point: Point) -> Bool {
+  0 <= at < overlays.size
+    and covers(overlays[at].regions, point)
+    and not is_covered(overlays, at + 1, point)
+    and not is_behind_modal(overlays, at)
+}
+
+// The point lands in the overlay at a position, or in a descendant of it.
+spec fn is_inside(overlays: [Overlay], at: Int, point: Point) -> Bool {
+  any top in 0..overlays.size {
+    lands_in(overlays, top, point) and belongs_to(overlays, top, at)
+  }
+}
+
+spec fn is_outside(overlays: [Overlay], at: Int, point: Point) -> Bool {
+  0 <= at < overlays.size
+    and not is_behind_modal(overlays, at)
+    and if overlays[at].policy.is_modal {
+      not is_covered(overlays, at, point)
+    } else {
+      not is_inside(overlays, at, point)
+    }
+}
+
+spec fn is_under(overlays: [Overlay], point: Point, layer: Layer?) -> Bool {
+  if layer is some(:overlay(name)) {
+    any i, overlay in overlays { overlay.name == name and lands_in(overlays, i, point) }
+  } else {
+    (layer is none) == has_modal(overlays)
+      and every i in 0..overlays.size { not lands_in(overlays, i, point) }
+  }
 }
 
 spec fn is_on_trigger(overlays: [Overlay], at: Int, point: Point) -> Bool {
