@@ -51,7 +51,6 @@ pub fn Stack.discard(edit self, name: Str) -> Outcome {
 fn Stack.dismiss(edit self, wanted: Set<Text>) -> Outcome {
   claim closes_safely(old @overlays, @overlays, result.closed)
   claim @is_described_by(result)
-  claim closes_only_families(old @overlays, wanted, result.closed)
   claim dismisses(old @overlays, result, root => wanted.has((old @overlays)[root].name))
   claim every overlay in old @overlays {
     if wanted.has(overlay.name) and result.objectors.is_empty() { result.closed.has(overlay.name) }
@@ -184,14 +183,6 @@ spec fn has_children_first(overlays: [Overlay], names: [Text]) -> Bool {
       if child.parent == name {
         any j in 0..i { names[j] == child.name }
       }
-    }
-  }
-}
-
-spec fn closes_only_families(overlays: [Overlay], wanted: Set<Text>, closed: [Text]) -> Bool {
-  every overlay in overlays {
-    if closed.has(overlay.name) {
-      wanted.has(overlay.name) or (overlay.parent is some(parent) and closed.has(parent))
     }
   }
 }

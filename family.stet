@@ -164,6 +164,33 @@ proof fn finds_only_ancestors(
   }
 }
 
+// Closing other overlays doesn't change whose ancestor an overlay is.
+proof fn same_ancestors_after_closing(
+  before: [Overlay],
+  after: [Overlay],
+  closed: [Text],
+  names: Set<Text>,
+  family: Set<Text>,
+) {
+  require is_well_formed(before), is_well_formed(after), closes_in_order(before, after, closed)
+  require every name in names { family.has(name) and not closed.has(name) }
+  require includes_parents(after, family)
+  require every name in family {
+    names.has(name) or any child in after { child.parent == name and family.has(child.name) }
+  }
+
+  claim every root, overlay in before {
+    family.has(overlay.name)
+      == any i, member in before { names.has(member.name) and belongs_to(before, i, root) }
+  }
+
+  prove every name in family { not closed.has(name) }
+  prove includes_parents(before, family)
+
+  finds_only_ancestors(before, names, family, 0)
+  includes_ancestors(before, family, before.size)
+}
+
 proof fn belonging_is_transitive(overlays: [Overlay], at: Int, middle: Int, root: Int) {
   claim if belongs_to(overlays, at, middle) and belongs_to(overlays, middle, root) {
     belongs_to(overlays, at, root)

@@ -3,7 +3,7 @@
 
 pub module
 
-part geometry, policy, family, layers, hits, closing, keys, pointers, proved
+part geometry, policy, family, layers, hits, closing, keys, pointers, pointer_rules, proved
 
 must only panic explicitly
 

@@ -24,6 +24,7 @@ pub fn Stack.press(edit self, point: Point, pointer: Pointer = 0) -> Outcome {
   claim @drags.get(pointer) is some(drag) and drag.receiver == result.receiver
   claim every name in (old self).inside(point) { @is_dragging(pointer, name) }
   claim @spares_drags(result.closed)
+  claim dismisses(old @overlays, result, root => (old self).press_dismisses(root, point, pointer))
   claim every i, overlay in old @overlays {
     if is_on_trigger(old @overlays, i, point) {
       result.receiver is none
@@ -34,9 +35,19 @@ pub fn Stack.press(edit self, point: Point, pointer: Pointer = 0) -> Outcome {
   }
 
   claim every i, overlay in old @overlays {
-    if not is_covered(old @overlays, i, point) { not @is_dragging(pointer, overlay.name) }
+    @is_dragging(pointer, overlay.name) == is_inside(old @overlays, i, point)
   }
 
+  claim every i, overlay in old @overlays {
+    @is_waiting(pointer, overlay.name)
+      == (is_pressed_away(old @overlays, i, point)
+        and overlay.policy.outside_press is :close_on_release
+        and not any j, member in old @overlays {
+          result.objectors.has(member.name) and belongs_to(old @overlays, j, i)
+        })
+  }
+
+  spec before = self
   inside = @inside(point)
   @drags[pointer] = Drag { inside, pending: Set(), receiver: none }
 
@@ -45,12 +56,52 @@ pub fn Stack.press(edit self, point: Point, pointer: Pointer = 0) -> Outcome {
   outside = @outside(point).difference(with_ancestors(@overlays, triggered))
   now = @closing_on(:close_on_press, outside).union(triggered)
   later = @closing_on(:close_on_release, outside)
+  prove every i, overlay in @overlays {
+    outside.has(overlay.name) == is_pressed_away(@overlays, i, point)
+  }
+
+  prove every i, overlay in @overlays {
+    now.has(overlay.name)
+      == (is_on_trigger(@overlays, i, point)
+        or (is_pressed_away(@overlays, i, point)
+          and overlay.policy.outside_press is :close_on_press))
+  }
+
+  prove every i, overlay in @overlays {
+    later.has(overlay.name)
+      == (is_pressed_away(@overlays, i, point)
+        and overlay.policy.outside_press is :close_on_release)
+  }
+
+  prove every overlay in @overlays {
+    if now.has(overlay.name) { not inside.has(overlay.name) }
+  }
+
+  prove every overlay in @overlays {
+    @is_held(overlay.name)
+      == (inside.has(overlay.name) or before.is_held_by_other(pointer, overlay.name))
+  }
+
+  prove every i, overlay in @overlays {
+    (now.has(overlay.name) and not @is_held(overlay.name))
+      == before.press_dismisses(i, point, pointer)
+  }
+
   is_swallowed = not triggered.is_empty() or @swallows_press(now.union(later))
   receiver = if is_swallowed { none } else { @layer_at(point) }
   outcome = @dismiss_by_pointer(now)
 
   // Whoever has objected to the press isn't asked again at its release.
-  pending = later.difference(with_ancestors(@overlays, Set.of(outcome.objectors)))
+  objectors = Set.of(outcome.objectors)
+  asked = with_ancestors(@overlays, objectors)
+  proof same_ancestors_after_closing(before.overlays, @overlays, outcome.closed, objectors, asked)
+  prove every i, overlay in before.overlays {
+    asked.has(overlay.name) == any j, member in before.overlays {
+      outcome.objectors.has(member.name) and belongs_to(before.overlays, j, i)
+    }
+  }
+
+  pending = later.difference(asked)
   @drags[pointer] = Drag { inside, pending, receiver }
   Outcome { ..outcome, receiver }
 }
@@ -65,12 +116,19 @@ pub fn Stack.release(edit self, point: Point, pointer: Pointer = 0) -> Outcome {
   claim respects_modals(old @overlays, result)
   claim @continues_other_drags(old self, pointer)
   claim (old self).spares_drags(result.closed)
+  claim dismisses(old @overlays, result, root => (old self).release_dismisses(root, point, pointer))
+  claim not @drags.has(pointer)
   claim if (old @drags).get(pointer) is some(drag) {
     result.receiver is none or result.receiver == drag.receiver
   }
 
   drag = @drags.get(pointer) else return Outcome { ..@outcome(), receiver: @layer_at(point) }
   wanted = @closing_on(:close_on_release, @outside(point).intersection(drag.pending))
+  prove every i, overlay in @overlays {
+    (wanted.has(overlay.name) and not @is_held(overlay.name))
+      == @release_dismisses(i, point, pointer)
+  }
+
   is_still_interactive = drag.receiver is some(layer) and @interactive().has(layer)
   outcome = @dismiss_by_pointer(wanted)
   receiver = if is_still_interactive and outcome.objectors.is_empty() {
@@ -99,6 +157,7 @@ pub fn Stack.scroll(edit self, point: Point) -> Outcome {
   claim @is_described_by(result)
   claim respects_modals(old @overlays, result)
   claim identical(@drags, old @drags) and @spares_drags(result.closed)
+  claim dismisses(old @overlays, result, root => (old self).scroll_dismisses(root, point))
   claim if result.receiver is some(layer) { not (old self).scroll_locked().has(layer) }
 
   outside = @outside(point)
@@ -106,6 +165,10 @@ pub fn Stack.scroll(edit self, point: Point) -> Outcome {
     @overlays,
     overlay => outside.has(overlay.name) and overlay.policy.outside_scroll is :close,
   )
+  prove every i, overlay in @overlays {
+    (wanted.has(overlay.name) and not @is_held(overlay.name)) == @scroll_dismisses(i, point)
+  }
+
   under = @layer_at(point)
   is_locked = under is some(layer) and @scroll_locked().has(layer)
   outcome = @dismiss_by_pointer(wanted)
@@ -114,6 +177,11 @@ pub fn Stack.scroll(edit self, point: Point) -> Outcome {
 }
 
 fn Stack.closing_on(self, timing: OutsidePress, outside: Set<Text>) -> Set<Text> {
+  claim every overlay in @overlays {
+    result.has(overlay.name)
+      == (outside.has(overlay.name) and overlay.policy.outside_press == timing)
+  }
+
   names_where(
     @overlays,
     overlay => outside.has(overlay.name) and overlay.policy.outside_press == timing,
@@ -140,6 +208,12 @@ fn Stack.dismiss_by_pointer(edit self, wanted: Set<Text>) -> Outcome {
   claim @is_described_by(result)
   claim respects_modals(old @overlays, result)
   claim identical(@drags, old @drags) and @spares_drags(result.closed)
+  claim dismisses(
+    old @overlays,
+    result,
+    root => wanted.has((old @overlays)[root].name)
+      and not (old self).is_held((old @overlays)[root].name),
+  )
   claim every overlay in old @overlays {
     if wanted.has(overlay.name) {
       result.closed.has(overlay.name) or not result.objectors.is_empty() or @is_held(overlay.name)
@@ -149,11 +223,9 @@ fn Stack.dismiss_by_pointer(edit self, wanted: Set<Text>) -> Outcome {
   held = names_where(@overlays, overlay => @is_held(overlay.name))
   free = wanted.difference(held)
   spec before = @overlays
-  spec floor = @floor()
   prove includes_parents(before, held)
   outcome = @dismiss(free)
-  proof closes_nothing_below(before, free, outcome.closed, floor)
-  proof closes_nothing_held(before, free, outcome.closed, held, before.size)
+  proof includes_ancestors(before, held, before.size)
   outcome
 }
 
@@ -164,45 +236,4 @@ fn Drag.forget(edit self, name: Str) {
   @inside.swap_remove(name)
   @pending.swap_remove(name)
   if @receiver is some(:overlay(receiver)) and receiver == name { @receiver = none }
-}
-
-spec fn Stack.is_dragging(self, pointer: Pointer, name: Text) -> Bool {
-  @drags.get(pointer) is some(drag) and drag.inside.has(name)
-}
-
-spec fn Stack.spares_drags(self, closed: [Text]) -> Bool {
-  every _, drag in @drags {
-    every name in closed { not drag.inside.has(name) }
-  }
-}
-
-spec fn Stack.continues_other_drags(self, before: Stack, pointer: Pointer) -> Bool {
-  every other: Pointer {
-    other == pointer or identical(@drags.get(other), before.drags.get(other))
-  }
-}
-
-proof fn closes_nothing_below(overlays: [Overlay], wanted: Set<Text>, closed: [Text], end: Int) {
-  require is_well_formed(overlays), closes_only_families(overlays, wanted, closed)
-  require 0 <= end <= overlays.size, every i in 0..end { not wanted.has(overlays[i].name) }
-  claim every i in 0..end { not closed.has(overlays[i].name) }
-
-  if end > 0 { closes_nothing_below(overlays, wanted, closed, end - 1) }
-}
-
-proof fn closes_nothing_held(
-  overlays: [Overlay],
-  wanted: Set<Text>,
-  closed: [Text],
-  held: Set<Text>,
-  end: Int,
-) {
-  require is_well_formed(overlays), closes_only_families(overlays, wanted, closed)
-  require includes_parents(overlays, held), every name in held { not wanted.has(name) }
-  require 0 <= end <= overlays.size
-  claim every i in 0..end {
-    not (held.has(overlays[i].name) and closed.has(overlays[i].name))
-  }
-
-  if end > 0 { closes_nothing_held(overlays, wanted, closed, held, end - 1) }
 }

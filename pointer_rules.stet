@@ -1,0 +1,60 @@
+// The terms that the claims in pointers.stet use. They call none of the package's code but
+// `covers`, so that a slip in that code can't change the claims too.
+
+part of overlays
+
+spec fn Stack.is_dragging(self, pointer: Pointer, name: Text) -> Bool {
+  @drags.get(pointer) is some(drag) and drag.inside.has(name)
+}
+
+// The pointer's press fell outside the overlay, which is waiting for the release.
+spec fn Stack.is_waiting(self, pointer: Pointer, name: Text) -> Bool {
+  @drags.get(pointer) is some(drag) and drag.pending.has(name)
+}
+
+spec fn Stack.is_held_by_other(self, pointer: Pointer, name: Text) -> Bool {
+  any other, drag in @drags { other != pointer and drag.inside.has(name) }
+}
+
+// The point is outside the overlay at a position, and isn't on a trigger of anything in its family.
+spec fn is_pressed_away(overlays: [Overlay], at: Int, point: Point) -> Bool {
+  is_outside(overlays, at, point) and not any i in 0..overlays.size {
+    is_on_trigger(overlays, i, point) and belongs_to(overlays, i, at)
+  }
+}
+
+spec fn Stack.press_dismisses(self, at: Int, point: Point, pointer: Pointer) -> Bool {
+  @overlays.get(at) is some(overlay)
+    and not @is_held_by_other(pointer, overlay.name)
+    and (is_on_trigger(@overlays, at, point)
+      or (is_pressed_away(@overlays, at, point)
+        and overlay.policy.outside_press is :close_on_press))
+}
+
+spec fn Stack.release_dismisses(self, at: Int, point: Point, pointer: Pointer) -> Bool {
+  @overlays.get(at) is some(overlay)
+    and not @is_dragging(pointer, overlay.name)
+    and not @is_held_by_other(pointer, overlay.name)
+    and @is_waiting(pointer, overlay.name)
+    and is_outside(@overlays, at, point)
+    and overlay.policy.outside_press is :close_on_release
+}
+
+spec fn Stack.scroll_dismisses(self, at: Int, point: Point) -> Bool {
+  @overlays.get(at) is some(overlay)
+    and not (any _, drag in @drags { drag.inside.has(overlay.name) })
+    and is_outside(@overlays, at, point)
+    and overlay.policy.outside_scroll is :close
+}
+
+spec fn Stack.spares_drags(self, closed: [Text]) -> Bool {
+  every _, drag in @drags {
+    every name in closed { not drag.inside.has(name) }
+  }
+}
+
+spec fn Stack.continues_other_drags(self, before: Stack, pointer: Pointer) -> Bool {
+  every other: Pointer {
+    other == pointer or identical(@drags.get(other), before.drags.get(other))
+  }
+}
