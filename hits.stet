@@ -5,6 +5,7 @@ part of overlays
 // Returns the layer that's under a point, or none if the point is on a modal's backdrop.
 pub fn Stack.layer_at(self, point: Point) -> Layer? {
   claim is_under(@overlays, point, result)
+  claim if result == :page { not is_covered(@overlays, 0, point) }
 
   if @hit(point) is some(at) { return :overlay(@overlays[at].name) }
   if @top_modal() is none { :page } else { none }
@@ -51,6 +52,10 @@ fn Stack.outside(self, point: Point) -> Set<Text> {
 fn Stack.triggered(self, point: Point) -> Set<Text> {
   claim every i, overlay in @overlays {
     result.has(overlay.name) == is_on_trigger(@overlays, i, point)
+  }
+
+  claim every name in result {
+    any overlay in @overlays { overlay.name == name }
   }
 
   first = if @hit(point) is some(at) { at + 1 } else { @floor() }

@@ -47,6 +47,32 @@ spec fn Stack.scroll_dismisses(self, at: Int, point: Point) -> Bool {
     and overlay.policy.outside_scroll is :close
 }
 
+spec fn swallows_press_at(overlays: [Overlay], point: Point) -> Bool {
+  any i, overlay in overlays {
+    is_on_trigger(overlays, i, point)
+      or (is_pressed_away(overlays, i, point)
+        and overlay.policy.outside_press is not :ignore
+        and (overlay.policy.swallows_press or has_work_at_stake(overlays, i)))
+  }
+}
+
+// Some overlay locks scrolling, and the point is in neither it nor one above it.
+spec fn is_locked_at(overlays: [Overlay], point: Point) -> Bool {
+  any i, overlay in overlays {
+    (overlay.policy.is_modal or overlay.policy.outside_scroll is :lock)
+      and not is_covered(overlays, i, point)
+  }
+}
+
+spec fn takes_input(overlays: [Overlay], layer: Layer) -> Bool {
+  match layer {
+    :page => not has_modal(overlays)
+    :overlay(name) => any i, overlay in overlays {
+      overlay.name == name and not is_behind_modal(overlays, i)
+    }
+  }
+}
+
 spec fn Stack.spares_drags(self, closed: [Text]) -> Bool {
   every _, drag in @drags {
     every name in closed { not drag.inside.has(name) }

@@ -47,6 +47,14 @@ pub fn Stack.press(edit self, point: Point, pointer: Pointer = 0) -> Outcome {
         })
   }
 
+  claim if swallows_press_at(old @overlays, point) {
+    result.receiver is none
+  } else {
+    is_under(old @overlays, point, result.receiver)
+  }
+
+  claim if not result.objectors.is_empty() { result.receiver is none }
+
   spec before = self
   inside = @inside(point)
   @drags[pointer] = Drag { inside, pending: Set(), receiver: none }
@@ -87,9 +95,24 @@ pub fn Stack.press(edit self, point: Point, pointer: Pointer = 0) -> Outcome {
       == before.press_dismisses(i, point, pointer)
   }
 
+  prove triggered.is_empty()
+    == not any i in 0..@overlays.size { is_on_trigger(@overlays, i, point) }
   is_swallowed = not triggered.is_empty() or @swallows_press(now.union(later))
+  prove is_swallowed == swallows_press_at(@overlays, point)
   receiver = if is_swallowed { none } else { @layer_at(point) }
   outcome = @dismiss_by_pointer(now)
+
+  prove every overlay in before.overlays {
+    if outcome.objectors.has(overlay.name) {
+      any root in 0..before.overlays.size {
+        now.has(before.overlays[root].name) and has_work_at_stake(before.overlays, root)
+      }
+    }
+  }
+
+  prove if not outcome.objectors.is_empty() {
+    outcome.objectors.has(outcome.objectors[0]) and is_swallowed
+  }
 
   // Whoever has objected to the press isn't asked again at its release.
   objectors = Set.of(outcome.objectors)
@@ -119,7 +142,16 @@ pub fn Stack.release(edit self, point: Point, pointer: Pointer = 0) -> Outcome {
   claim dismisses(old @overlays, result, root => (old self).release_dismisses(root, point, pointer))
   claim not @drags.has(pointer)
   claim if (old @drags).get(pointer) is some(drag) {
-    result.receiver is none or result.receiver == drag.receiver
+    result.receiver
+      == if drag.receiver is some(layer)
+          and takes_input(old @overlays, layer)
+          and result.objectors.is_empty() {
+            drag.receiver
+          } else {
+            none
+          }
+  } else {
+    is_under(old @overlays, point, result.receiver)
   }
 
   drag = @drags.get(pointer) else return Outcome { ..@outcome(), receiver: @layer_at(point) }
@@ -159,6 +191,11 @@ pub fn Stack.scroll(edit self, point: Point) -> Outcome {
   claim identical(@drags, old @drags) and @spares_drags(result.closed)
   claim dismisses(old @overlays, result, root => (old self).scroll_dismisses(root, point))
   claim if result.receiver is some(layer) { not (old self).scroll_locked().has(layer) }
+  claim if is_locked_at(old @overlays, point) or not result.objectors.is_empty() {
+    result.receiver is none
+  } else {
+    is_under(old @overlays, point, result.receiver)
+  }
 
   outside = @outside(point)
   wanted = names_where(
@@ -171,6 +208,23 @@ pub fn Stack.scroll(edit self, point: Point) -> Outcome {
 
   under = @layer_at(point)
   is_locked = under is some(layer) and @scroll_locked().has(layer)
+  prove every i, overlay in @overlays {
+    if lands_in(@overlays, i, point) {
+      under is some(:overlay(name))
+        and name == overlay.name
+        and is_locked == is_below_lock(@overlays, i)
+    }
+  }
+
+  prove every i in 0..@overlays.size {
+    if lands_in(@overlays, i, point) {
+      is_below_lock(@overlays, i) == is_locked_at(@overlays, point)
+    }
+  }
+
+  prove if under == :page { not is_covered(@overlays, 0, point) }
+  prove if under is not none { is_locked == is_locked_at(@overlays, point) }
+  prove if under is none { is_locked_at(@overlays, point) }
   outcome = @dismiss_by_pointer(wanted)
   receiver = if is_locked or not outcome.objectors.is_empty() { none } else { under }
   Outcome { ..outcome, receiver }
@@ -191,6 +245,10 @@ fn Stack.closing_on(self, timing: OutsidePress, outside: Set<Text>) -> Set<Text>
 // A press that meets unsaved work is swallowed whatever the policy, since it might follow a link
 // away from that work.
 fn Stack.swallows_press(self, wanted: Set<Text>) -> Bool {
+  claim result == any i, overlay in @overlays {
+    wanted.has(overlay.name) and (overlay.policy.swallows_press or has_work_at_stake(@overlays, i))
+  }
+
   at_stake = with_descendants(@overlays, wanted)
   @overlays.any(
     overlay => (wanted.has(overlay.name) and overlay.policy.swallows_press)
