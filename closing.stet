@@ -25,6 +25,7 @@ pub fn Outcome.reaches_page(self) -> Bool { @receiver == :page }
 pub fn Stack.close(edit self, name: Str) -> Outcome {
   claim closes_safely(old @overlays, @overlays, result.closed)
   claim @is_described_by(result)
+  claim identical(@drags, old @drags)
   claim if result.objectors.is_empty() { not @is_open(name) }
   claim dismisses(old @overlays, result, root => (old @overlays)[root].name == name)
 
@@ -36,6 +37,7 @@ pub fn Stack.close(edit self, name: Str) -> Outcome {
 pub fn Stack.discard(edit self, name: Str) -> Outcome {
   claim closes_in_order(old @overlays, @overlays, result.closed)
   claim @is_described_by(result)
+  claim identical(@drags, old @drags)
   claim not @is_open(name)
   claim every i, overlay in old @overlays {
     result.closed.has(overlay.name) == any root, ancestor in old @overlays {

@@ -63,6 +63,15 @@ pub fn Stack.open(edit self, take overlay: Overlay) fails Problem {
   claim identical(@overlays, if succeeds { old @overlays + [old overlay] } else { old @overlays })
   claim if fails { identical(self, old self) }
 
+  // The drags that are under way go on, and the new overlay has no part in them.
+  claim every pointer: Pointer {
+    every name: Text {
+      is_new = succeeds and name == old overlay.name
+      @is_dragging(pointer, name) == ((old self).is_dragging(pointer, name) and not is_new)
+        and @is_waiting(pointer, name) == ((old self).is_waiting(pointer, name) and not is_new)
+    }
+  }
+
   if @is_open(overlay.name) { fail :already_open(overlay.name) }
   if overlay.parent is some(parent) and not @is_open(parent) { fail :not_open(parent) }
   for _, edit drag in @drags { drag.forget(overlay.name) }

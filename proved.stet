@@ -3,35 +3,72 @@
 
 part of overlays
 
-// What may happen while a pointer is down.
-type Meanwhile = press(Point, Pointer) | release(Point, Pointer) | cancel(Pointer) | scroll(Point)
+// Each call that may be made while a pointer is down.
+type Meanwhile =
+  | press(Point, Pointer)
+  | release(Point, Pointer)
+  | cancel(Pointer)
+  | scroll(Point)
+  | key(Keystroke, Bool)
+  | open(Overlay)
+  | set_regions(Text, List<Rect>)
+  | set_triggers(Text, List<Rect>)
+  | set_policy(Text, Policy)
+  | set_unsaved_work(Text, Bool)
+  | close(Text)
+  | discard(Text)
 
-// Everything that a press was inside is still open after its release, wherever that is, and
-// whatever scrolls and other pointers came between.
+// Makes the call, unless it would end the pointer's press. Returns what was closed on purpose, by a
+// key or by the program.
+fn happen(edit stack: Stack, event: Meanwhile, pointer: Pointer) -> List<Text> {
+  claim every name: Text {
+    if (old stack).is_open(name) and (old stack).is_dragging(pointer, name) {
+      stack.is_dragging(pointer, name) and (stack.is_open(name) or result.has(name))
+    }
+  }
+
+  match event {
+    :press(point, other) => if other != pointer { _ = stack.press(point, other) }
+    :release(point, other) => if other != pointer { _ = stack.release(point, other) }
+    :cancel(other) => if other != pointer { stack.cancel(other) }
+    :scroll(point) => _ = stack.scroll(point)
+    :key(key, is_repeat) => return stack.key(key, is_repeat).closed
+    :open(overlay) => stack.open(overlay) catch _ {}
+    :set_regions(name, regions) => stack.set_regions(name, regions) catch _ {}
+    :set_triggers(name, triggers) => stack.set_triggers(name, triggers) catch _ {}
+    :set_policy(name, policy) => stack.set_policy(name, policy) catch _ {}
+    :set_unsaved_work(name, is_unsaved) => stack.set_unsaved_work(name, is_unsaved) catch _ {}
+    :close(name) => return stack.close(name).closed
+    :discard(name) => return stack.discard(name).closed
+  }
+
+  []
+}
+
+// Everything that a press was inside is still open after its release, wherever that is and whatever
+// calls came between, unless a key or the program closed it. Returns whether one of those did.
 fn drag(
   edit stack: Stack,
-  name: Text,
+  at: Size,
   pointer: Pointer,
   from: Point,
   events: [Meanwhile],
   to: Point,
-) {
-  claim if (old stack).is_open(name) and (old stack).inside(from).has(name) { stack.is_open(name) }
+) -> Bool {
+  require at < stack.overlays.size
+  proved require is_inside(stack.overlays, at, from)
+  claim result or stack.is_open((old stack).overlays[at].name)
 
-  if not (stack.is_open(name) and stack.inside(from).has(name)) { return }
+  name = stack.overlays[at].name
   _ = stack.press(from, pointer)
   for event in events {
     invariant stack.is_open(name) and stack.is_dragging(pointer, name)
 
-    match event {
-      :press(point, other) => if other != pointer { _ = stack.press(point, other) }
-      :release(point, other) => if other != pointer { _ = stack.release(point, other) }
-      :cancel(other) => if other != pointer { stack.cancel(other) }
-      :scroll(point) => _ = stack.scroll(point)
-    }
+    if happen(edit stack, event, pointer).has(name) { return true }
   }
 
   _ = stack.release(to, pointer)
+  false
 }
 
 // A click on an open popup's trigger closes the popup at its press. Nobody gets either half of the

@@ -25,6 +25,25 @@ test "a drag out of a popup dismisses neither it nor what it belongs to" {
   expect released.closed == [] and released.receiver == :overlay("color")
 }
 
+test "a dialog that's dragged by its title bar stays open, even if it lags behind the pointer" {
+  var stack = nested(each(popover, drawer, dialog))
+  _ = stack.press(in_dialog)
+  stack.set_regions("dialog", around(in_menu))
+  stack.open(Overlay { name: "guides", policy: overlays.toast })
+  stack.set_regions("dialog", around(in_color))
+  expect stack.press(nowhere, 1).closed == [] and stack.release(nowhere, 1).closed == []
+  released = stack.release(nowhere)
+  expect released.closed == [] and released.receiver == :overlay("dialog")
+}
+
+test "an open that's refused doesn't end a drag in the overlay of that name" {
+  var stack = nested(popover)
+  _ = stack.press(in_color)
+  expect stack.open(Overlay { name: "color" }) fails :already_open("color")
+  expect stack.press(nowhere, 1).closed == []
+  expect stack.release(nowhere).receiver == :overlay("color")
+}
+
 test "a drag still spares the dialog if the popup that it began in has closed" {
   var stack = nested(dialog)
   _ = stack.press(in_color)
