@@ -72,6 +72,10 @@ pub fn Stack.open(edit self, take overlay: Overlay) fails Problem {
     }
   }
 
+  claim every pointer: Pointer {
+    if (old self).is_swallowing(pointer) { @is_swallowing(pointer) }
+  }
+
   if @is_open(overlay.name) { fail :already_open(overlay.name) }
   if overlay.parent is some(parent) and not @is_open(parent) { fail :not_open(parent) }
   for _, edit drag in @drags { drag.forget(overlay.name) }

@@ -12,6 +12,11 @@ spec fn Stack.is_waiting(self, pointer: Pointer, name: Text) -> Bool {
   @drags.get(pointer) is some(drag) and drag.pending.has(name)
 }
 
+// Nobody got the pointer's press.
+spec fn Stack.is_swallowing(self, pointer: Pointer) -> Bool {
+  @drags.get(pointer) is some(drag) and drag.receiver is none
+}
+
 spec fn Stack.is_held_by_other(self, pointer: Pointer, name: Text) -> Bool {
   any other, drag in @drags { other != pointer and drag.inside.has(name) }
 }

@@ -29,8 +29,8 @@ pub fn Stack.press(edit self, point: Point, pointer: Pointer = 0) -> Outcome {
     if is_on_trigger(old @overlays, i, point) {
       result.receiver is none
         and (result.closed.has(overlay.name)
-          or not result.objectors.is_empty()
-          or @is_held(overlay.name))
+          or has_work_at_stake(old @overlays, i)
+          or (old self).is_held_by_other(pointer, overlay.name))
     }
   }
 
@@ -272,11 +272,6 @@ fn Stack.dismiss_by_pointer(edit self, wanted: Set<Text>) -> Outcome {
     root => wanted.has((old @overlays)[root].name)
       and not (old self).is_held((old @overlays)[root].name),
   )
-  claim every overlay in old @overlays {
-    if wanted.has(overlay.name) {
-      result.closed.has(overlay.name) or not result.objectors.is_empty() or @is_held(overlay.name)
-    }
-  }
 
   held = names_where(@overlays, overlay => @is_held(overlay.name))
   free = wanted.difference(held)

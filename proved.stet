@@ -27,6 +27,12 @@ fn happen(edit stack: Stack, event: Meanwhile, pointer: Pointer) -> List<Text> {
     }
   }
 
+  claim every name: Text {
+    if stack.is_open(name) { (old stack).is_open(name) or event.opens(name) }
+  }
+
+  claim if (old stack).is_swallowing(pointer) { stack.is_swallowing(pointer) }
+
   match event {
     :press(point, other) => if other != pointer { _ = stack.press(point, other) }
     :release(point, other) => if other != pointer { _ = stack.release(point, other) }
@@ -71,16 +77,38 @@ fn drag(
   false
 }
 
-// A click on an open popup's trigger closes the popup at its press. Nobody gets either half of the
-// click, so nobody opens it again.
-fn click_trigger(edit stack: Stack, at: Size, point: Point, to: Point) -> (Outcome, Outcome) {
-  proved require is_on_trigger(stack.overlays, at, point) and stack.drags.is_empty()
+// Nobody gets either half of a click on an open popup's trigger, so nobody opens the popup again.
+// It closes at the press, unless its own family has unsaved work or another pointer is down in it.
+// Then it stays closed, whatever calls come before the release, unless the program opens it.
+fn click_trigger(
+  edit stack: Stack,
+  at: Size,
+  pointer: Pointer,
+  point: Point,
+  events: [Meanwhile],
+  to: Point,
+) -> (Outcome, Outcome) {
+  proved require is_on_trigger(stack.overlays, at, point)
   spec name = (old stack).overlays[at].name
+  spec is_free = not has_work_at_stake((old stack).overlays, at)
+    and not (old stack).is_held_by_other(pointer, name)
   claim result.0.receiver is none and result.1.receiver is none
-  claim if result.0.objectors.is_empty() {
-    result.0.closed.has(name) and not result.1.closed.has(name) and not stack.is_open(name)
+  claim if is_free { result.0.closed.has(name) }
+  claim if is_free and not events.any(event => event.opens(name)) {
+    not result.1.closed.has(name) and not stack.is_open(name)
   }
 
-  pressed = stack.press(point)
-  (pressed, stack.release(to))
+  pressed = stack.press(point, pointer)
+  for event in events {
+    invariant stack.is_swallowing(pointer)
+    invariant if is_free and not events.any(each => each.opens(name)) { not stack.is_open(name) }
+
+    _ = happen(edit stack, event, pointer)
+  }
+
+  (pressed, stack.release(to, pointer))
+}
+
+spec fn Meanwhile.opens(self, name: Text) -> Bool {
+  self is :open(overlay) and overlay.name == name
 }

@@ -68,3 +68,24 @@ test "a popup with unsaved work objects to its trigger" {
   outcome = stack.press(in_menu)
   expect outcome.closed == [] and outcome.objectors == ["color"] and outcome.receiver is none
 }
+
+test "a trigger closes its popup even if an unrelated overlay objects to the same press" {
+  var stack = nested(popover)
+  stack.set_unsaved_work("color", true)
+  stack.open(Overlay { name: "popup", triggers: around(on_button) })
+  pressed = stack.press(on_button)
+  expect pressed.closed == ["popup"] and pressed.objectors == ["color"]
+  expect pressed.receiver is none and stack.release(on_button).receiver is none
+}
+
+test "a second finger's click on a trigger closes the popup, unless the first is down in it" {
+  first = each(nowhere, in_dialog, in_menu, in_color)
+  var stack = nested(toast)
+  for name in ["menu", "color"] { stack.set_policy(name, toast) }
+  stack.set_triggers("menu", around(on_button))
+  _ = stack.press(first, 1)
+  pressed = stack.press(on_button, 2)
+  released = stack.release(on_button, 2)
+  expect stack.is_open("menu") == (first == in_menu or first == in_color)
+  expect pressed.receiver is none and released.receiver is none and released.closed == []
+}
