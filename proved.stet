@@ -109,6 +109,136 @@ fn click_trigger(
   (pressed, stack.release(to, pointer))
 }
 
+// A click outside an overlay closes it, at the press or at the release, unless it ignores presses,
+// its family has unsaved work or another pointer is down in it.
+fn click_outside(edit stack: Stack, at: Size, pointer: Pointer, point: Point) {
+  proved require is_pressed_away(stack.overlays, at, point)
+  spec overlay = (old stack).overlays[at]
+  claim if overlay.policy.outside_press is not :ignore
+      and not has_work_at_stake((old stack).overlays, at)
+      and not (old stack).is_held_by_other(pointer, overlay.name) {
+    not stack.is_open(overlay.name)
+  }
+
+  spec before = stack.overlays
+  spec is_free =
+    not has_work_at_stake(before, at) and not stack.is_held_by_other(pointer, overlay.name)
+  spec hit = stack.hit(point)
+  prove hit is some(top) and lands_in(before, top, point) or not is_covered(before, at, point)
+  pressed = stack.press(point, pointer)
+  prove if hit is some(top) {
+    is_inside(before, top, point) and not pressed.closed.has(before[top].name)
+  }
+
+  prove every k, still in stack.overlays {
+    if still.name == overlay.name {
+      identical(still, overlay)
+        and is_outside(stack.overlays, k, point)
+        and (has_work_at_stake(before, at) or not has_work_at_stake(stack.overlays, k))
+    }
+  } by {
+    stays_outside(before, stack.overlays, pressed.closed, at, k, point)
+  }
+
+  prove if is_free and overlay.policy.outside_press is :close_on_press {
+    not stack.is_open(overlay.name)
+  }
+
+  prove if is_free and overlay.policy.outside_press is :close_on_release {
+    stack.is_waiting(pointer, overlay.name)
+  }
+
+  prove not stack.is_dragging(pointer, overlay.name)
+  prove if is_free { not stack.is_held_by_other(pointer, overlay.name) }
+  prove every k, still in stack.overlays {
+    if still.name == overlay.name
+        and is_free
+        and overlay.policy.outside_press is :close_on_release {
+      stack.release_dismisses(k, point, pointer) and belongs_to(stack.overlays, k, k)
+    }
+  }
+
+  spec between = stack.overlays
+  released = stack.release(point, pointer)
+  prove every still in between {
+    if still.name == overlay.name and is_free and overlay.policy.outside_press is not :ignore {
+      released.closed.has(still.name)
+    }
+  }
+
+  prove every left in stack.overlays {
+    not released.closed.has(left.name) and any still in between { still.name == left.name }
+  }
+}
+
+// Closing other overlays leaves a point outside an overlay, if the one that it lands in stays open.
+proof fn stays_outside(
+  before: [Overlay],
+  after: [Overlay],
+  closed: [Text],
+  was: Int,
+  now: Int,
+  point: Point,
+) {
+  require is_well_formed(before), is_well_formed(after), closes_in_order(before, after, closed)
+  require is_outside(before, was, point), 0 <= now < after.size, after[now].name == before[was].name
+  require not is_covered(before, was, point) or any top, overlay in before {
+    lands_in(before, top, point) and not closed.has(overlay.name)
+  }
+
+  claim identical(after[now], before[was]) and is_outside(after, now, point)
+  claim if has_work_at_stake(after, now) { has_work_at_stake(before, was) }
+
+  prove every overlay in after {
+    any original in before { identical(original, overlay) }
+  }
+
+  keeps_order(before, after, closed)
+  keeps_families(before, after, was, now, after.size)
+  prove not is_behind_modal(after, now)
+  prove if is_covered(after, now, point) { is_covered(before, was, point) }
+  prove every top, overlay in before {
+    every k, still in after {
+      if lands_in(before, top, point)
+          and not closed.has(overlay.name)
+          and lands_in(after, k, point) {
+        still.name == overlay.name
+      }
+    }
+  }
+}
+
+proof fn keeps_order(before: [Overlay], after: [Overlay], closed: [Text]) {
+  require is_well_formed(before),
+    identical(after, before.filter(overlay => not closed.has(overlay.name)))
+  claim every i, a in before {
+    every j, b in before {
+      every k, c in after {
+        every l, d in after {
+          if a.name == c.name and b.name == d.name { (i < j) == (k < l) }
+        }
+      }
+    }
+  }
+}
+
+proof fn keeps_families(before: [Overlay], after: [Overlay], was: Int, now: Int, end: Int) {
+  require is_well_formed(before),
+    every overlay in after {
+      any original in before { identical(original, overlay) }
+    }
+
+  require 0 <= was < before.size, 0 <= now < after.size, after[now].name == before[was].name
+  require 0 <= end <= after.size
+  claim every k in 0..end {
+    every i, overlay in before {
+      if overlay.name == after[k].name and belongs_to(after, k, now) { belongs_to(before, i, was) }
+    }
+  }
+
+  if end > 0 { keeps_families(before, after, was, now, end - 1) }
+}
+
 spec fn Meanwhile.opens(self, name: Text) -> Bool {
   self is :open(overlay) and overlay.name == name
 }
