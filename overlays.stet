@@ -3,7 +3,7 @@
 
 pub module
 
-part geometry, policy, family, layers, hits, closing, keys, pointers, pointer_rules, proved
+part geometry, policy, family, layers, hits, closing, keys, pointers, pointer_rules, proved, lemmas
 
 must only panic explicitly
 

@@ -18,6 +18,10 @@ type Meanwhile =
   | close(Text)
   | discard(Text)
 
+spec fn Meanwhile.opens(self, name: Text) -> Bool {
+  self is :open(overlay) and overlay.name == name
+}
+
 // Makes the call, unless it would end the pointer's press. Returns what was closed on purpose, by a
 // key or by the program.
 fn happen(edit stack: Stack, event: Meanwhile, pointer: Pointer) -> List<Text> {
@@ -169,76 +173,4 @@ fn click_outside(edit stack: Stack, at: Size, pointer: Pointer, point: Point) {
   prove every left in stack.overlays {
     not released.closed.has(left.name) and any still in between { still.name == left.name }
   }
-}
-
-// Closing other overlays leaves a point outside an overlay, if the one that it lands in stays open.
-proof fn stays_outside(
-  before: [Overlay],
-  after: [Overlay],
-  closed: [Text],
-  was: Int,
-  now: Int,
-  point: Point,
-) {
-  require is_well_formed(before), is_well_formed(after), closes_in_order(before, after, closed)
-  require is_outside(before, was, point), 0 <= now < after.size, after[now].name == before[was].name
-  require not is_covered(before, was, point) or any top, overlay in before {
-    lands_in(before, top, point) and not closed.has(overlay.name)
-  }
-
-  claim identical(after[now], before[was]) and is_outside(after, now, point)
-  claim if has_work_at_stake(after, now) { has_work_at_stake(before, was) }
-
-  prove every overlay in after {
-    any original in before { identical(original, overlay) }
-  }
-
-  keeps_order(before, after, closed)
-  keeps_families(before, after, was, now, after.size)
-  prove not is_behind_modal(after, now)
-  prove if is_covered(after, now, point) { is_covered(before, was, point) }
-  prove every top, overlay in before {
-    every k, still in after {
-      if lands_in(before, top, point)
-          and not closed.has(overlay.name)
-          and lands_in(after, k, point) {
-        still.name == overlay.name
-      }
-    }
-  }
-}
-
-proof fn keeps_order(before: [Overlay], after: [Overlay], closed: [Text]) {
-  require is_well_formed(before),
-    identical(after, before.filter(overlay => not closed.has(overlay.name)))
-  claim every i, a in before {
-    every j, b in before {
-      every k, c in after {
-        every l, d in after {
-          if a.name == c.name and b.name == d.name { (i < j) == (k < l) }
-        }
-      }
-    }
-  }
-}
-
-proof fn keeps_families(before: [Overlay], after: [Overlay], was: Int, now: Int, end: Int) {
-  require is_well_formed(before),
-    every overlay in after {
-      any original in before { identical(original, overlay) }
-    }
-
-  require 0 <= was < before.size, 0 <= now < after.size, after[now].name == before[was].name
-  require 0 <= end <= after.size
-  claim every k in 0..end {
-    every i, overlay in before {
-      if overlay.name == after[k].name and belongs_to(after, k, now) { belongs_to(before, i, was) }
-    }
-  }
-
-  if end > 0 { keeps_families(before, after, was, now, end - 1) }
-}
-
-spec fn Meanwhile.opens(self, name: Text) -> Bool {
-  self is :open(overlay) and overlay.name == name
 }

@@ -1,0 +1,187 @@
+// Facts about families that the proofs need, most of them by induction over the stack.
+
+part of overlays
+
+proof fn finds_descendants(overlays: [Overlay], names: Set<Text>, family: Set<Text>, end: Int) {
+  require is_well_formed(overlays), 0 <= end <= overlays.size
+  require every overlay in overlays {
+    family.has(overlay.name) == (names.has(overlay.name) or overlay.has_parent_in(family))
+  }
+
+  claim every i in 0..end {
+    family.has(overlays[i].name) == any root, ancestor in overlays {
+      names.has(ancestor.name) and belongs_to(overlays, i, root)
+    }
+  }
+
+  if end > 0 { finds_descendants(overlays, names, family, end - 1) }
+}
+
+proof fn includes_ancestors(overlays: [Overlay], family: Set<Text>, end: Int) {
+  require includes_parents(overlays, family), 0 <= end <= overlays.size
+  claim every i in 0..end {
+    every root, ancestor in overlays {
+      if family.has(overlays[i].name) and belongs_to(overlays, i, root) {
+        family.has(ancestor.name)
+      }
+    }
+  }
+
+  if end > 0 { includes_ancestors(overlays, family, end - 1) }
+}
+
+proof fn finds_only_ancestors(
+  overlays: [Overlay],
+  names: Set<Text>,
+  family: Set<Text>,
+  start: Int,
+) {
+  require is_well_formed(overlays), 0 <= start <= overlays.size
+  require every name in family {
+    names.has(name) or any child in overlays { child.parent == name and family.has(child.name) }
+  }
+
+  claim every root in start..overlays.size {
+    if family.has(overlays[root].name) {
+      any i, member in overlays { names.has(member.name) and belongs_to(overlays, i, root) }
+    }
+  }
+
+  decreases overlays.size - start
+
+  if start < overlays.size {
+    finds_only_ancestors(overlays, names, family, start + 1)
+    prove every child in start + 1..overlays.size {
+      if overlays[child].parent == overlays[start].name { belongs_to(overlays, child, start) }
+    }
+
+    prove every child in 0..overlays.size {
+      every i in 0..overlays.size {
+        if belongs_to(overlays, i, child) and belongs_to(overlays, child, start) {
+          belongs_to(overlays, i, start)
+        }
+      }
+    } by {
+      belonging_is_transitive(overlays, i, child, start)
+    }
+  }
+}
+
+// Closing other overlays doesn't change whose ancestor an overlay is.
+proof fn same_ancestors_after_closing(
+  before: [Overlay],
+  after: [Overlay],
+  closed: [Text],
+  names: Set<Text>,
+  family: Set<Text>,
+) {
+  require is_well_formed(before), is_well_formed(after), closes_in_order(before, after, closed)
+  require every name in names { family.has(name) and not closed.has(name) }
+  require includes_parents(after, family)
+  require every name in family {
+    names.has(name) or any child in after { child.parent == name and family.has(child.name) }
+  }
+
+  claim every root, overlay in before {
+    family.has(overlay.name)
+      == any i, member in before { names.has(member.name) and belongs_to(before, i, root) }
+  }
+
+  prove every name in family { not closed.has(name) }
+  prove includes_parents(before, family)
+
+  finds_only_ancestors(before, names, family, 0)
+  includes_ancestors(before, family, before.size)
+}
+
+proof fn belonging_is_transitive(overlays: [Overlay], at: Int, middle: Int, root: Int) {
+  claim if belongs_to(overlays, at, middle) and belongs_to(overlays, middle, root) {
+    belongs_to(overlays, at, root)
+  }
+
+  decreases max(at, 0)
+
+  prove every up in 0..at {
+    if belongs_to(overlays, up, middle) and belongs_to(overlays, middle, root) {
+      belongs_to(overlays, up, root)
+    }
+  } by {
+    belonging_is_transitive(overlays, up, middle, root)
+  }
+}
+
+proof fn childless_is_alone(overlays: [Overlay], root: Int, end: Int) {
+  require 0 <= root < overlays.size, 0 <= end <= overlays.size
+  require every overlay in overlays { overlay.parent != overlays[root].name }
+  claim every i in 0..end { belongs_to(overlays, i, root) == (i == root) }
+
+  if end > 0 { childless_is_alone(overlays, root, end - 1) }
+}
+
+// Closing other overlays leaves a point outside an overlay, if the one that it lands in stays open.
+proof fn stays_outside(
+  before: [Overlay],
+  after: [Overlay],
+  closed: [Text],
+  was: Int,
+  now: Int,
+  point: Point,
+) {
+  require is_well_formed(before), is_well_formed(after), closes_in_order(before, after, closed)
+  require is_outside(before, was, point), 0 <= now < after.size, after[now].name == before[was].name
+  require not is_covered(before, was, point) or any top, overlay in before {
+    lands_in(before, top, point) and not closed.has(overlay.name)
+  }
+
+  claim identical(after[now], before[was]) and is_outside(after, now, point)
+  claim if has_work_at_stake(after, now) { has_work_at_stake(before, was) }
+
+  prove every overlay in after {
+    any original in before { identical(original, overlay) }
+  }
+
+  keeps_order(before, after, closed)
+  keeps_families(before, after, was, now, after.size)
+  prove not is_behind_modal(after, now)
+  prove if is_covered(after, now, point) { is_covered(before, was, point) }
+  prove every top, overlay in before {
+    every k, still in after {
+      if lands_in(before, top, point)
+          and not closed.has(overlay.name)
+          and lands_in(after, k, point) {
+        still.name == overlay.name
+      }
+    }
+  }
+}
+
+proof fn keeps_order(before: [Overlay], after: [Overlay], closed: [Text]) {
+  require is_well_formed(before),
+    identical(after, before.filter(overlay => not closed.has(overlay.name)))
+  claim every i, a in before {
+    every j, b in before {
+      every k, c in after {
+        every l, d in after {
+          if a.name == c.name and b.name == d.name { (i < j) == (k < l) }
+        }
+      }
+    }
+  }
+}
+
+proof fn keeps_families(before: [Overlay], after: [Overlay], was: Int, now: Int, end: Int) {
+  require is_well_formed(before),
+    every overlay in after {
+      any original in before { identical(original, overlay) }
+    }
+
+  require 0 <= was < before.size, 0 <= now < after.size, after[now].name == before[was].name
+  require 0 <= end <= after.size
+  claim every k in 0..end {
+    every i, overlay in before {
+      if overlay.name == after[k].name and belongs_to(after, k, now) { belongs_to(before, i, was) }
+    }
+  }
+
+  if end > 0 { keeps_families(before, after, was, now, end - 1) }
+}
