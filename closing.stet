@@ -143,6 +143,15 @@ spec fn Stack.is_described_by(self, outcome: Outcome) -> Bool {
     and lists_scroll_locked(@overlays, outcome.scroll_locked)
 }
 
+// The caller is never told to give an input to an overlay that has closed, or to anyone while it
+// has to ask about unsaved work.
+spec fn Stack.can_dispatch(self, outcome: Outcome) -> Bool {
+  (outcome.objectors.is_empty() or outcome.receiver is none)
+    and if outcome.receiver is some(:overlay(name)) {
+      any overlay in @overlays { overlay.name == name }
+    }
+}
+
 // Each wanted overlay closes with its descendants, unless one of them has unsaved work. Then those
 // that have it object. Nothing else closes or objects.
 spec fn dismisses(overlays: [Overlay], outcome: Outcome, is_wanted: pure fn(Int) -> Bool) -> Bool {

@@ -19,6 +19,7 @@ pub fn Stack.key(edit self, key: Keystroke, is_repeat: Bool = false) -> Outcome 
   }
 
   claim respects_modals(old @overlays, result)
+  claim @can_dispatch(result)
   claim every i, overlay in old @overlays {
     is_asked = not is_repeat
       and takes_key(old @overlays, i, key)
@@ -33,6 +34,10 @@ pub fn Stack.key(edit self, key: Keystroke, is_repeat: Bool = false) -> Outcome 
   spec is_taken = (is_repeat and (old @taken_keys).has(key))
     or any i in 0..(old @overlays).size { takes_key(old @overlays, i, key) }
   claim (result.receiver is none) == is_taken and @taken_keys.has(key) == is_taken
+  claim every other: Keystroke {
+    other == key or @taken_keys.has(other) == (old @taken_keys).has(other)
+  }
+
   claim if result.receiver is some(:overlay(name)) {
     any overlay in @overlays { overlay.name == name and overlay.policy.is_modal }
   }

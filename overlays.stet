@@ -32,6 +32,10 @@ pub type Stack {
 }
   claim is_well_formed(@overlays)
   claim every _, drag in @drags { includes_parents(@overlays, drag.inside) }
+  claim every _, drag in @drags {
+    if drag.receiver is some(:overlay(name)) { drag.inside.has(name) }
+  }
+  claim every pub method except [key] { identical(@taken_keys, old @taken_keys) }
   claim every pub method except [discard, set_unsaved_work] {
     keeps_unsaved_work(old @overlays, @overlays)
   }

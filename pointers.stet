@@ -20,6 +20,7 @@ pub fn Stack.press(edit self, point: Point, pointer: Pointer = 0) -> Outcome {
   claim closes_safely(old @overlays, @overlays, result.closed)
   claim @is_described_by(result)
   claim respects_modals(old @overlays, result)
+  claim @can_dispatch(result)
   claim @continues_other_drags(old self, pointer)
   claim @drags.get(pointer) is some(drag) and drag.receiver == result.receiver
   claim every name in (old self).inside(point) { @is_dragging(pointer, name) }
@@ -52,8 +53,6 @@ pub fn Stack.press(edit self, point: Point, pointer: Pointer = 0) -> Outcome {
   } else {
     is_under(old @overlays, point, result.receiver)
   }
-
-  claim if not result.objectors.is_empty() { result.receiver is none }
 
   spec before = self
   inside = @inside(point)
@@ -100,6 +99,13 @@ pub fn Stack.press(edit self, point: Point, pointer: Pointer = 0) -> Outcome {
   is_swallowed = not triggered.is_empty() or @swallows_press(now.union(later))
   prove is_swallowed == swallows_press_at(@overlays, point)
   receiver = if is_swallowed { none } else { @layer_at(point) }
+  prove every i in 0..@overlays.size {
+    if lands_in(@overlays, i, point) {
+      belongs_to(@overlays, i, i) and is_inside(@overlays, i, point)
+    }
+  }
+
+  prove if receiver is some(:overlay(name)) { inside.has(name) }
   outcome = @dismiss_by_pointer(now)
 
   prove every overlay in before.overlays {
@@ -137,6 +143,7 @@ pub fn Stack.release(edit self, point: Point, pointer: Pointer = 0) -> Outcome {
   claim closes_safely(old @overlays, @overlays, result.closed)
   claim @is_described_by(result)
   claim respects_modals(old @overlays, result)
+  claim @can_dispatch(result)
   claim @continues_other_drags(old self, pointer)
   claim (old self).spares_drags(result.closed)
   claim dismisses(old @overlays, result, root => (old self).release_dismisses(root, point, pointer))
@@ -188,6 +195,7 @@ pub fn Stack.scroll(edit self, point: Point) -> Outcome {
   claim closes_safely(old @overlays, @overlays, result.closed)
   claim @is_described_by(result)
   claim respects_modals(old @overlays, result)
+  claim @can_dispatch(result)
   claim identical(@drags, old @drags) and @spares_drags(result.closed)
   claim dismisses(old @overlays, result, root => (old self).scroll_dismisses(root, point))
   claim if result.receiver is some(layer) { not (old self).scroll_locked().has(layer) }
@@ -225,6 +233,14 @@ pub fn Stack.scroll(edit self, point: Point) -> Outcome {
   prove if under == :page { not is_covered(@overlays, 0, point) }
   prove if under is not none { is_locked == is_locked_at(@overlays, point) }
   prove if under is none { is_locked_at(@overlays, point) }
+  prove every i in 0..@overlays.size {
+    every root in 0..@overlays.size {
+      if lands_in(@overlays, i, point) and belongs_to(@overlays, i, root) {
+        not is_outside(@overlays, root, point)
+      }
+    }
+  }
+
   outcome = @dismiss_by_pointer(wanted)
   receiver = if is_locked or not outcome.objectors.is_empty() { none } else { under }
   Outcome { ..outcome, receiver }
