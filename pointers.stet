@@ -55,69 +55,26 @@ pub fn Stack.press(edit self, point: Point, pointer: Pointer = 0) -> Outcome {
   }
 
   spec before = self
+  plan = @plan_press(point)
   inside = @inside(point)
   @drags[pointer] = Drag { inside, pending: Set(), receiver: none }
-
-  // A trigger is part of its popup's parent, even if it's drawn outside that parent's regions.
-  triggered = @triggered(point)
-  outside = @outside(point).difference(with_ancestors(@overlays, triggered))
-  now = @closing_on(:close_on_press, outside).union(triggered)
-  later = @closing_on(:close_on_release, outside)
-  prove every i, overlay in @overlays {
-    outside.has(overlay.name) == is_pressed_away(@overlays, i, point)
-  }
-
-  prove every i, overlay in @overlays {
-    now.has(overlay.name)
-      == (is_on_trigger(@overlays, i, point)
-        or (is_pressed_away(@overlays, i, point)
-          and overlay.policy.outside_press is :close_on_press))
-  }
-
-  prove every i, overlay in @overlays {
-    later.has(overlay.name)
-      == (is_pressed_away(@overlays, i, point)
-        and overlay.policy.outside_press is :close_on_release)
-  }
-
-  prove every overlay in @overlays {
-    if now.has(overlay.name) { not inside.has(overlay.name) }
-  }
-
   prove every overlay in @overlays {
     @is_held(overlay.name)
       == (inside.has(overlay.name) or before.is_held_by_other(pointer, overlay.name))
   }
 
   prove every i, overlay in @overlays {
-    (now.has(overlay.name) and not @is_held(overlay.name))
+    (plan.now.has(overlay.name) and not @is_held(overlay.name))
       == before.press_dismisses(i, point, pointer)
   }
 
-  prove triggered.is_empty()
-    == not any i in 0..@overlays.size { is_on_trigger(@overlays, i, point) }
-  is_swallowed = not triggered.is_empty() or @swallows_press(now.union(later))
-  prove is_swallowed == swallows_press_at(@overlays, point)
-  receiver = if is_swallowed { none } else { @layer_at(point) }
-  prove every i in 0..@overlays.size {
-    if lands_in(@overlays, i, point) {
-      belongs_to(@overlays, i, i) and is_inside(@overlays, i, point)
-    }
-  }
-
-  prove if receiver is some(:overlay(name)) { inside.has(name) }
-  outcome = @dismiss_by_pointer(now)
-
+  outcome = @dismiss_by_pointer(plan.now)
   prove every overlay in before.overlays {
-    if outcome.objectors.has(overlay.name) {
-      any root in 0..before.overlays.size {
-        now.has(before.overlays[root].name) and has_work_at_stake(before.overlays, root)
-      }
-    }
+    if outcome.objectors.has(overlay.name) { plan.receiver is none }
   }
 
-  prove if not outcome.objectors.is_empty() {
-    outcome.objectors.has(outcome.objectors[0]) and is_swallowed
+  prove if outcome.objectors.size > 0 {
+    any overlay in before.overlays { overlay.name == outcome.objectors[0] }
   }
 
   // Whoever has objected to the press isn't asked again at its release.
@@ -130,9 +87,59 @@ pub fn Stack.press(edit self, point: Point, pointer: Pointer = 0) -> Outcome {
     }
   }
 
-  pending = later.difference(asked)
-  @drags[pointer] = Drag { inside, pending, receiver }
-  Outcome { ..outcome, receiver }
+  @drags[pointer] = Drag { inside, pending: plan.later.difference(asked), receiver: plan.receiver }
+  Outcome { ..outcome, receiver: plan.receiver }
+}
+
+// The overlays that a press wants closed now and at its release, and who gets it.
+type PressPlan { now: Set<Text>, later: Set<Text>, receiver: Layer? }
+
+fn Stack.plan_press(self, point: Point) -> PressPlan {
+  claim every i, overlay in @overlays {
+    is_away = is_pressed_away(@overlays, i, point)
+    timing = overlay.policy.outside_press
+    result.now.has(overlay.name)
+        == (is_on_trigger(@overlays, i, point) or (is_away and timing is :close_on_press))
+      and result.later.has(overlay.name) == (is_away and timing is :close_on_release)
+  }
+
+  claim every i, overlay in @overlays {
+    if result.now.has(overlay.name) {
+      not is_inside(@overlays, i, point)
+        and (result.receiver is none or not has_work_at_stake(@overlays, i))
+    }
+  }
+
+  claim if swallows_press_at(@overlays, point) {
+    result.receiver is none
+  } else {
+    is_under(@overlays, point, result.receiver)
+  }
+
+  claim if result.receiver is some(:overlay(name)) {
+    any i, overlay in @overlays { overlay.name == name and is_inside(@overlays, i, point) }
+  }
+
+  // A trigger is part of its popup's parent, even if it's drawn outside that parent's regions.
+  triggered = @triggered(point)
+  outside = @outside(point).difference(with_ancestors(@overlays, triggered))
+  prove every i, overlay in @overlays {
+    outside.has(overlay.name) == is_pressed_away(@overlays, i, point)
+  }
+
+  now = @closing_on(:close_on_press, outside).union(triggered)
+  later = @closing_on(:close_on_release, outside)
+  prove triggered.is_empty()
+    == not any i in 0..@overlays.size { is_on_trigger(@overlays, i, point) }
+  is_swallowed = not triggered.is_empty() or @swallows_press(now.union(later))
+  prove is_swallowed == swallows_press_at(@overlays, point)
+  prove every i in 0..@overlays.size {
+    if lands_in(@overlays, i, point) {
+      belongs_to(@overlays, i, i) and is_inside(@overlays, i, point)
+    }
+  }
+
+  PressPlan { now, later, receiver: if is_swallowed { none } else { @layer_at(point) } }
 }
 
 // Closes the overlays that wait for a release, if both it and its press were outside them.
@@ -149,14 +156,11 @@ pub fn Stack.release(edit self, point: Point, pointer: Pointer = 0) -> Outcome {
   claim dismisses(old @overlays, result, root => (old self).release_dismisses(root, point, pointer))
   claim not @drags.has(pointer)
   claim if (old @drags).get(pointer) is some(drag) {
-    result.receiver
-      == if drag.receiver is some(layer)
-          and takes_input(old @overlays, layer)
-          and result.objectors.is_empty() {
-            drag.receiver
-          } else {
-            none
-          }
+    gets_through = drag.receiver is some(layer)
+      and takes_input(old @overlays, layer)
+      and result.objectors.is_empty()
+
+    result.receiver == if gets_through { drag.receiver } else { none }
   } else {
     is_under(old @overlays, point, result.receiver)
   }
