@@ -58,6 +58,8 @@ fn with_descendants(overlays: [Overlay], names: Set<Text>) -> Set<Text> {
   var family = Set<Text>()
   for at, overlay in overlays {
     invariant every i in at..overlays.size { not family.has(overlays[i].name) }
+
+    // A parent is below its children, so each overlay is settled as soon as it's reached.
     invariant every i in 0..at {
       family.has(overlays[i].name)
         == (names.has(overlays[i].name) or overlays[i].has_parent_in(family))

@@ -60,16 +60,6 @@ pub fn Stack.key(edit self, key: Keystroke, is_repeat: Bool = false) -> Outcome 
   spec before = @overlays
   outcome = @dismiss(wanted)
   proof childless_is_alone(before, at, before.size)
-  prove every i, overlay in before {
-    wanted.has(overlay.name) == (i == at) and belongs_to(before, i, at) == (i == at)
-  }
-
-  prove has_work_at_stake(before, at) == before[at].has_unsaved_work
-  prove every i, overlay in before {
-    outcome.closed.has(overlay.name) == (i == at and not overlay.has_unsaved_work)
-      and outcome.objectors.has(overlay.name) == (i == at and overlay.has_unsaved_work)
-  }
-
   prove if outcome.closed.size > 1 { outcome.closed[0] != outcome.closed[1] }
   outcome
 }

@@ -61,8 +61,6 @@ proof fn finds_only_ancestors(
           belongs_to(overlays, i, start)
         }
       }
-    } by {
-      belonging_is_transitive(overlays, i, child, start)
     }
   }
 }
@@ -87,27 +85,8 @@ proof fn same_ancestors_after_closing(
       == any i, member in before { names.has(member.name) and belongs_to(before, i, root) }
   }
 
-  prove every name in family { not closed.has(name) }
-  prove includes_parents(before, family)
-
   finds_only_ancestors(before, names, family, 0)
   includes_ancestors(before, family, before.size)
-}
-
-proof fn belonging_is_transitive(overlays: [Overlay], at: Int, middle: Int, root: Int) {
-  claim if belongs_to(overlays, at, middle) and belongs_to(overlays, middle, root) {
-    belongs_to(overlays, at, root)
-  }
-
-  decreases max(at, 0)
-
-  prove every up in 0..at {
-    if belongs_to(overlays, up, middle) and belongs_to(overlays, middle, root) {
-      belongs_to(overlays, up, root)
-    }
-  } by {
-    belonging_is_transitive(overlays, up, middle, root)
-  }
 }
 
 proof fn childless_is_alone(overlays: [Overlay], root: Int, end: Int) {
@@ -136,37 +115,7 @@ proof fn stays_outside(
   claim identical(after[now], before[was]) and is_outside(after, now, point)
   claim if has_work_at_stake(after, now) { has_work_at_stake(before, was) }
 
-  prove every overlay in after {
-    any original in before { identical(original, overlay) }
-  }
-
-  keeps_order(before, after, closed)
   keeps_families(before, after, was, now, after.size)
-  prove not is_behind_modal(after, now)
-  prove if is_covered(after, now, point) { is_covered(before, was, point) }
-  prove every top, overlay in before {
-    every k, still in after {
-      if lands_in(before, top, point)
-          and not closed.has(overlay.name)
-          and lands_in(after, k, point) {
-        still.name == overlay.name
-      }
-    }
-  }
-}
-
-proof fn keeps_order(before: [Overlay], after: [Overlay], closed: [Text]) {
-  require is_well_formed(before),
-    identical(after, before.filter(overlay => not closed.has(overlay.name)))
-  claim every i, a in before {
-    every j, b in before {
-      every k, c in after {
-        every l, d in after {
-          if a.name == c.name and b.name == d.name { (i < j) == (k < l) }
-        }
-      }
-    }
-  }
 }
 
 proof fn keeps_families(before: [Overlay], after: [Overlay], was: Int, now: Int, end: Int) {

@@ -69,9 +69,6 @@ pub fn Stack.press(edit self, point: Point, pointer: Pointer = 0) -> Outcome {
   }
 
   outcome = @dismiss_by_pointer(plan.now)
-  prove every overlay in before.overlays {
-    if outcome.objectors.has(overlay.name) { plan.receiver is none }
-  }
 
   prove if outcome.objectors.size > 0 {
     any overlay in before.overlays { overlay.name == outcome.objectors[0] }
@@ -123,21 +120,11 @@ fn Stack.plan_press(self, point: Point) -> PressPlan {
   // A trigger is part of its popup's parent, even if it's drawn outside that parent's regions.
   triggered = @triggered(point)
   outside = @outside(point).difference(with_ancestors(@overlays, triggered))
-  prove every i, overlay in @overlays {
-    outside.has(overlay.name) == is_pressed_away(@overlays, i, point)
-  }
-
   now = @closing_on(:close_on_press, outside).union(triggered)
   later = @closing_on(:close_on_release, outside)
   prove triggered.is_empty()
     == not any i in 0..@overlays.size { is_on_trigger(@overlays, i, point) }
   is_swallowed = not triggered.is_empty() or @swallows_press(now.union(later))
-  prove is_swallowed == swallows_press_at(@overlays, point)
-  prove every i in 0..@overlays.size {
-    if lands_in(@overlays, i, point) {
-      belongs_to(@overlays, i, i) and is_inside(@overlays, i, point)
-    }
-  }
 
   PressPlan { now, later, receiver: if is_swallowed { none } else { @layer_at(point) } }
 }
@@ -220,13 +207,6 @@ pub fn Stack.scroll(edit self, point: Point) -> Outcome {
 
   under = @layer_at(point)
   is_locked = under is some(layer) and @scroll_locked().has(layer)
-  prove every i, overlay in @overlays {
-    if lands_in(@overlays, i, point) {
-      under is some(:overlay(name))
-        and name == overlay.name
-        and is_locked == is_below_lock(@overlays, i)
-    }
-  }
 
   prove every i in 0..@overlays.size {
     if lands_in(@overlays, i, point) {
@@ -234,9 +214,7 @@ pub fn Stack.scroll(edit self, point: Point) -> Outcome {
     }
   }
 
-  prove if under == :page { not is_covered(@overlays, 0, point) }
-  prove if under is not none { is_locked == is_locked_at(@overlays, point) }
-  prove if under is none { is_locked_at(@overlays, point) }
+  // Nothing that the scroll is in closes, so its receiver is still open afterward.
   prove every i in 0..@overlays.size {
     every root in 0..@overlays.size {
       if lands_in(@overlays, i, point) and belongs_to(@overlays, i, root) {

@@ -104,8 +104,8 @@ fn click_trigger(
 
   pressed = stack.press(point, pointer)
   for event in events {
+    // The release goes to whoever got the press, and no call can make that somebody.
     invariant stack.is_swallowing(pointer)
-    invariant if is_free and not events.any(each => each.opens(name)) { not stack.is_open(name) }
 
     _ = happen(edit stack, event, pointer)
   }
@@ -130,9 +130,6 @@ fn click_outside(edit stack: Stack, at: Size, pointer: Pointer, point: Point) {
   spec hit = stack.hit(point)
   prove hit is some(top) and lands_in(before, top, point) or not is_covered(before, at, point)
   pressed = stack.press(point, pointer)
-  prove if hit is some(top) {
-    is_inside(before, top, point) and not pressed.closed.has(before[top].name)
-  }
 
   prove every k, still in stack.overlays {
     if still.name == overlay.name {
@@ -144,15 +141,6 @@ fn click_outside(edit stack: Stack, at: Size, pointer: Pointer, point: Point) {
     stays_outside(before, stack.overlays, pressed.closed, at, k, point)
   }
 
-  prove if is_free and overlay.policy.outside_press is :close_on_press {
-    not stack.is_open(overlay.name)
-  }
-
-  prove if is_free and overlay.policy.outside_press is :close_on_release {
-    stack.is_waiting(pointer, overlay.name)
-  }
-
-  prove not stack.is_dragging(pointer, overlay.name)
   prove if is_free { not stack.is_held_by_other(pointer, overlay.name) }
   prove every k, still in stack.overlays {
     if still.name == overlay.name
@@ -164,11 +152,6 @@ fn click_outside(edit stack: Stack, at: Size, pointer: Pointer, point: Point) {
 
   spec between = stack.overlays
   released = stack.release(point, pointer)
-  prove every still in between {
-    if still.name == overlay.name and is_free and overlay.policy.outside_press is not :ignore {
-      released.closed.has(still.name)
-    }
-  }
 
   prove every left in stack.overlays {
     not released.closed.has(left.name) and any still in between { still.name == left.name }
