@@ -18,7 +18,11 @@ pub data Outcome {
   scroll_locked: List<Layer>,
 }
 
-pub fn Outcome.reaches_page(self) -> Bool { @receiver == :page }
+pub fn Outcome.reaches_page(self) -> Bool {
+  claim result == (@receiver is some(:page))
+
+  @receiver == :page
+}
 
 // Closes an overlay and all that belongs to it, unless any of them objects. Does nothing if it
 // isn't open.

@@ -52,12 +52,16 @@ Problem is Shown {
 }
 
 pub fn Stack.new() -> Stack {
-  claim result.overlays.is_empty()
+  claim result.overlays.is_empty() and result.taken_keys.is_empty() and result.drags.is_empty()
 
   Stack { overlays: [], taken_keys: Set(), drags: Map() }
 }
 
-pub fn Stack.is_open(self, name: Str) -> Bool { @overlays.any(overlay => overlay.name == name) }
+pub fn Stack.is_open(self, name: Str) -> Bool {
+  claim result == any overlay in @overlays { overlay.name == name }
+
+  @overlays.any(overlay => overlay.name == name)
+}
 
 // Puts an overlay on top. Fails if its name is in use, or if its parent isn't open.
 pub fn Stack.open(edit self, take overlay: Overlay) fails Problem {
@@ -76,8 +80,9 @@ pub fn Stack.open(edit self, take overlay: Overlay) fails Problem {
     }
   }
 
-  claim every pointer: Pointer {
-    if (old self).is_swallowing(pointer) { @is_swallowing(pointer) }
+  claim every pointer, was in old @drags {
+    is_new = succeeds and was.receiver is some(:overlay(name)) and name == old overlay.name
+    @drags.get(pointer) is some(drag) and drag.receiver == if is_new { none } else { was.receiver }
   }
 
   if @is_open(overlay.name) { fail :already_open(overlay.name) }

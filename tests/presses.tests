@@ -5,6 +5,7 @@ test "a press in a popup is inside everything that the popup belongs to" {
   var stack = nested(dialog)
   outcome = stack.press(in_color)
   expect outcome.closed == [] and outcome.receiver == :overlay("color")
+  expect not outcome.reaches_page()
 }
 
 test "a press in a dialog closes its popups, and goes on to the dialog" {
