@@ -29,6 +29,8 @@
   never outside that overlay's ancestors.
 - Unsaved work keeps its overlay's ancestors open. Other overlays that the input dismisses still close.
 - An input that raises an objection reaches nobody, and one click raises each objection only once.
+- An outside press that an overlay's policy or unsaved work swallows is swallowed even if another
+  pointer is holding that overlay open, in which case it doesn't object.
 - A release goes to the layer that got the press, or to nobody if that has closed or been blocked. A
   release with no press closes nothing, and goes to the layer under it.
 - A second press by a pointer that's already down starts over, as if its release had been lost.

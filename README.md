@@ -84,19 +84,45 @@ Coordinates have to be finite. All of these but `cancel` return an `Outcome`, as
 | `scroll_locked` | Stop these layers from scrolling. |
 
 ## What's proved
-- One Escape or back closes at most one overlay, and a held key's repeats close none. Escape does
-  close the top overlay, if its policy says so and it has no unsaved work.
-- `closed` lists exactly the overlays that left the stack, once each, with children before their
-  parents. Every open overlay's parent is open.
-- Only `discard` closes an overlay that's marked as having unsaved work.
-- The overlay that a press lands in, and its ancestors, are still open after the release, wherever
-  that is, and whatever scrolls and other pointers came between.
-- Nobody gets either half of a click on an open popup's uncovered trigger, and it closes the popup
-  once, provided that no modal is above the popup, no other pointer is down and nobody objects.
-- No input is given to a layer behind a modal, or closes one, and `interactive()` leaves out just
-  those layers.
+These hold for any stack and any policy. An overlay's *family* is itself and its descendants.
 
-Only tested: whether a point is in a rectangle, the `set_` calls, which overlays an outside press or
-a scroll closes, who otherwise receives an input, who is listed as objecting, and which overlays are
-scroll locked. Besides examples, random sessions are compared with a plain model, and a script runs
-10,000 nested overlays.
+- **Keys.** One Escape or back closes at most one overlay, and a held key's repeats close none. It
+  closes the top overlay whose policy has that key, passing over others but never a modal, unless
+  that overlay has children or unsaved work. A key that an overlay takes reaches nobody, and nor do
+  its repeats. Any other reaches the top modal, or else the page.
+- **Order.** `closed` lists exactly the overlays that left the stack, once each, with children before
+  their parents. Every open overlay's parent is open.
+- **Unsaved work.** Only `discard` closes an overlay that's marked as having it, and only
+  `set_unsaved_work` clears the mark. An input that raises an objection reaches nobody.
+- **Drags.** The overlay that a press lands in, and its ancestors, are still open after the release,
+  wherever that is, unless a key, `close` or `discard` closed them. Any calls may come between,
+  including `open` and the `set_` calls, but for another press or a `cancel` by the same pointer.
+- **Triggers.** Nobody gets either half of a click on an open popup's trigger, if that's uncovered
+  and no modal is above the popup. The press closes the popup, unless its own family has unsaved work
+  or another pointer is down in that family, and only `open` brings it back. That holds for any
+  pointer, and with the same calls in between as for a drag.
+- **Outside input.** A press, a release or a scroll closes just the families that it should, by the
+  policies and the rules in [pointer_rules.stet](pointer_rules.stet). It lists just the right
+  objectors, and goes to the right layer, which is still open. So a press and a release at one point
+  outside an overlay close it, unless it ignores presses, or its family has unsaved work, a trigger
+  at that point or another pointer down in it.
+- **Modals.** No input is given to a layer behind a modal, or closes one.
+- **Layers.** `interactive()` lists just the layers with no modal above them, and `scroll_locked()`
+  just those with a modal or a lock above them. So do an outcome's fields, for the stack as it is
+  after the closures.
+- **The program's calls.** `open` and the `set_` calls fail just when the table above says, and then
+  change nothing. A `set_` call changes only that field of that overlay. `discard` closes just the
+  named family, and so does `close` if none of it has unsaved work.
+
+The proofs stop at `covers`, which says whether a point is in a list of rectangles. The claims and
+the code share it, so it's only tested, on a grid and at the edges. These are only tested too:
+- The ready-made policies, which a test compares with the table above.
+- The order of each list but `closed`, and a key's `kept_open`.
+- That one click raises each objection only once.
+- That the outcome of `close` or `discard` has no receiver, and which `Problem` a call fails with.
+
+Besides examples, random sessions with three pointers are compared with a plain model, and a script
+runs 10,000 nested overlays.
+
+That a coordinate is finite is checked at run time: making a `Point` or a `Rect` from a NaN or an
+infinity panics. `Coordinate.of(number)` returns none for those.

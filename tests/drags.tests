@@ -98,3 +98,16 @@ test "one click raises an objection only once, and none of it reaches the page" 
   expect pressed.objectors + released.objectors == [unsaved]
   expect pressed.receiver is none and released.receiver is none and stack.is_open(unsaved)
 }
+
+test "an overlay that one finger holds open still swallows another's press, without objecting" {
+  var stack = nested(popover)
+  if each(true, false) {
+    stack.set_policy("menu", overlays.menu)
+  } else {
+    stack.set_unsaved_work("menu", true)
+  }
+
+  _ = stack.press(in_color, 1)
+  outcome = stack.press(nowhere, 2)
+  expect outcome.closed == [] and outcome.objectors == [] and outcome.receiver is none
+}
