@@ -51,9 +51,6 @@ proof fn finds_only_ancestors(
 
   if start < overlays.size {
     finds_only_ancestors(overlays, names, family, start + 1)
-    prove every child in start + 1..overlays.size {
-      if overlays[child].parent == overlays[start].name { belongs_to(overlays, child, start) }
-    }
 
     prove every child in 0..overlays.size {
       every i in 0..overlays.size {
