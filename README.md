@@ -90,16 +90,16 @@ These hold for any stack and any policy. An overlay's *family* is itself and its
   closes the top overlay whose policy has that key, passing over others but never a modal, unless
   that overlay has children or unsaved work. A key that an overlay takes reaches nobody, and nor do
   its repeats. Any other reaches the top modal, or else the page.
-- **Order.** `closed` lists exactly the overlays that left the stack, once each, with children before
-  their parents. Every open overlay's parent is open.
+- **Order.** `closed` lists exactly the overlays that left the stack, once each, with children
+  before their parents. Every open overlay's parent is open.
 - **Unsaved work.** Only `discard` closes an overlay that's marked as having it, and only
   `set_unsaved_work` clears the mark. An input that raises an objection reaches nobody.
 - **Drags.** The overlay that a press lands in, and its ancestors, are still open after the release,
   wherever that is, unless a key, `close` or `discard` closed them. Any calls may come between,
   including `open` and the `set_` calls, but for another press or a `cancel` by the same pointer.
 - **Triggers.** Nobody gets either half of a click on an open popup's trigger, if that's uncovered
-  and no modal is above the popup. The press closes the popup, unless its own family has unsaved work
-  or another pointer is down in that family, and only `open` brings it back. That holds for any
+  and no modal is above the popup. The press closes the popup, unless its own family has unsaved
+  work or another pointer is down in that family, and only `open` brings it back. That holds for any
   pointer, and with the same calls in between as for a drag.
 - **Outside input.** A press, a release or a scroll closes just the families that it should, by the
   policies and the rules in [pointer_rules.stet](pointer_rules.stet). It lists just the right
