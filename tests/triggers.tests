@@ -78,7 +78,7 @@ test "a trigger closes its popup even if an unrelated overlay objects to the sam
   expect pressed.receiver is none and stack.release(on_button).receiver is none
 }
 
-test "a second finger's click on a trigger closes the popup, unless the first is down in it" {
+test "a second finger's click on a trigger closes the popup, wherever the first is down" {
   first = each(nowhere, in_dialog, in_menu, in_color)
   var stack = nested(toast)
   for name in ["menu", "color"] { stack.set_policy(name, toast) }
@@ -86,6 +86,25 @@ test "a second finger's click on a trigger closes the popup, unless the first is
   _ = stack.press(first, 1)
   pressed = stack.press(on_button, 2)
   released = stack.release(on_button, 2)
-  expect stack.is_open("menu") == (first == in_menu or first == in_color)
+  expect pressed.closed == ["color", "menu"]
   expect pressed.receiver is none and released.receiver is none and released.closed == []
+
+  began_in_popup = first == in_menu or first == in_color
+  expect (stack.release(first, 1).receiver is none) == began_in_popup
+}
+
+test "a popup with unsaved work objects to its trigger while another finger is down in it" {
+  var stack = nested(popover)
+  stack.set_triggers("color", around(in_menu))
+  stack.set_unsaved_work("color", true)
+  _ = stack.press(in_color, 1)
+  outcome = stack.press(in_menu, 2)
+  expect outcome.closed == [] and outcome.objectors == ["color"] and outcome.receiver is none
+}
+
+test "a trigger closes only its own popup from under another finger" {
+  var stack = nested(popover)
+  stack.open(Overlay { name: "popup", triggers: around(on_button), policy: toast })
+  _ = stack.press(in_color, 1)
+  expect stack.press(on_button, 2).closed == ["popup"]
 }
