@@ -82,8 +82,9 @@ fn drag(
 }
 
 // Nobody gets either half of a click on an open popup's trigger, so nobody opens the popup again.
-// It closes at the press, unless its own family has unsaved work or another pointer is down in it.
-// Then it stays closed, whatever calls come before the release, unless the program opens it.
+// It closes at the press, whatever other pointers are doing, unless its own family has unsaved
+// work, which then objects. It stays closed, whatever calls come before the release, unless the
+// program opens it.
 fn click_trigger(
   edit stack: Stack,
   at: Size,
@@ -95,9 +96,8 @@ fn click_trigger(
   proved require is_on_trigger(stack.overlays, at, point)
   spec name = (old stack).overlays[at].name
   spec is_free = not has_work_at_stake((old stack).overlays, at)
-    and not (old stack).is_held_by_other(pointer, name)
   claim result.0.receiver is none and result.1.receiver is none
-  claim if is_free { result.0.closed.has(name) }
+  claim if is_free { result.0.closed.has(name) } else { not result.0.objectors.is_empty() }
   claim if is_free and not events.any(event => event.opens(name)) {
     not result.1.closed.has(name) and not stack.is_open(name)
   }
