@@ -67,7 +67,7 @@ that closed the last overlay may have to be swallowed.
 | Call | For |
 |-|-|
 | `press(point, pointer = 0)`, `release(point, pointer = 0)` | A finger, a pen or a mouse button. Give each its own number. |
-| `cancel(pointer = 0)` | A press that will have no release. Until it ends, presses and scrolls can't dismiss what it began in. |
+| `cancel(pointer = 0)` | A press that will have no release. Until it ends, outside presses and scrolls can't dismiss what it began in. |
 | `scroll(point)` | A wheel or a pan at that point. |
 | `key(:escape or :back or :other, is_repeat = false)` | A key or the back action. Pass an Escape that the focused control needs, as in a composition, as `:other`. |
 
@@ -95,12 +95,13 @@ These hold for any stack and any policy. An overlay's *family* is itself and its
 - **Unsaved work.** Only `discard` closes an overlay that's marked as having it, and only
   `set_unsaved_work` clears the mark. An input that raises an objection reaches nobody.
 - **Drags.** The overlay that a press lands in, and its ancestors, are still open after the release,
-  wherever that is, unless a key, `close` or `discard` closed them. Any calls may come between,
-  including `open` and the `set_` calls, but for another press or a `cancel` by the same pointer.
+  wherever that is, unless a key, `close`, `discard` or another pointer's press on a trigger closed
+  them. Any calls may come between, including `open` and the `set_` calls, but for another press or
+  a `cancel` by the same pointer.
 - **Triggers.** Nobody gets either half of a click on an open popup's trigger, if that's uncovered
   and no modal is above the popup. The press closes the popup, unless its own family has unsaved
-  work or another pointer is down in that family, and only `open` brings it back. That holds for any
-  pointer, and with the same calls in between as for a drag.
+  work, which then objects. Only `open` brings it back. That holds for any pointer, wherever the
+  others are down, and with the same calls in between as for a drag.
 - **Outside input.** A press, a release or a scroll closes just the families that it should, by the
   policies and the rules in [pointer_rules.stet](pointer_rules.stet). It lists just the right
   objectors, and goes to the right layer, which is still open. So a press and a release at one point

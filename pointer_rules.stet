@@ -28,11 +28,18 @@ spec fn is_pressed_away(overlays: [Overlay], at: Int, point: Point) -> Bool {
   }
 }
 
+// The point is on a trigger of the overlay at a position, or of an ancestor of it.
+spec fn is_toggled(overlays: [Overlay], at: Int, point: Point) -> Bool {
+  any root in 0..overlays.size {
+    is_on_trigger(overlays, root, point) and belongs_to(overlays, at, root)
+  }
+}
+
 spec fn Stack.press_dismisses(self, at: Int, point: Point, pointer: Pointer) -> Bool {
   @overlays.get(at) is some(overlay)
-    and not @is_held_by_other(pointer, overlay.name)
     and (is_on_trigger(@overlays, at, point)
       or (is_pressed_away(@overlays, at, point)
+        and not @is_held_by_other(pointer, overlay.name)
         and overlay.policy.outside_press is :close_on_press))
 }
 

@@ -24,14 +24,21 @@ pub fn Stack.press(edit self, point: Point, pointer: Pointer = 0) -> Outcome {
   claim @continues_other_drags(old self, pointer)
   claim @drags.get(pointer) is some(drag) and drag.receiver == result.receiver
   claim every name in (old self).inside(point) { @is_dragging(pointer, name) }
-  claim @spares_drags(result.closed)
+
+  // A press never closes what it lands in, and only a trigger closes what another pointer is in.
+  claim every i, overlay in old @overlays {
+    if result.closed.has(overlay.name) {
+      not is_inside(old @overlays, i, point)
+        and (is_toggled(old @overlays, i, point)
+          or not (old self).is_held_by_other(pointer, overlay.name))
+    }
+  }
+
   claim dismisses(old @overlays, result, root => (old self).press_dismisses(root, point, pointer))
   claim every i, overlay in old @overlays {
     if is_on_trigger(old @overlays, i, point) {
       result.receiver is none
-        and (result.closed.has(overlay.name)
-          or has_work_at_stake(old @overlays, i)
-          or (old self).is_held_by_other(pointer, overlay.name))
+        and (result.closed.has(overlay.name) or has_work_at_stake(old @overlays, i))
     }
   }
 
@@ -55,20 +62,10 @@ pub fn Stack.press(edit self, point: Point, pointer: Pointer = 0) -> Outcome {
   }
 
   spec before = self
-  plan = @plan_press(point)
+  plan = @plan_press(point, pointer)
   inside = @inside(point)
-  @drags[pointer] = Drag { inside, pending: Set(), receiver: none }
-  prove every overlay in @overlays {
-    @is_held(overlay.name)
-      == (inside.has(overlay.name) or before.is_held_by_other(pointer, overlay.name))
-  }
-
-  prove every i, overlay in @overlays {
-    (plan.now.has(overlay.name) and not @is_held(overlay.name))
-      == before.press_dismisses(i, point, pointer)
-  }
-
-  outcome = @dismiss_by_pointer(plan.now)
+  outcome = @dismiss(plan.now)
+  proof includes_ancestors(before.overlays, inside, before.overlays.size)
 
   prove if outcome.objectors.size > 0 {
     any overlay in before.overlays { overlay.name == outcome.objectors[0] }
@@ -91,13 +88,20 @@ pub fn Stack.press(edit self, point: Point, pointer: Pointer = 0) -> Outcome {
 // The overlays that a press wants closed now and at its release, and who gets it.
 type PressPlan { now: Set<Text>, later: Set<Text>, receiver: Layer? }
 
-fn Stack.plan_press(self, point: Point) -> PressPlan {
+fn Stack.plan_press(self, point: Point, pointer: Pointer) -> PressPlan {
   claim every i, overlay in @overlays {
-    is_away = is_pressed_away(@overlays, i, point)
-    timing = overlay.policy.outside_press
-    result.now.has(overlay.name)
-        == (is_on_trigger(@overlays, i, point) or (is_away and timing is :close_on_press))
-      and result.later.has(overlay.name) == (is_away and timing is :close_on_release)
+    result.now.has(overlay.name) == @press_dismisses(i, point, pointer)
+      and result.later.has(overlay.name)
+        == (is_pressed_away(@overlays, i, point)
+          and overlay.policy.outside_press is :close_on_release)
+  }
+
+  claim every root, wanted in @overlays {
+    every i, overlay in @overlays {
+      if result.now.has(wanted.name) and belongs_to(@overlays, i, root) {
+        is_on_trigger(@overlays, root, point) or not @is_held_by_other(pointer, overlay.name)
+      }
+    }
   }
 
   claim every i, overlay in @overlays {
@@ -120,12 +124,16 @@ fn Stack.plan_press(self, point: Point) -> PressPlan {
   // A trigger is part of its popup's parent, even if it's drawn outside that parent's regions.
   triggered = @triggered(point)
   outside = @outside(point).difference(with_ancestors(@overlays, triggered))
-  now = @closing_on(:close_on_press, outside).union(triggered)
+  at_once = @closing_on(:close_on_press, outside)
   later = @closing_on(:close_on_release, outside)
   prove triggered.is_empty()
     == not any i in 0..@overlays.size { is_on_trigger(@overlays, i, point) }
-  is_swallowed = not triggered.is_empty() or @swallows_press(now.union(later))
+  is_swallowed = not triggered.is_empty() or @swallows_press(at_once.union(later))
 
+  // Another pointer holds an overlay open against a stray press, but not against its own trigger.
+  held = @held_by_others(pointer)
+  proof includes_ancestors(@overlays, held, @overlays.size)
+  now = at_once.difference(held).union(triggered)
   PressPlan { now, later, receiver: if is_swallowed { none } else { @layer_at(point) } }
 }
 
@@ -281,6 +289,19 @@ fn Stack.dismiss_by_pointer(edit self, wanted: Set<Text>) -> Outcome {
 }
 
 fn Stack.is_held(self, name: Str) -> Bool { @drags.any((_, drag) => drag.inside.has(name)) }
+
+fn Stack.held_by_others(self, pointer: Pointer) -> Set<Text> {
+  claim every overlay in @overlays {
+    result.has(overlay.name) == @is_held_by_other(pointer, overlay.name)
+  }
+
+  claim includes_parents(@overlays, result)
+
+  names_where(
+    @overlays,
+    overlay => @drags.any((other, drag) => other != pointer and drag.inside.has(overlay.name)),
+  )
+}
 
 // A new overlay has no part in a drag that's under way, even if it has the name of one that did.
 fn Drag.forget(edit self, name: Str) {

@@ -23,7 +23,7 @@ spec fn Meanwhile.opens(self, name: Text) -> Bool {
 }
 
 // Makes the call, unless it would end the pointer's press. Returns what was closed on purpose, by a
-// key or by the program.
+// key, a trigger or the program.
 fn happen(edit stack: Stack, event: Meanwhile, pointer: Pointer) -> List<Text> {
   claim every name: Text {
     if (old stack).is_open(name) and (old stack).is_dragging(pointer, name) {
@@ -38,7 +38,9 @@ fn happen(edit stack: Stack, event: Meanwhile, pointer: Pointer) -> List<Text> {
   claim if (old stack).is_swallowing(pointer) { stack.is_swallowing(pointer) }
 
   match event {
-    :press(point, other) => if other != pointer { _ = stack.press(point, other) }
+    :press(point, other) => if other != pointer {
+      return toggled_by_press(edit stack, point, other)
+    }
     :release(point, other) => if other != pointer { _ = stack.release(point, other) }
     :cancel(other) => if other != pointer { stack.cancel(other) }
     :scroll(point) => _ = stack.scroll(point)
@@ -55,8 +57,43 @@ fn happen(edit stack: Stack, event: Meanwhile, pointer: Pointer) -> List<Text> {
   []
 }
 
+// Makes a press, and returns what it closed by a trigger.
+fn toggled_by_press(edit stack: Stack, point: Point, pointer: Pointer) -> List<Text> {
+  claim stack.continues_other_drags(old stack, pointer)
+  claim every name: Text {
+    if stack.is_open(name) { (old stack).is_open(name) }
+  }
+
+  claim every overlay in (old stack).overlays {
+    if (old stack).is_held_by_other(pointer, overlay.name) {
+      stack.is_open(overlay.name) or result.has(overlay.name)
+    }
+  }
+
+  claim every i, overlay in (old stack).overlays {
+    if result.has(overlay.name) { is_toggled((old stack).overlays, i, point) }
+  }
+
+  toggled = with_descendants(stack.overlays, stack.triggered(point))
+  spec before = stack
+  prove every i, overlay in before.overlays {
+    toggled.has(overlay.name) == is_toggled(before.overlays, i, point)
+  }
+
+  closed = stack.press(point, pointer).closed
+  prove every overlay in before.overlays { closed.has(overlay.name) or stack.is_open(overlay.name) }
+  prove every overlay in before.overlays {
+    if closed.has(overlay.name) and before.is_held_by_other(pointer, overlay.name) {
+      toggled.has(overlay.name)
+    }
+  }
+
+  closed.filter(name => toggled.has(name))
+}
+
 // Everything that a press was inside is still open after its release, wherever that is and whatever
-// calls came between, unless a key or the program closed it. Returns whether one of those did.
+// calls came between, unless a key, another pointer's press on a trigger or the program closed it.
+// Returns whether one of those did.
 fn drag(
   edit stack: Stack,
   at: Size,

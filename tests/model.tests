@@ -116,7 +116,7 @@ pub fn Model.press(edit self, cell: Int, pointer: Int) -> Outcome {
   target = if is_swallowed { Target.nobody } else { under }
   @presses[pointer] = Press { began_in, waiting: [], target }
   outcome = @finish(
-    @not_held(toggled + leaving.filter(pane => pane.policy.outside_press is :close_on_press)),
+    toggled + @not_held(leaving.filter(pane => pane.policy.outside_press is :close_on_press)),
     target,
   )
   waiting = leaving.filter(
