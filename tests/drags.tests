@@ -99,6 +99,27 @@ test "one click raises an objection only once, and none of it reaches the page" 
   expect pressed.receiver is none and released.receiver is none and stack.is_open(unsaved)
 }
 
+test "a dialog's unsaved work objects to a click on the backdrop, even if its popup's does too" {
+  var stack = nested(each(popover, drawer, dialog))
+  for name in ["dialog", "color"] { stack.set_unsaved_work(name, true) }
+  pressed = stack.press(nowhere)
+  released = stack.release(nowhere)
+  expect pressed.objectors + released.objectors == ["color", "dialog"]
+}
+
+test "giving up a popup's work finishes the click on the backdrop that it objected to" {
+  var stack = nested(each(popover, drawer, dialog))
+  stack.set_unsaved_work("color", true)
+  pressed = stack.press(nowhere)
+  expect pressed.objectors == ["color"] and pressed.kept_open == ["color", "menu", "dialog"]
+
+  // The program asks at once, so its question is in the way of the release.
+  stack.open(Overlay { name: "confirm", policy: dialog })
+  expect stack.release(nowhere).closed == []
+  for name in pressed.kept_open { _ = stack.discard(name) }
+  expect stack.close("confirm").interactive == [:page]
+}
+
 test "an overlay that one finger holds open still swallows another's press, without objecting" {
   var stack = nested(popover)
   if each(true, false) {
