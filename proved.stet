@@ -150,15 +150,29 @@ fn click_trigger(
   (pressed, stack.release(to, pointer))
 }
 
-// A click outside an overlay closes it, at the press or at the release, unless it ignores presses,
-// its family has unsaved work or another pointer is down in it.
-fn click_outside(edit stack: Stack, at: Size, pointer: Pointer, point: Point) {
+// A click outside an overlay is never lost on it, unless it ignores presses or another pointer is
+// down in it. It closes, at the press or at the release, unless its family has unsaved work. Then
+// the caller is told that it was kept open, and it objects if it has such work itself.
+fn click_outside(
+  edit stack: Stack,
+  at: Size,
+  pointer: Pointer,
+  point: Point,
+) -> (Outcome, Outcome) {
   proved require is_pressed_away(stack.overlays, at, point)
   spec overlay = (old stack).overlays[at]
-  claim if overlay.policy.outside_press is not :ignore
-      and not has_work_at_stake((old stack).overlays, at)
-      and not (old stack).is_held_by_other(pointer, overlay.name) {
+  spec is_asked = overlay.policy.outside_press is not :ignore
+    and not (old stack).is_held_by_other(pointer, overlay.name)
+  claim if is_asked and not has_work_at_stake((old stack).overlays, at) {
     not stack.is_open(overlay.name)
+  }
+
+  claim if is_asked and stack.is_open(overlay.name) {
+    result.0.kept_open.has(overlay.name) or result.1.kept_open.has(overlay.name)
+  }
+
+  claim if is_asked and overlay.has_unsaved_work {
+    result.0.objectors.has(overlay.name) or result.1.objectors.has(overlay.name)
   }
 
   spec before = stack.overlays
@@ -193,4 +207,6 @@ fn click_outside(edit stack: Stack, at: Size, pointer: Pointer, point: Point) {
   prove every left in stack.overlays {
     not released.closed.has(left.name) and any still in between { still.name == left.name }
   }
+
+  (pressed, released)
 }
