@@ -28,7 +28,8 @@
 - A trigger doesn't count where its own overlay, or one above that, covers it. A press on it is
   never outside that overlay's ancestors.
 - Unsaved work keeps its overlay's ancestors open. Other overlays that the input dismisses still close.
-- An input that raises an objection reaches nobody, and one click raises each objection only once.
+- An input that raises an objection reaches nobody. One click raises all of its objections together:
+  if anything objects to the press, what would object to the release does so at the press instead.
 - An outside press that an overlay's policy or unsaved work swallows is swallowed even if another
   pointer is holding that overlay open, in which case it doesn't object.
 - A release goes to the layer that got the press, or to nobody if that has closed or been blocked. A

@@ -105,8 +105,9 @@ These hold for any stack and any policy. An overlay's *family* is itself and its
 - **Outside input.** A press, a release or a scroll closes just the families that it should, by the
   policies and the rules in [pointer_rules.stet](pointer_rules.stet). It lists just the right
   objectors, and goes to the right layer, which is still open. So a press and a release at one point
-  outside an overlay close it, unless it ignores presses, or its family has unsaved work, a trigger
-  at that point or another pointer down in it.
+  outside an overlay close it, unless it ignores presses, or its family has a trigger at that point
+  or another pointer down in it. If its family has unsaved work, it's listed in `kept_open` instead,
+  and in `objectors` if it has such work itself.
 - **Modals.** No input is given to a layer behind a modal, or closes one.
 - **Layers.** `interactive()` lists just the layers with no modal above them, and `scroll_locked()`
   just those with a modal or a lock above them. So do an outcome's fields, for the stack as it is

@@ -68,15 +68,11 @@ fn Stack.dismiss(edit self, wanted: Set<Text>) -> Outcome {
 
   claim result.receiver is none and identical(@drags, old @drags)
 
-  unsaved = names_where(@overlays, overlay => overlay.has_unsaved_work)
-  kept = with_ancestors(@overlays, unsaved)
+  kept = with_work_at_stake(@overlays)
   free = wanted.difference(kept)
   closing = with_descendants(@overlays, free)
 
-  prove every root, overlay in @overlays {
-    kept.has(overlay.name) == has_work_at_stake(@overlays, root)
-  }
-
+  unsaved = names_where(@overlays, overlay => overlay.has_unsaved_work)
   at_stake = with_descendants(@overlays, wanted)
   objectors = top_first(@overlays, at_stake.intersection(unsaved))
   prove every overlay in @overlays { unsaved.has(overlay.name) == overlay.has_unsaved_work }

@@ -101,6 +101,17 @@ fn with_ancestors(overlays: [Overlay], names: Set<Text>) -> Set<Text> {
   family
 }
 
+// The overlays that have unsaved work, and their ancestors.
+fn with_work_at_stake(overlays: [Overlay]) -> Set<Text> {
+  proved require is_well_formed(overlays)
+  claim includes_parents(overlays, result)
+  claim every root, overlay in overlays {
+    result.has(overlay.name) == has_work_at_stake(overlays, root)
+  }
+
+  with_ancestors(overlays, names_where(overlays, overlay => overlay.has_unsaved_work))
+}
+
 fn names_where(overlays: [Overlay], matches: pure fn(Overlay) -> Bool) -> Set<Text> {
   claim every overlay in overlays {
     if matches(overlay) { result.has(overlay.name) }

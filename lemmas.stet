@@ -62,30 +62,6 @@ proof fn finds_only_ancestors(
   }
 }
 
-// Closing other overlays doesn't change whose ancestor an overlay is.
-proof fn same_ancestors_after_closing(
-  before: [Overlay],
-  after: [Overlay],
-  closed: [Text],
-  names: Set<Text>,
-  family: Set<Text>,
-) {
-  require is_well_formed(before), is_well_formed(after), closes_in_order(before, after, closed)
-  require every name in names { family.has(name) and not closed.has(name) }
-  require includes_parents(after, family)
-  require every name in family {
-    names.has(name) or any child in after { child.parent == name and family.has(child.name) }
-  }
-
-  claim every root, overlay in before {
-    family.has(overlay.name)
-      == any i, member in before { names.has(member.name) and belongs_to(before, i, root) }
-  }
-
-  finds_only_ancestors(before, names, family, 0)
-  includes_ancestors(before, family, before.size)
-}
-
 proof fn childless_is_alone(overlays: [Overlay], root: Int, end: Int) {
   require 0 <= root < overlays.size, 0 <= end <= overlays.size
   require every overlay in overlays { overlay.parent != overlays[root].name }

@@ -35,12 +35,31 @@ spec fn is_toggled(overlays: [Overlay], at: Int, point: Point) -> Bool {
   }
 }
 
-spec fn Stack.press_dismisses(self, at: Int, point: Point, pointer: Pointer) -> Bool {
+// The overlay at a position is to close at the press, without waiting for its release.
+spec fn Stack.is_due_at_press(self, at: Int, point: Point, pointer: Pointer) -> Bool {
   @overlays.get(at) is some(overlay)
     and (is_on_trigger(@overlays, at, point)
       or (is_pressed_away(@overlays, at, point)
         and not @is_held_by_other(pointer, overlay.name)
         and overlay.policy.outside_press is :close_on_press))
+}
+
+spec fn is_due_at_release(overlays: [Overlay], at: Int, point: Point) -> Bool {
+  is_pressed_away(overlays, at, point) and overlays[at].policy.outside_press is :close_on_release
+}
+
+// Something objects to the press, and the overlay at a position would object to its release.
+spec fn Stack.objects_early(self, at: Int, point: Point, pointer: Pointer) -> Bool {
+  is_due_at_release(@overlays, at, point)
+    and has_work_at_stake(@overlays, at)
+    and any root in 0..@overlays.size {
+      @is_due_at_press(root, point, pointer) and has_work_at_stake(@overlays, root)
+    }
+}
+
+spec fn Stack.press_dismisses(self, at: Int, point: Point, pointer: Pointer) -> Bool {
+  @is_due_at_press(at, point, pointer)
+    or (@objects_early(at, point, pointer) and not @is_held_by_other(pointer, @overlays[at].name))
 }
 
 spec fn Stack.release_dismisses(self, at: Int, point: Point, pointer: Pointer) -> Bool {

@@ -48,11 +48,8 @@ pub fn Stack.press(edit self, point: Point, pointer: Pointer = 0) -> Outcome {
 
   claim every i, overlay in old @overlays {
     @is_waiting(pointer, overlay.name)
-      == (is_pressed_away(old @overlays, i, point)
-        and overlay.policy.outside_press is :close_on_release
-        and not any j, member in old @overlays {
-          result.objectors.has(member.name) and belongs_to(old @overlays, j, i)
-        })
+      == (is_due_at_release(old @overlays, i, point)
+        and not (old self).objects_early(i, point, pointer))
   }
 
   claim if swallows_press_at(old @overlays, point) {
@@ -71,17 +68,7 @@ pub fn Stack.press(edit self, point: Point, pointer: Pointer = 0) -> Outcome {
     any overlay in before.overlays { overlay.name == outcome.objectors[0] }
   }
 
-  // Whoever has objected to the press isn't asked again at its release.
-  objectors = Set.of(outcome.objectors)
-  asked = with_ancestors(@overlays, objectors)
-  proof same_ancestors_after_closing(before.overlays, @overlays, outcome.closed, objectors, asked)
-  prove every i, overlay in before.overlays {
-    asked.has(overlay.name) == any j, member in before.overlays {
-      outcome.objectors.has(member.name) and belongs_to(before.overlays, j, i)
-    }
-  }
-
-  @drags[pointer] = Drag { inside, pending: plan.later.difference(asked), receiver: plan.receiver }
+  @drags[pointer] = Drag { inside, pending: plan.later, receiver: plan.receiver }
   Outcome { ..outcome, receiver: plan.receiver }
 }
 
@@ -92,8 +79,7 @@ fn Stack.plan_press(self, point: Point, pointer: Pointer) -> PressPlan {
   claim every i, overlay in @overlays {
     result.now.has(overlay.name) == @press_dismisses(i, point, pointer)
       and result.later.has(overlay.name)
-        == (is_pressed_away(@overlays, i, point)
-          and overlay.policy.outside_press is :close_on_release)
+        == (is_due_at_release(@overlays, i, point) and not @objects_early(i, point, pointer))
   }
 
   claim every root, wanted in @overlays {
@@ -133,8 +119,25 @@ fn Stack.plan_press(self, point: Point, pointer: Pointer) -> PressPlan {
   // Another pointer holds an overlay open against a stray press, but not against its own trigger.
   held = @held_by_others(pointer)
   proof includes_ancestors(@overlays, held, @overlays.size)
-  now = at_once.difference(held).union(triggered)
-  PressPlan { now, later, receiver: if is_swallowed { none } else { @layer_at(point) } }
+  due = at_once.difference(held).union(triggered)
+  prove every i, overlay in @overlays {
+    due.has(overlay.name) == @is_due_at_press(i, point, pointer)
+  }
+
+  // If anything objects to the press, what would object to the release does so now, so that the
+  // user is asked once, about all of it.
+  kept = with_work_at_stake(@overlays)
+  is_opposed = @overlays.any(overlay => due.has(overlay.name) and kept.has(overlay.name))
+  early = if is_opposed { later.intersection(kept) } else { Set<Text>() }
+  prove every i, overlay in @overlays {
+    early.has(overlay.name) == @objects_early(i, point, pointer)
+  }
+
+  PressPlan {
+    now: due.union(early.difference(held)),
+    later: later.difference(early),
+    receiver: if is_swallowed { none } else { @layer_at(point) },
+  }
 }
 
 // Closes the overlays that wait for a release, if both it and its press were outside them.

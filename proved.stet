@@ -176,11 +176,15 @@ fn click_outside(
   }
 
   spec before = stack.overlays
-  spec is_free =
-    not has_work_at_stake(before, at) and not stack.is_held_by_other(pointer, overlay.name)
+  spec is_at_press = stack.press_dismisses(at, point, pointer)
   spec hit = stack.hit(point)
   prove hit is some(top) and lands_in(before, top, point) or not is_covered(before, at, point)
+  prove belongs_to(before, at, at)
   pressed = stack.press(point, pointer)
+  prove if is_at_press { is_answered(overlay, has_work_at_stake(before, at), pressed) }
+  prove if is_asked and not is_at_press {
+    stack.is_waiting(pointer, overlay.name) and overlay.policy.outside_press is :close_on_release
+  }
 
   prove every k, still in stack.overlays {
     if still.name == overlay.name {
@@ -192,21 +196,35 @@ fn click_outside(
     stays_outside(before, stack.overlays, pressed.closed, at, k, point)
   }
 
-  prove if is_free { not stack.is_held_by_other(pointer, overlay.name) }
+  prove if is_asked { not stack.is_held_by_other(pointer, overlay.name) }
   prove every k, still in stack.overlays {
-    if still.name == overlay.name
-        and is_free
-        and overlay.policy.outside_press is :close_on_release {
+    if still.name == overlay.name and is_asked and not is_at_press {
       stack.release_dismisses(k, point, pointer) and belongs_to(stack.overlays, k, k)
     }
   }
 
   spec between = stack.overlays
+  prove every still in between { not pressed.closed.has(still.name) }
+  prove if overlay.has_unsaved_work {
+    any still in between { still.name == overlay.name }
+  }
+
   released = stack.release(point, pointer)
+  prove every still in between {
+    if still.name == overlay.name and is_asked and not is_at_press {
+      is_answered(overlay, has_work_at_stake(before, at), released)
+    }
+  }
 
   prove every left in stack.overlays {
     not released.closed.has(left.name) and any still in between { still.name == left.name }
   }
 
   (pressed, released)
+}
+
+// The overlay closed, or was reported as kept open, and it objected if it has unsaved work.
+spec fn is_answered(overlay: Overlay, may_stay: Bool, outcome: Outcome) -> Bool {
+  (outcome.closed.has(overlay.name) or (may_stay and outcome.kept_open.has(overlay.name)))
+    and if overlay.has_unsaved_work { outcome.objectors.has(overlay.name) }
 }

@@ -120,6 +120,17 @@ test "giving up a popup's work finishes the click on the backdrop that it object
   expect stack.close("confirm").interactive == [:page]
 }
 
+test "one click's objections all come together, and a drawer with no work waits for the release" {
+  var stack = Stack.new()
+  stack.open(Overlay { name: "notes", policy: drawer, has_unsaved_work: true })
+  stack.open(Overlay { name: "help", policy: drawer })
+  stack.open(Overlay { name: "rename", has_unsaved_work: true })
+  pressed = stack.press(nowhere)
+  expect pressed.closed == [] and pressed.objectors == ["rename", "notes"]
+  released = stack.release(nowhere)
+  expect released.closed == ["help"] and released.objectors == []
+}
+
 test "an overlay that one finger holds open still swallows another's press, without objecting" {
   var stack = nested(popover)
   if each(true, false) {

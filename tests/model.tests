@@ -115,17 +115,12 @@ pub fn Model.press(edit self, cell: Int, pointer: Int) -> Outcome {
     or leaving.any(pane => pane.policy.swallows_press or @has_unsaved(pane.id))
   target = if is_swallowed { Target.nobody } else { under }
   @presses[pointer] = Press { began_in, waiting: [], target }
-  outcome = @finish(
-    toggled + @not_held(leaving.filter(pane => pane.policy.outside_press is :close_on_press)),
-    target,
-  )
-  waiting = leaving.filter(
-    pane => pane.policy.outside_press is :close_on_release
-      and not @family(pane.id).any(member => outcome.objectors.has(member.name))
-  )
-
+  due = toggled + @not_held(leaving.filter(pane => pane.policy.outside_press is :close_on_press))
+  later = leaving.filter(pane => pane.policy.outside_press is :close_on_release)
+  early = later.filter(pane => @has_unsaved(pane.id) and due.any(root => @has_unsaved(root.id)))
+  waiting = later.filter(pane => not early.has(pane))
   @presses[pointer] = Press { began_in, waiting: waiting.map(pane => pane.id), target }
-  outcome
+  @finish(due + @not_held(early), target)
 }
 
 pub fn Model.release(edit self, cell: Int, pointer: Int) -> Outcome {
