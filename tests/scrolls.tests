@@ -31,3 +31,11 @@ test "an objection stops the scroll" {
   outcome = stack.scroll(nowhere)
   expect outcome.closed == [] and outcome.objectors == ["color"] and outcome.receiver is none
 }
+
+test "a touch that's canceled as it turns into a pan doesn't dismiss the overlay that it began in" {
+  var stack = nested(popover)
+  stack.set_policy(each("dialog", "menu", "color"), tooltip)
+  _ = stack.press(in_color)
+  stack.cancel()
+  for point in [in_color, in_menu, in_dialog, nowhere] { expect stack.scroll(point).closed == [] }
+}
