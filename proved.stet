@@ -118,6 +118,37 @@ fn drag(
   false
 }
 
+// The same holds if the press is canceled and the drag goes on, as a touch does when it turns into
+// a pan. Only the next press shows that it's over.
+fn canceled_drag(
+  edit stack: Stack,
+  at: Size,
+  pointer: Pointer,
+  from: Point,
+  before_cancel: [Meanwhile],
+  after_cancel: [Meanwhile],
+) -> Bool {
+  require at < stack.overlays.size
+  proved require is_inside(stack.overlays, at, from)
+  proved require every event in after_cancel { event is not :press(_, _) }
+  claim result or stack.is_open((old stack).overlays[at].name)
+
+  name = stack.overlays[at].name
+  _ = stack.press(from, pointer)
+  for event in before_cancel {
+    invariant stack.is_open(name) and stack.is_dragging(pointer, name)
+
+    if happen(edit stack, event, pointer).has(name) { return true }
+  }
+
+  stack.cancel(pointer)
+  for event in after_cancel {
+    if happen(edit stack, event, pointer).has(name) { return true }
+  }
+
+  false
+}
+
 // Nobody gets either half of a click on an open popup's trigger, so nobody opens the popup again.
 // It closes at the press, whatever other pointers are doing, unless its own family has unsaved
 // work, which then objects. It stays closed, whatever calls come before the release, unless the
