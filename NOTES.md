@@ -6,6 +6,8 @@
 - **Is back like Escape?** The spec limits only Escape to one overlay. Back has the same limit here.
 - **A child that ignores outside presses, under a parent that doesn't.** It closes with its parent.
   To keep the parent open, the child has to be modal or have unsaved work.
+- **When is a canceled drag over?** Nothing says, so it's taken to go on until the next press. Until
+  then, even a wheel doesn't dismiss what it began in. Telling the two apart would take a new call.
 
 ## Rules that must always hold
 1. One Escape closes at most one overlay, even if I hold the key down.

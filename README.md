@@ -67,7 +67,7 @@ that closed the last overlay may have to be swallowed.
 | Call | For |
 |-|-|
 | `press(point, pointer = 0)`, `release(point, pointer = 0)` | A finger, a pen or a mouse button. Give each its own number. |
-| `cancel(pointer = 0)` | A press that will have no release. Until it ends, outside presses and scrolls can't dismiss what it began in. |
+| `cancel(pointer = 0)` | A press that will have no release. Until it ends, outside input can't dismiss what it began in. It may have turned into a pan, so scrolls and releases can't until the next press. |
 | `scroll(point)` | A wheel or a pan at that point. |
 | `key(:escape or :back or :other, is_repeat = false)` | A key or the back action. Pass an Escape that the focused control needs, as in a composition, as `:other`. |
 
@@ -96,8 +96,8 @@ These hold for any stack and any policy. An overlay's *family* is itself and its
   `set_unsaved_work` clears the mark. An input that raises an objection reaches nobody.
 - **Drags.** The overlay that a press lands in, and its ancestors, are still open after the release,
   wherever that is, unless a key, `close`, `discard` or another pointer's press on a trigger closed
-  them. Any calls may come between, including `open` and the `set_` calls, but for another press or
-  a `cancel` by the same pointer.
+  them. Any calls may come between, including `open` and the `set_` calls, but for another press by
+  the same pointer. If the press is canceled instead, the same holds until any pointer's next press.
 - **Triggers.** Nobody gets either half of a click on an open popup's trigger, if that's uncovered
   and no modal is above the popup. The press closes the popup, unless its own family has unsaved
   work, which then objects. Only `open` brings it back. That holds for any pointer, wherever the

@@ -29,12 +29,16 @@ pub type Stack {
   taken_keys: Set<Keystroke>,
   // The pointers that are down.
   drags: Map<Pointer, Drag>,
+  // What the presses that were canceled since the latest press began in. They may be panning now.
+  pans: Set<Text>,
 }
   claim is_well_formed(@overlays)
   claim every _, drag in @drags { includes_parents(@overlays, drag.inside) }
   claim every _, drag in @drags {
     if drag.receiver is some(:overlay(name)) { drag.inside.has(name) }
   }
+  claim includes_parents(@overlays, @pans)
+  claim every pub method except [open, press, cancel] { identical(@pans, old @pans) }
   claim every pub method except [key] { identical(@taken_keys, old @taken_keys) }
   claim every pub method except [discard, set_unsaved_work] {
     keeps_unsaved_work(old @overlays, @overlays)
@@ -52,9 +56,10 @@ Problem is Shown {
 }
 
 pub fn Stack.new() -> Stack {
-  claim result.overlays.is_empty() and result.taken_keys.is_empty() and result.drags.is_empty()
+  claim result.overlays.is_empty() and result.taken_keys.is_empty()
+  claim result.drags.is_empty() and result.pans.is_empty()
 
-  Stack { overlays: [], taken_keys: Set(), drags: Map() }
+  Stack { overlays: [], taken_keys: Set(), drags: Map(), pans: Set() }
 }
 
 pub fn Stack.is_open(self, name: Str) -> Bool {
@@ -80,6 +85,10 @@ pub fn Stack.open(edit self, take overlay: Overlay) fails Problem {
     }
   }
 
+  claim every name: Text {
+    @pans.has(name) == ((old @pans).has(name) and not (succeeds and name == old overlay.name))
+  }
+
   claim every pointer, was in old @drags {
     is_new = succeeds and was.receiver is some(:overlay(name)) and name == old overlay.name
     @drags.get(pointer) is some(drag) and drag.receiver == if is_new { none } else { was.receiver }
@@ -88,6 +97,7 @@ pub fn Stack.open(edit self, take overlay: Overlay) fails Problem {
   if @is_open(overlay.name) { fail :already_open(overlay.name) }
   if overlay.parent is some(parent) and not @is_open(parent) { fail :not_open(parent) }
   for _, edit drag in @drags { drag.forget(overlay.name) }
+  @pans.swap_remove(overlay.name)
   @overlays.push(overlay)
 }
 

@@ -66,6 +66,7 @@ spec fn Stack.release_dismisses(self, at: Int, point: Point, pointer: Pointer) -
   @overlays.get(at) is some(overlay)
     and not @is_dragging(pointer, overlay.name)
     and not @is_held_by_other(pointer, overlay.name)
+    and not @pans.has(overlay.name)
     and @is_waiting(pointer, overlay.name)
     and is_outside(@overlays, at, point)
     and overlay.policy.outside_press is :close_on_release
@@ -74,6 +75,7 @@ spec fn Stack.release_dismisses(self, at: Int, point: Point, pointer: Pointer) -
 spec fn Stack.scroll_dismisses(self, at: Int, point: Point) -> Bool {
   @overlays.get(at) is some(overlay)
     and not (any _, drag in @drags { drag.inside.has(overlay.name) })
+    and not @pans.has(overlay.name)
     and is_outside(@overlays, at, point)
     and overlay.policy.outside_scroll is :close
 }
@@ -105,8 +107,8 @@ spec fn takes_input(overlays: [Overlay], layer: Layer) -> Bool {
 }
 
 spec fn Stack.spares_drags(self, closed: [Text]) -> Bool {
-  every _, drag in @drags {
-    every name in closed { not drag.inside.has(name) }
+  every name in closed {
+    not @pans.has(name) and every _, drag in @drags { not drag.inside.has(name) }
   }
 }
 

@@ -24,6 +24,7 @@ pub fn Stack.press(edit self, point: Point, pointer: Pointer = 0) -> Outcome {
   claim @continues_other_drags(old self, pointer)
   claim @drags.get(pointer) is some(drag) and drag.receiver == result.receiver
   claim every name in (old self).inside(point) { @is_dragging(pointer, name) }
+  claim @pans.is_empty()
 
   // A press never closes what it lands in, and only a trigger closes what another pointer is in.
   claim every i, overlay in old @overlays {
@@ -68,6 +69,7 @@ pub fn Stack.press(edit self, point: Point, pointer: Pointer = 0) -> Outcome {
     any overlay in before.overlays { overlay.name == outcome.objectors[0] }
   }
 
+  @pans.clear()
   @drags[pointer] = Drag { inside, pending: plan.later, receiver: plan.receiver }
   Outcome { ..outcome, receiver: plan.receiver }
 }
@@ -178,17 +180,22 @@ pub fn Stack.release(edit self, point: Point, pointer: Pointer = 0) -> Outcome {
     none
   }
 
-  @cancel(pointer)
+  @drags.swap_remove(pointer)
   Outcome { ..outcome, receiver }
 }
 
 // Ends a press that will have no release, as when a touch turns into a scroll or the window loses
-// the pointer. It closes nothing.
+// the pointer. It closes nothing. The drag may be going on, so until the next press, no scroll
+// or release dismisses what it began in.
 pub fn Stack.cancel(edit self, pointer: Pointer = 0) {
   claim identical(@overlays, old @overlays)
   claim @continues_other_drags(old self, pointer) and not @drags.has(pointer)
+  claim every name: Text {
+    @pans.has(name) == ((old @pans).has(name) or (old self).is_dragging(pointer, name))
+  }
 
-  @drags.swap_remove(pointer)
+  drag = @drags.swap_remove(pointer) else return
+  @pans.add_all(drag.inside)
 }
 
 // Closes the overlays that a scroll falls outside, as their policies say. Nobody gets the scroll if
@@ -265,7 +272,7 @@ fn Stack.swallows_press(self, wanted: Set<Text>) -> Bool {
   )
 }
 
-// Leaves alone any overlay that a pointer is down in.
+// Leaves alone any overlay that a pointer is down in, or may be panning from.
 fn Stack.dismiss_by_pointer(edit self, wanted: Set<Text>) -> Outcome {
   proved require every i, overlay in @overlays {
     if is_behind_modal(@overlays, i) { not wanted.has(overlay.name) }
@@ -291,7 +298,9 @@ fn Stack.dismiss_by_pointer(edit self, wanted: Set<Text>) -> Outcome {
   outcome
 }
 
-fn Stack.is_held(self, name: Str) -> Bool { @drags.any((_, drag) => drag.inside.has(name)) }
+fn Stack.is_held(self, name: Str) -> Bool {
+  @pans.has(name) or @drags.any((_, drag) => drag.inside.has(name))
+}
 
 fn Stack.held_by_others(self, pointer: Pointer) -> Set<Text> {
   claim every overlay in @overlays {

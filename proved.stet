@@ -32,6 +32,12 @@ fn happen(edit stack: Stack, event: Meanwhile, pointer: Pointer) -> List<Text> {
   }
 
   claim every name: Text {
+    if (old stack).is_open(name) and (old stack).pans.has(name) and event is not :press(_, _) {
+      stack.pans.has(name) and (stack.is_open(name) or result.has(name))
+    }
+  }
+
+  claim every name: Text {
     if stack.is_open(name) { (old stack).is_open(name) or event.opens(name) }
   }
 
@@ -143,6 +149,8 @@ fn canceled_drag(
 
   stack.cancel(pointer)
   for event in after_cancel {
+    invariant stack.is_open(name) and stack.pans.has(name)
+
     if happen(edit stack, event, pointer).has(name) { return true }
   }
 

@@ -19,6 +19,7 @@ type Press { began_in: List<Int>, waiting: List<Int>, target: Target }
 pub data Model {
   panes: List<Pane> = [],
   presses: Map<Int, Press> = Map(),
+  canceled: List<Press> = [],
   used_keys: List<Keystroke> = [],
 }
 
@@ -63,7 +64,8 @@ fn Model.is_outside(self, pane: Pane, cell: Int) -> Bool {
 }
 
 fn Model.not_held(self, panes: [Pane]) -> List<Pane> {
-  panes.filter(pane => not @presses.any((_, press) => press.began_in.has(pane.id)))
+  holding = @presses.values() + @canceled
+  panes.filter(pane => not holding.any(press => press.began_in.has(pane.id)))
 }
 
 // Tries to close each wanted pane's family. The target gets the input if nobody objects.
@@ -102,6 +104,7 @@ pub fn Model.key(edit self, key: Keystroke, is_repeat: Bool) -> Outcome {
 }
 
 pub fn Model.press(edit self, cell: Int, pointer: Int) -> Outcome {
+  @canceled.clear()
   under = @under(cell)
   began_in: List<Int> = if under is :pane(id) { @line(id) } else { [] }
   toggled = @above(under).filter(pane => pane.trigger == cell and @is_live(:pane(pane.id)))
@@ -133,7 +136,9 @@ pub fn Model.release(edit self, cell: Int, pointer: Int) -> Outcome {
   @finish(@not_held(leaving), if @is_live(press.target) { press.target } else { :nobody })
 }
 
-pub fn Model.cancel(edit self, pointer: Int) { @presses.swap_remove(pointer) }
+pub fn Model.cancel(edit self, pointer: Int) {
+  if @presses.swap_remove(pointer) is some(press) { @canceled.push(press) }
+}
 
 pub fn Model.scroll(edit self, cell: Int) -> Outcome {
   leaving = @panes.filter(pane => @is_outside(pane, cell) and pane.policy.outside_scroll is :close)

@@ -1,4 +1,4 @@
-import overlays { dialog, menu, popover, tooltip }
+import overlays { Overlay, Policy, dialog, menu, popover, tooltip }
 import ./scene { in_color, in_dialog, in_menu, nested, nowhere }
 
 test "a scroll closes only the overlays that ask for that, and only from outside" {
@@ -38,4 +38,25 @@ test "a touch that's canceled as it turns into a pan doesn't dismiss the overlay
   _ = stack.press(in_color)
   stack.cancel()
   for point in [in_color, in_menu, in_dialog, nowhere] { expect stack.scroll(point).closed == [] }
+}
+
+test "the next touch can dismiss what a canceled one began in" {
+  var stack = nested(Policy { ..overlays.toast, outside_scroll: :close })
+  _ = stack.press(in_dialog, 1)
+  stack.cancel(1)
+  _ = stack.press(nowhere, 2)
+  stack.cancel(2)
+  expect stack.scroll(nowhere).closed == ["dialog"]
+}
+
+test "a canceled touch spares only what it began in, and not a later overlay of that name" {
+  var stack = nested(popover)
+  _ = stack.press(in_color)
+  stack.cancel()
+  _ = stack.close("color")
+  for name in ["color", "tip"] {
+    stack.open(Overlay { name, parent: "menu", policy: tooltip })
+  }
+
+  expect stack.scroll(nowhere).closed == ["tip", "color"]
 }
