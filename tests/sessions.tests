@@ -110,3 +110,27 @@ test "a session with three pointers goes as the model says" (seed: u32) {
     expect stack.overlays.map(overlay => overlay.name) == model.panes.map(pane => pane.name)
   }
 }
+
+// Clicks, and gives up any work that objects. Returns who objected.
+fn insist(edit stack: Stack, point: Point) -> List<Text> {
+  pressed = stack.press(point)
+  released = stack.release(point)
+  expect pressed.objectors.is_empty() or released.objectors.is_empty()
+  for name in pressed.kept_open + released.kept_open { _ = stack.discard(name) }
+  pressed.objectors + released.objectors
+}
+
+// This doesn't ask the model, which could share a mistake in the rules.
+test "giving up the work that objects to a click ends as if there had been none" (seed: u32) {
+  var rng = random.new(seed), clean = Stack.new(), model = Model {}
+  for id, name in names { open_one(edit clean, edit model, edit rng, id, name) }
+  unsaved = names.filter(_ => rng.below(3) == 0)
+  var stack = copy clean
+  for name in unsaved { stack.set_unsaved_work(name, true) }
+
+  point = Point(F64(rng.below(cell_count)) + 0.5, 0.5)
+  expect insist(edit clean, point) == []
+  objectors = insist(edit stack, point)
+  expect names.all(name => stack.is_open(name) == clean.is_open(name))
+  expect objectors.sorted() == unsaved.filter(name => not stack.is_open(name))
+}
