@@ -119,9 +119,9 @@ These hold for any stack and any policy. An overlay's *family* is itself and its
 The proofs stop at `covers`, which says whether a point is in a list of rectangles. The claims and
 the code share it, so it's only tested, on a grid and at the edges. These are only tested too:
 - The ready-made policies, which a test compares with the table above.
-- The order of each list but `closed`, and a key's `kept_open`.
+- The order of each list but `closed`.
 - That one click raises each objection only once.
-- That the outcome of `close` or `discard` has no receiver, and which `Problem` a call fails with.
+- Which `Problem` a call fails with.
 
 Besides examples, random sessions with three pointers are compared with a plain model, and a script
 runs 10,000 nested overlays.

@@ -30,6 +30,7 @@ pub fn Stack.close(edit self, name: Str) -> Outcome {
   claim closes_safely(old @overlays, @overlays, result.closed)
   claim @is_described_by(result)
   claim identical(@drags, old @drags)
+  claim result.receiver is none
   claim if result.objectors.is_empty() { not @is_open(name) }
   claim dismisses(old @overlays, result, root => (old @overlays)[root].name == name)
 
@@ -42,6 +43,7 @@ pub fn Stack.discard(edit self, name: Str) -> Outcome {
   claim closes_in_order(old @overlays, @overlays, result.closed)
   claim @is_described_by(result)
   claim identical(@drags, old @drags)
+  claim result.receiver is none and result.objectors.is_empty() and result.kept_open.is_empty()
   claim not @is_open(name)
   claim every i, overlay in old @overlays {
     result.closed.has(overlay.name) == any root, ancestor in old @overlays {

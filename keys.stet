@@ -27,7 +27,11 @@ pub fn Stack.key(edit self, key: Keystroke, is_repeat: Bool = false) -> Outcome 
 
     result.closed.has(overlay.name) == (is_asked and not overlay.has_unsaved_work)
       and result.objectors.has(overlay.name) == (is_asked and overlay.has_unsaved_work)
+      and result.kept_open.has(overlay.name) == result.objectors.has(overlay.name)
   }
+
+  claim are_distinct_overlays(old @overlays, result.objectors)
+  claim are_distinct_overlays(old @overlays, result.kept_open)
 
   // A keystroke that an overlay takes reaches nobody, and nor do its repeats. Any other gets
   // through.
