@@ -8,6 +8,15 @@
   To keep the parent open, the child has to be modal or have unsaved work.
 - **When is a canceled drag over?** Nothing says, so it's taken to go on until the next press. Until
   then, even a wheel doesn't dismiss what it began in. Telling the two apart would take a new call.
+- **Which layer is a trigger drawn in?** The caller doesn't say, so it's taken to be just below its
+  popup. One that's drawn in a later overlay doesn't count, so its control gets the press and may
+  reopen the popup. One that's hidden under an earlier overlay still counts, and takes that
+  overlay's click. To get both right, each trigger would have to name its layer.
+- **Does a drag from a trigger begin inside the popup's parent?** Only where the parent's regions
+  cover it. From a trigger that sticks out, a pan can dismiss a parent that closes on a scroll.
+- **Should one pointer hold an overlay open against another's outside press?** It does, so a release
+  that's lost with no `cancel` leaves the overlay deaf to outside input until that pointer's next
+  press. Keys and its trigger still close it. The spec only spares it from the drag itself.
 
 ## Rules that must always hold
 1. One Escape closes at most one overlay, even if I hold the key down.
@@ -28,7 +37,8 @@
 - `:close_on_release` needs both the press and the release to be outside, and the overlay to have
   been open since the press.
 - A trigger doesn't count where its own overlay, or one above that, covers it. A press on it is
-  never outside that overlay's ancestors.
+  never outside that overlay's ancestors, and closes the overlay even if another pointer is down
+  in it.
 - Unsaved work keeps its overlay's ancestors open. Other overlays that the input dismisses still close.
 - An input that raises an objection reaches nobody. One click raises all of its objections together:
   if anything objects to the press, what would object to the release does so at the press instead.

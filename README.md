@@ -46,7 +46,8 @@ is also inside all of its ancestors, wherever they're drawn.
 | `overlays`, `is_open(name)`, `layer_at(point)`, `interactive()`, `scroll_locked()` | Read the stack. Read the last two again after `open` or `set_policy`. |
 
 A press on a trigger closes its overlay whatever the policy, and the control never gets that click.
-So don't give triggers to a tooltip, or to a dialog that has to be answered.
+So don't give triggers to a tooltip, or to a dialog that has to be answered. A trigger counts as
+covered wherever its own overlay or a later one is drawn, so open a toolbar before what it toggles.
 
 | Policy | `is_modal` | `closes_on_escape`, `closes_on_back` | `outside_press` | `swallows_press` | `outside_scroll` |
 |-|-|-|-|-|-|
@@ -107,7 +108,8 @@ These hold for any stack and any policy. An overlay's *family* is itself and its
   objectors, and goes to the right layer, which is still open. So a press and a release at one point
   outside an overlay close it, unless it ignores presses, or its family has a trigger at that point
   or another pointer down in it. If its family has unsaved work, it's listed in `kept_open` instead,
-  and in `objectors` if it has such work itself.
+  and in `objectors` if it has such work itself. No point is outside an overlay that's behind a
+  modal, and only its backdrop is outside a modal.
 - **Modals.** No input is given to a layer behind a modal, or closes one.
 - **Layers.** `interactive()` lists just the layers with no modal above them, and `scroll_locked()`
   just those with a modal or a lock above them. So do an outcome's fields, for the stack as it is
@@ -120,7 +122,9 @@ The proofs stop at `covers`, which says whether a point is in a list of rectangl
 the code share it, so it's only tested, on a grid and at the edges. These are only tested too:
 - The ready-made policies, which a test compares with the table above.
 - The order of each list but `closed`.
-- That one click raises each objection only once.
+- That one click raises all of its objections together, and that discarding its `kept_open` leaves
+  just what the click would have left with no unsaved work.
+- That `Point(…)` and `Rect(…)` put their arguments in the right fields.
 - Which `Problem` a call fails with.
 
 Besides examples, random sessions with three pointers are compared with a plain model, and a script
