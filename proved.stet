@@ -94,7 +94,12 @@ fn toggled_by_press(edit stack: Stack, point: Point, pointer: Pointer) -> List<T
     }
   }
 
-  closed.filter(name => toggled.has(name))
+  by_trigger = closed.filter(name => toggled.has(name))
+  prove every overlay in before.overlays {
+    by_trigger.has(overlay.name) == (closed.has(overlay.name) and toggled.has(overlay.name))
+  }
+
+  by_trigger
 }
 
 // Everything that a press was inside is still open after its release, wherever that is and whatever
