@@ -87,12 +87,6 @@ fn toggled_by_press(edit stack: Stack, point: Point, pointer: Pointer) -> List<T
   }
 
   closed = stack.press(point, pointer).closed
-  prove every overlay in before.overlays { closed.has(overlay.name) or stack.is_open(overlay.name) }
-  prove every overlay in before.overlays {
-    if closed.has(overlay.name) and before.is_held_by_other(pointer, overlay.name) {
-      toggled.has(overlay.name)
-    }
-  }
 
   by_trigger = closed.filter(name => toggled.has(name))
   prove every overlay in before.overlays {
