@@ -102,7 +102,7 @@ These hold for any stack and any policy. An overlay's *family* is itself and its
 - **Triggers.** Nobody gets either half of a click on an open popup's trigger, if that's uncovered
   and no modal is above the popup. The press closes the popup, unless its own family has unsaved
   work, which then objects. Only `open` brings it back. That holds for any pointer, wherever the
-  others are down, and with the same calls in between as for a drag.
+  others are down, with any calls in between but for another press or a `cancel` by that pointer.
 - **Outside input.** A press, a release or a scroll closes just the families that it should, by the
   policies and the rules in [pointer_rules.stet](pointer_rules.stet). It lists just the right
   objectors, and goes to the right layer, which is still open. So a press and a release at one point
