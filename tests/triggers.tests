@@ -1,4 +1,4 @@
-import overlays { Overlay, Point, Stack, dialog, drawer, popover, toast }
+import overlays { Overlay, Point, Rect, Stack, dialog, drawer, popover, toast }
 import ./scene { around, in_color, in_dialog, in_menu, nested, nowhere }
 
 const on_button: Point = Point(150.0, 450.0)
@@ -107,4 +107,30 @@ test "a trigger closes only its own popup from under another finger" {
   stack.open(Overlay { name: "popup", triggers: around(on_button), policy: toast })
   _ = stack.press(in_color, 1)
   expect stack.press(on_button, 2).closed == ["popup"]
+}
+
+const button: Rect = Rect(50.0, 50.0, 40.0, 20.0)
+const body: Rect = Rect(100.0, 100.0, 200.0, 200.0)
+
+test "a trigger in a toolbar that opened after its popup doesn't reopen the popup" {
+  var stack = Stack.new()
+  stack.open(Overlay { name: "colors", regions: [body], triggers: [button] })
+  stack.open(Overlay { name: "toolbar", regions: [Rect(0.0, 40.0, 95.0, 300.0)], policy: toast })
+  pressed = stack.press(Point(60.0, 60.0))
+  released = stack.release(Point(60.0, 60.0))
+  expect pressed.closed == ["colors"] and released.closed == []
+  expect pressed.receiver is none and released.receiver is none
+}
+
+test "a toast that hides part of a trigger gets the clicks on that part" {
+  var stack = Stack.new()
+  stack.open(Overlay { name: "undo", regions: [Rect(0.0, 40.0, 70.0, 300.0)], policy: toast })
+  stack.open(Overlay { name: "colors", regions: [body], triggers: [button] })
+  is_hidden = each(true, false)
+  point = Point(if is_hidden { 60.0 } else { 80.0 }, 60.0)
+  receiver: overlays.Layer? = if is_hidden { :overlay("undo") } else { none }
+  pressed = stack.press(point)
+  released = stack.release(point)
+  expect pressed.closed == ["colors"] and released.closed == []
+  expect pressed.receiver == receiver and released.receiver == receiver
 }
