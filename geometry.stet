@@ -23,8 +23,8 @@ pub fn Rect.new(x: Coordinate, y: Coordinate, width: Coordinate, height: Coordin
   Rect { x, y, width, height }
 }
 
-fn covers(regions: [Rect], point: Point) -> Bool {
-  regions.any(
-    rect => rect.x <= point.x < rect.x + rect.width and rect.y <= point.y < rect.y + rect.height
-  )
+fn Rect.covers(self, point: Point) -> Bool {
+  @x <= point.x < @x + @width and @y <= point.y < @y + @height
 }
+
+fn covers(regions: [Rect], point: Point) -> Bool { regions.any(rect => rect.covers(point)) }

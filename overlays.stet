@@ -16,10 +16,17 @@ pub data Overlay {
   regions: List<Rect> = [],
   // The controls that toggle it. A press on one closes it whatever its policy says, and is kept
   // from the control, which would open it again.
-  triggers: List<Rect> = [],
+  triggers: List<Trigger> = [],
   policy: Policy = popover,
   // While this is true, the overlay objects to being closed, and that keeps its ancestors open too.
   has_unsaved_work: Bool = false,
+}
+
+pub data Trigger {
+  rect: Rect,
+  // The layer that it's drawn in. With none, that's its popup's parent, or the page if there's no
+  // parent. It counts only where that layer is on top, so an overlay's regions have to include it.
+  layer: Layer? = none,
 }
 
 pub type Stack {
@@ -110,7 +117,7 @@ pub fn Stack.set_regions(edit self, name: Str, take regions: List<Rect>) fails P
   @replace_at(at, Overlay { ..@overlays[at], regions })
 }
 
-pub fn Stack.set_triggers(edit self, name: Str, take triggers: List<Rect>) fails Problem {
+pub fn Stack.set_triggers(edit self, name: Str, take triggers: List<Trigger>) fails Problem {
   claim fails == not (old self).is_open(name)
   claim @changes_only(old self, name, overlay => Overlay { ..overlay, triggers: old triggers })
 

@@ -50,7 +50,7 @@ test "changing an overlay leaves its unsaved work marked" {
   var stack = nested()
   stack.set_unsaved_work("menu", true)
   stack.set_regions("menu", [Rect(0.0, 0.0, 1.0, 1.0)])
-  stack.set_triggers("menu", [Rect(1.0, 0.0, 1.0, 1.0)])
+  stack.set_triggers("menu", [Trigger { rect: Rect(1.0, 0.0, 1.0, 1.0) }])
   stack.set_policy("menu", tooltip)
   expect stack.close("menu").objectors == ["menu"]
 }

@@ -12,7 +12,7 @@ type Meanwhile =
   | key(Keystroke, Bool)
   | open(Overlay)
   | set_regions(Text, List<Rect>)
-  | set_triggers(Text, List<Rect>)
+  | set_triggers(Text, List<Trigger>)
   | set_policy(Text, Policy)
   | set_unsaved_work(Text, Bool)
   | close(Text)
@@ -186,6 +186,60 @@ fn click_trigger(
   }
 
   (pressed, stack.release(to, pointer))
+}
+
+// A click on a trigger that the user can see never reopens its popup, even where the trigger
+// doesn't count. Either the popup is open throughout, or nobody gets either half.
+fn click_visible_trigger(
+  edit stack: Stack,
+  at: Size,
+  pointer: Pointer,
+  point: Point,
+) -> (Outcome, Outcome) {
+  proved require shows_trigger(stack.overlays, at, point)
+  claim stack.is_open((old stack).overlays[at].name)
+    or (result.0.receiver is none and result.1.receiver is none)
+
+  spec before = stack.overlays
+  spec name = before[at].name
+  shielded = names_where(stack.overlays[..stack.floor()], _ => true)
+  prove every i, overlay in before { shielded.has(overlay.name) == is_behind_modal(before, i) }
+  prove includes_parents(before, shielded)
+  pressed = stack.press(point, pointer)
+  prove is_on_trigger(before, at, point) or stack.is_open(name)
+
+  // What was behind a modal doesn't wait for the release, even if the press closed that modal.
+  prove every still in stack.overlays {
+    if shielded.has(still.name) { not stack.is_waiting(pointer, still.name) }
+  }
+
+  prove every still in stack.overlays {
+    any original in before { identical(original, still) }
+  }
+
+  prove includes_parents(stack.overlays, shielded)
+  proof includes_ancestors(stack.overlays, shielded, stack.overlays.size)
+  released = stack.release(point, pointer)
+  prove if shielded.has(name) { not released.closed.has(name) }
+  prove if is_inside(before, at, point) { not released.closed.has(name) }
+  (pressed, released)
+}
+
+// A trigger that's hidden never steals a press. If no policy or unsaved work can swallow it, it
+// goes to the overlay that it lands in, whatever triggers are drawn in other layers.
+fn press_over_triggers(edit stack: Stack, at: Size, pointer: Pointer, point: Point) -> Outcome {
+  proved require lands_in(stack.overlays, at, point)
+  proved require every popup in stack.overlays {
+    not popup.policy.swallows_press and not popup.has_unsaved_work
+  }
+
+  proved require every popup in stack.overlays {
+    every trigger in popup.triggers { not is_drawn_in(popup, trigger, stack.overlays[at].name) }
+  }
+
+  claim result.receiver is some(:overlay(name)) and name == (old stack).overlays[at].name
+
+  stack.press(point, pointer)
 }
 
 // A click outside an overlay is never lost on it, unless it ignores presses or another pointer is

@@ -1,7 +1,7 @@
 // A program that uses the package. A user opens a color popup from a menu inside a dialog, and then
 // backs out of all three.
 
-import overlays { Layer, Outcome, Overlay, Point, Rect, Stack }
+import overlays { Layer, Outcome, Overlay, Point, Rect, Stack, Trigger }
 
 fn describe(layer: Layer) -> Text {
   match layer {
@@ -36,7 +36,7 @@ fn main() {
     name: "menu",
     parent: "dialog",
     regions: [Rect(420.0, 140.0, 160.0, 200.0)],
-    triggers: [Rect(420.0, 110.0, 60.0, 30.0)],
+    triggers: [Trigger { rect: Rect(420.0, 110.0, 60.0, 30.0) }],
     policy: overlays.menu,
   })
 

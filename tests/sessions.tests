@@ -1,6 +1,8 @@
 // Random sessions, in which every outcome has to be the model's.
 
-import overlays { Keystroke, OutsidePress, OutsideScroll, Overlay, Point, Policy, Rect, Stack }
+import overlays {
+  Keystroke, OutsidePress, OutsideScroll, Overlay, Point, Policy, Rect, Stack, Trigger,
+}
 import random
 import ./model { Model, Pane }
 
@@ -9,8 +11,8 @@ const cell_count = 6
 
 fn rect_of(cell: Int) -> Rect { Rect(F64(cell), 0.0, 1.0, 1.0) }
 
-fn rects_of(cell: Int?) -> List<Rect> {
-  if cell is some(at) { [rect_of(at)] } else { [] }
+fn triggers_of(cell: Int?) -> List<Trigger> {
+  if cell is some(at) { [Trigger { rect: rect_of(at) }] } else { [] }
 }
 
 fn any_cells(edit rng: random.Rng) -> List<Int> {
@@ -47,7 +49,7 @@ fn open_one(edit stack: Stack, edit model: Model, edit rng: random.Rng, id: Int,
     name,
     parent: parent?.name,
     regions: pane.cells.map(rect_of),
-    triggers: rects_of(pane.trigger),
+    triggers: triggers_of(pane.trigger),
     policy: pane.policy,
   })
 
@@ -62,7 +64,7 @@ fn change_one(edit stack: Stack, edit pane: Pane, edit rng: random.Rng) {
     }
     1 => {
       pane.trigger = any_trigger(edit rng)
-      stack.set_triggers(pane.name, rects_of(pane.trigger))
+      stack.set_triggers(pane.name, triggers_of(pane.trigger))
     }
     2 => {
       pane.policy = any_policy(edit rng)

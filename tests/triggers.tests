@@ -1,7 +1,11 @@
-import overlays { Overlay, Point, Rect, Stack, dialog, drawer, popover, toast }
+import overlays { Layer, Overlay, Point, Rect, Stack, Trigger, dialog, drawer, popover, toast }
 import ./scene { around, in_color, in_dialog, in_menu, nested, nowhere }
 
 const on_button: Point = Point(150.0, 450.0)
+
+fn triggers_at(point: Point, layer: Layer? = none) -> List<Trigger> {
+  around(point).map(rect => Trigger { rect, layer })
+}
 
 // Acts as a page would, whose button opens the popup on any half of a click that reaches it.
 fn click_button(edit stack: Stack, policy: overlays.Policy) -> List<Text> {
@@ -13,7 +17,7 @@ fn click_button(edit stack: Stack, policy: overlays.Policy) -> List<Text> {
       stack.open(Overlay {
         name: "popup",
         regions: around(in_menu),
-        triggers: around(on_button),
+        triggers: triggers_at(on_button),
         policy,
       })
     }
@@ -34,7 +38,7 @@ test "a trigger toggles its popup, whatever the policy" {
 test "a submenu's trigger closes only the submenu, even if it sticks out of its parent" {
   var stack = nested(dialog)
   point = each(in_menu, on_button)
-  stack.set_triggers("color", around(point))
+  stack.set_triggers("color", triggers_at(point))
   pressed = stack.press(point)
   expect pressed.closed == ["color"] and pressed.receiver is none
   released = stack.release(point)
@@ -43,27 +47,27 @@ test "a submenu's trigger closes only the submenu, even if it sticks out of its 
 
 test "another popup's trigger closes this one and works, in one click" {
   var stack = nested(popover)
-  stack.set_triggers("dialog", around(nowhere))
+  stack.set_triggers("dialog", triggers_at(nowhere))
   expect click_button(edit stack, popover) == ["color", "menu", "dialog"] and stack.is_open("popup")
 }
 
 test "a trigger doesn't count where its popup, or one above, covers it" {
   var stack = nested(popover)
   point = each(in_menu, in_color)
-  stack.set_triggers("menu", around(point))
+  stack.set_triggers("menu", triggers_at(point))
   expect stack.press(point).receiver is some(:overlay(_)) and stack.is_open("menu")
 }
 
 test "a trigger doesn't work through another overlay's backdrop" {
   var stack = nested(popover)
-  stack.set_triggers("menu", around(in_dialog))
+  stack.set_triggers("menu", triggers_at(in_dialog))
   stack.open(Overlay { name: "confirm", policy: dialog })
   expect stack.press(in_dialog).closed == []
 }
 
 test "a popup with unsaved work objects to its trigger" {
   var stack = nested(popover)
-  stack.set_triggers("color", around(in_menu))
+  stack.set_triggers("color", triggers_at(in_menu))
   stack.set_unsaved_work("color", true)
   outcome = stack.press(in_menu)
   expect outcome.closed == [] and outcome.objectors == ["color"] and outcome.receiver is none
@@ -72,7 +76,7 @@ test "a popup with unsaved work objects to its trigger" {
 test "a trigger closes its popup even if an unrelated overlay objects to the same press" {
   var stack = nested(popover)
   stack.set_unsaved_work("color", true)
-  stack.open(Overlay { name: "popup", triggers: around(on_button) })
+  stack.open(Overlay { name: "popup", triggers: triggers_at(on_button) })
   pressed = stack.press(on_button)
   expect pressed.closed == ["popup"] and pressed.objectors == ["color"]
   expect pressed.receiver is none and stack.release(on_button).receiver is none
@@ -82,7 +86,7 @@ test "a second finger's click on a trigger closes the popup, wherever the first 
   first = each(nowhere, in_dialog, in_menu, in_color)
   var stack = nested(toast)
   for name in ["menu", "color"] { stack.set_policy(name, toast) }
-  stack.set_triggers("menu", around(on_button))
+  stack.set_triggers("menu", triggers_at(on_button))
   _ = stack.press(first, 1)
   pressed = stack.press(on_button, 2)
   released = stack.release(on_button, 2)
@@ -95,7 +99,7 @@ test "a second finger's click on a trigger closes the popup, wherever the first 
 
 test "a popup with unsaved work objects to its trigger while another finger is down in it" {
   var stack = nested(popover)
-  stack.set_triggers("color", around(in_menu))
+  stack.set_triggers("color", triggers_at(in_menu))
   stack.set_unsaved_work("color", true)
   _ = stack.press(in_color, 1)
   outcome = stack.press(in_menu, 2)
@@ -104,7 +108,7 @@ test "a popup with unsaved work objects to its trigger while another finger is d
 
 test "a trigger closes only its own popup from under another finger" {
   var stack = nested(popover)
-  stack.open(Overlay { name: "popup", triggers: around(on_button), policy: toast })
+  stack.open(Overlay { name: "popup", triggers: triggers_at(on_button), policy: toast })
   _ = stack.press(in_color, 1)
   expect stack.press(on_button, 2).closed == ["popup"]
 }
@@ -114,7 +118,8 @@ const body: Rect = Rect(100.0, 100.0, 200.0, 200.0)
 
 test "a trigger in a toolbar that opened after its popup doesn't reopen the popup" {
   var stack = Stack.new()
-  stack.open(Overlay { name: "colors", regions: [body], triggers: [button] })
+  trigger = Trigger { rect: button, layer: :overlay("toolbar") }
+  stack.open(Overlay { name: "colors", regions: [body], triggers: [trigger] })
   stack.open(Overlay { name: "toolbar", regions: [Rect(0.0, 40.0, 95.0, 300.0)], policy: toast })
   pressed = stack.press(Point(60.0, 60.0))
   released = stack.release(Point(60.0, 60.0))
@@ -125,10 +130,10 @@ test "a trigger in a toolbar that opened after its popup doesn't reopen the popu
 test "a toast that hides part of a trigger gets the clicks on that part" {
   var stack = Stack.new()
   stack.open(Overlay { name: "undo", regions: [Rect(0.0, 40.0, 70.0, 300.0)], policy: toast })
-  stack.open(Overlay { name: "colors", regions: [body], triggers: [button] })
+  stack.open(Overlay { name: "colors", regions: [body], triggers: [Trigger { rect: button }] })
   is_hidden = each(true, false)
   point = Point(if is_hidden { 60.0 } else { 80.0 }, 60.0)
-  receiver: overlays.Layer? = if is_hidden { :overlay("undo") } else { none }
+  receiver: Layer? = if is_hidden { :overlay("undo") } else { none }
   pressed = stack.press(point)
   released = stack.release(point)
   expect pressed.closed == ["colors"] and released.closed == []
