@@ -8,12 +8,6 @@
   To keep the parent open, the child has to be modal or have unsaved work.
 - **When is a canceled drag over?** Nothing says, so it's taken to go on until the next press. Until
   then, even a wheel doesn't dismiss what it began in. Telling the two apart would take a new call.
-- **Which layer is a trigger drawn in?** The caller doesn't say, so it's taken to be just below its
-  popup. One that's drawn in a later overlay doesn't count, so its control gets the press and may
-  reopen the popup. One that's hidden under an earlier overlay still counts, and takes that
-  overlay's click. To get both right, each trigger would have to name its layer.
-- **Does a drag from a trigger begin inside the popup's parent?** Only where the parent's regions
-  cover it. From a trigger that sticks out, a pan can dismiss a parent that closes on a scroll.
 - **Should one pointer hold an overlay open against another's outside press?** It does, so a release
   that's lost with no `cancel` leaves the overlay deaf to outside input until that pointer's next
   press. Keys and its trigger still close it. The spec only spares it from the drag itself.
@@ -22,7 +16,8 @@
 1. One Escape closes at most one overlay, even if I hold the key down.
 2. Children close before their parents, and none is left open without its parent.
 3. A drag that I begin inside an overlay never dismisses it.
-4. Pressing an open popup's own trigger closes it once, and doesn't reopen it.
+4. Pressing an open popup's own trigger closes it once. A click on a trigger that I can see never
+   reopens its popup, whichever layer opened first.
 5. I never lose unsaved work, unless the program discards it on purpose.
 6. Nothing behind a modal gets my input, or is dismissed by it.
 
@@ -36,9 +31,8 @@
 - One click on a backdrop dismisses the modal as well as the popups above it.
 - `:close_on_release` needs both the press and the release to be outside, and the overlay to have
   been open since the press.
-- A trigger doesn't count where its own overlay, or one above that, covers it. A press on it is
-  never outside that overlay's ancestors, and closes the overlay even if another pointer is down
-  in it.
+- A press on a trigger that counts is never outside its overlay's ancestors, and closes the overlay
+  even if another pointer is down in it.
 - Unsaved work keeps its overlay's ancestors open. Other overlays that the input dismisses still close.
 - An input that raises an objection reaches nobody. One click raises all of its objections together:
   if anything objects to the press, what would object to the release does so at the press instead.

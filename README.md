@@ -45,9 +45,20 @@ is also inside all of its ancestors, wherever they're drawn.
 | `discard(name)` | Closes them regardless. |
 | `overlays`, `is_open(name)`, `layer_at(point)`, `interactive()`, `scroll_locked()` | Read the stack. Read the last two again after `open` or `set_policy`. |
 
-A press on a trigger closes its overlay whatever the policy, and the control never gets that click.
-So don't give triggers to a tooltip, or to a dialog that has to be answered. A trigger counts as
-covered wherever its own overlay or a later one is drawn, so open a toolbar before what it toggles.
+A trigger is a `rect` and the `layer` that it's drawn in, which is `:page` or `:overlay(name)`, as in
+`Trigger { rect, layer: :overlay("toolbar") }`. One that names none is drawn in its popup's parent,
+or in the page if there's no parent. It counts at a point just when all of these are true:
+- Its rectangle covers the point.
+- Its layer is the top one drawn there. The page is drawn everywhere, and a modal's backdrop hides
+  nothing for this purpose.
+- Its layer is neither its popup nor a descendant of that popup.
+- Its popup isn't behind a modal.
+
+So **include each trigger in its layer's `regions`**, since it doesn't count where it sticks out of
+them. It may name an overlay that isn't open, and counts only while one of that name is.
+
+A press on a trigger that counts closes its overlay whatever the policy, and the control never gets
+that click. So don't give triggers to a tooltip, or to a dialog that has to be answered.
 
 | Policy | `is_modal` | `closes_on_escape`, `closes_on_back` | `outside_press` | `swallows_press` | `outside_scroll` |
 |-|-|-|-|-|-|
@@ -99,10 +110,12 @@ These hold for any stack and any policy. An overlay's *family* is itself and its
   wherever that is, unless a key, `close`, `discard` or another pointer's press on a trigger closed
   them. Any calls may come between, including `open` and the `set_` calls, but for another press by
   the same pointer. If the press is canceled instead, the same holds until any pointer's next press.
-- **Triggers.** Nobody gets either half of a click on an open popup's trigger, if that's uncovered
-  and no modal is above the popup. The press closes the popup, unless its own family has unsaved
-  work, which then objects. Only `open` brings it back. That holds for any pointer, wherever the
-  others are down, with any calls in between but for another press or a `cancel` by that pointer.
+- **Triggers.** A trigger counts just where the list above says. Nobody gets either half of a click
+  on one that counts. The press closes the popup, unless its own family has unsaved work, which then
+  objects. Only `open` brings it back. That holds for any pointer, wherever the others are down,
+  with any calls in between but for another press or a `cancel` by that pointer. A click on any
+  visible trigger, even one that doesn't count, either leaves its popup open or reaches nobody. One
+  that's hidden doesn't take the press from the overlay that hides it.
 - **Outside input.** A press, a release or a scroll closes just the families that it should, by the
   policies and the rules in [pointer_rules.stet](pointer_rules.stet). It lists just the right
   objectors, and goes to the right layer, which is still open. So a press and a release at one point
@@ -118,7 +131,7 @@ These hold for any stack and any policy. An overlay's *family* is itself and its
   change nothing. A `set_` call changes only that field of that overlay. `discard` closes just the
   named family, and so does `close` if none of it has unsaved work.
 
-The proofs stop at `covers`, which says whether a point is in a list of rectangles. The claims and
+The proofs stop at `covers`, which says whether a point is in a rectangle or a list of them. The claims and
 the code share it, so it's only tested, on a grid and at the edges. These are only tested too:
 - The ready-made policies, which a test compares with the table above.
 - The order of each list but `closed`.

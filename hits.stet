@@ -47,8 +47,8 @@ fn Stack.outside(self, point: Point) -> Set<Text> {
   })
 }
 
-// The interactive overlays that have a trigger at the point. A trigger doesn't count where its own
-// overlay covers it, or one above that does.
+// The interactive overlays that have a trigger at the point, in the top layer that's drawn there. A
+// trigger doesn't count inside its own overlay.
 fn Stack.triggered(self, point: Point) -> Set<Text> {
   claim every i, overlay in @overlays {
     result.has(overlay.name) == is_on_trigger(@overlays, i, point)
@@ -58,8 +58,28 @@ fn Stack.triggered(self, point: Point) -> Set<Text> {
     any overlay in @overlays { overlay.name == name }
   }
 
-  first = if @hit(point) is some(at) { at + 1 } else { @floor() }
-  names_where(@overlays[first..], overlay => overlay.triggers.any(each => each.rect.covers(point)))
+  top = @top_layer(point)
+  inside = @inside(point)
+  names_where(
+    @overlays[@floor()..],
+    overlay => overlay.has_trigger_at(point, top) and not inside.has(overlay.name),
+  )
+}
+
+// Unlike `layer_at`, this sees through a modal's backdrop.
+fn Stack.top_layer(self, point: Point) -> Layer {
+  at = @overlays.find_last_where(overlay => covers(overlay.regions, point)) else return :page
+  :overlay(@overlays[at].name)
+}
+
+fn Overlay.has_trigger_at(self, point: Point, layer: Layer) -> Bool {
+  @triggers.any(
+    trigger => trigger.rect.covers(point) and (trigger.layer else @parent_layer()) == layer
+  )
+}
+
+fn Overlay.parent_layer(self) -> Layer {
+  if @parent is some(parent) { :overlay(parent) } else { :page }
 }
 
 // The overlay at a position is the top one at the point, and no modal is above it.

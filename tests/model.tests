@@ -8,10 +8,12 @@ pub data Pane {
   name: Text,
   parent: Int?,
   cells: List<Int>,
-  trigger: Int?,
+  triggers: List<Button>,
   policy: Policy,
   is_unsaved: Bool = false,
 }
+
+pub data Button { cell: Int, layer: Layer? }
 
 type Target = page | pane(Int) | nobody
 type Press { began_in: List<Int>, waiting: List<Int>, target: Target }
@@ -52,10 +54,21 @@ fn Model.layer(self, target: Target) -> Layer? {
   :overlay((try @panes.first_where(pane => target == :pane(pane.id))).name)
 }
 
+fn Model.top(self, cell: Int) -> Target {
+  if @panes.last_where(pane => pane.cells.has(cell)) is some(pane) { :pane(pane.id) } else { :page }
+}
+
 fn Model.under(self, cell: Int) -> Target {
-  top = @panes.last_where(pane => pane.cells.has(cell))
-  target = if top is some(pane) { Target.pane(pane.id) } else { Target.page }
-  if @is_live(target) { target } else { :nobody }
+  if @is_live(@top(cell)) { @top(cell) } else { :nobody }
+}
+
+fn Model.counts(self, popup: Pane, button: Button, cell: Int) -> Bool {
+  parent = if popup.parent is some(id) { Target.pane(id) } else { Target.page }
+  layer = button.layer else @layer(parent)
+  button.cell == cell
+    and layer == @layer(@top(cell))
+    and not @family(popup.id).any(member => layer == :overlay(member.name))
+    and @is_live(:pane(popup.id))
 }
 
 fn Model.is_outside(self, pane: Pane, cell: Int) -> Bool {
@@ -107,7 +120,7 @@ pub fn Model.press(edit self, cell: Int, pointer: Int) -> Outcome {
   @canceled.clear()
   under = @under(cell)
   began_in: List<Int> = if under is :pane(id) { @line(id) } else { [] }
-  toggled = @above(under).filter(pane => pane.trigger == cell and @is_live(:pane(pane.id)))
+  toggled = @panes.filter(pane => pane.triggers.any(button => @counts(pane, button, cell)))
   leaving = @panes.filter(
     pane => @is_outside(pane, cell)
       and pane.policy.outside_press is not :ignore

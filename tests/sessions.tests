@@ -1,26 +1,38 @@
 // Random sessions, in which every outcome has to be the model's.
 
 import overlays {
-  Keystroke, OutsidePress, OutsideScroll, Overlay, Point, Policy, Rect, Stack, Trigger,
+  Keystroke, Layer, OutsidePress, OutsideScroll, Overlay, Point, Policy, Rect, Stack, Trigger,
 }
 import random
-import ./model { Model, Pane }
+import ./model { Button, Model, Pane }
 
 const names: List<Text> = ["a", "b", "c", "d", "e", "f"]
 const cell_count = 6
 
 fn rect_of(cell: Int) -> Rect { Rect(F64(cell), 0.0, 1.0, 1.0) }
 
-fn triggers_of(cell: Int?) -> List<Trigger> {
-  if cell is some(at) { [Trigger { rect: rect_of(at) }] } else { [] }
+fn trigger_of(button: Button) -> Trigger {
+  Trigger { rect: rect_of(button.cell), layer: button.layer }
 }
 
 fn any_cells(edit rng: random.Rng) -> List<Int> {
   List.filled_by(rng.below(3), _ => rng.below(cell_count))
 }
 
-fn any_trigger(edit rng: random.Rng) -> Int? {
-  if rng.below(3) == 0 { rng.below(cell_count) } else { none }
+// This may name any overlay, even the trigger's own or one that isn't open.
+fn any_layer(edit rng: random.Rng) -> Layer? {
+  match rng.below(4) {
+    0 => none
+    1 => :page
+    else => :overlay(names[rng.below(names.size)])
+  }
+}
+
+fn any_triggers(edit rng: random.Rng) -> List<Button> {
+  List.filled_by(rng.below(4), _ => Button {
+    cell: rng.below(cell_count),
+    layer: any_layer(edit rng),
+  })
 }
 
 fn any_policy(edit rng: random.Rng) -> Policy {
@@ -41,7 +53,7 @@ fn open_one(edit stack: Stack, edit model: Model, edit rng: random.Rng, id: Int,
     name,
     parent: parent?.id,
     cells: any_cells(edit rng),
-    trigger: any_trigger(edit rng),
+    triggers: any_triggers(edit rng),
     policy: any_policy(edit rng),
   }
 
@@ -49,7 +61,7 @@ fn open_one(edit stack: Stack, edit model: Model, edit rng: random.Rng, id: Int,
     name,
     parent: parent?.name,
     regions: pane.cells.map(rect_of),
-    triggers: triggers_of(pane.trigger),
+    triggers: pane.triggers.map(trigger_of),
     policy: pane.policy,
   })
 
@@ -63,8 +75,8 @@ fn change_one(edit stack: Stack, edit pane: Pane, edit rng: random.Rng) {
       stack.set_regions(pane.name, pane.cells.map(rect_of))
     }
     1 => {
-      pane.trigger = any_trigger(edit rng)
-      stack.set_triggers(pane.name, triggers_of(pane.trigger))
+      pane.triggers = any_triggers(edit rng)
+      stack.set_triggers(pane.name, pane.triggers.map(trigger_of))
     }
     2 => {
       pane.policy = any_policy(edit rng)

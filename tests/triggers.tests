@@ -35,10 +35,10 @@ test "a trigger toggles its popup, whatever the policy" {
   }
 }
 
-test "a submenu's trigger closes only the submenu, even if it sticks out of its parent" {
+test "a submenu's trigger closes only the submenu, even if it's drawn outside its parent" {
   var stack = nested(dialog)
   point = each(in_menu, on_button)
-  stack.set_triggers("color", triggers_at(point))
+  stack.set_triggers("color", triggers_at(in_menu) + triggers_at(on_button, :page))
   pressed = stack.press(point)
   expect pressed.closed == ["color"] and pressed.receiver is none
   released = stack.release(point)
@@ -51,10 +51,11 @@ test "another popup's trigger closes this one and works, in one click" {
   expect click_button(edit stack, popover) == ["color", "menu", "dialog"] and stack.is_open("popup")
 }
 
-test "a trigger doesn't count where its popup, or one above, covers it" {
+test "a trigger doesn't count in its popup or a descendant, whichever layer it names" {
   var stack = nested(popover)
   point = each(in_menu, in_color)
-  stack.set_triggers("menu", triggers_at(point))
+  layer: Layer? = each(none, :page, :overlay("menu"), :overlay("color"))
+  stack.set_triggers("menu", triggers_at(point, layer))
   expect stack.press(point).receiver is some(:overlay(_)) and stack.is_open("menu")
 }
 
@@ -86,7 +87,7 @@ test "a second finger's click on a trigger closes the popup, wherever the first 
   first = each(nowhere, in_dialog, in_menu, in_color)
   var stack = nested(toast)
   for name in ["menu", "color"] { stack.set_policy(name, toast) }
-  stack.set_triggers("menu", triggers_at(on_button))
+  stack.set_triggers("menu", triggers_at(on_button, :page))
   _ = stack.press(first, 1)
   pressed = stack.press(on_button, 2)
   released = stack.release(on_button, 2)
@@ -138,4 +139,64 @@ test "a toast that hides part of a trigger gets the clicks on that part" {
   released = stack.release(point)
   expect pressed.closed == ["colors"] and released.closed == []
   expect pressed.receiver == receiver and released.receiver == receiver
+}
+
+test "a dialog's trigger works through its own backdrop, and one that's drawn in it doesn't count" {
+  var stack = Stack.new()
+  stack.open(Overlay {
+    name: "nav",
+    regions: [body],
+    triggers: [
+      Trigger { rect: button },
+      Trigger { rect: Rect(110.0, 110.0, 20.0, 20.0), layer: :overlay("nav") },
+    ],
+    policy: overlays.Policy { ..dialog, outside_press: :ignore },
+  })
+
+  for outcome in [stack.press(Point(115.0, 115.0)), stack.release(Point(115.0, 115.0))] {
+    expect outcome.closed == [] and outcome.receiver == :overlay("nav")
+  }
+
+  pressed = stack.press(Point(60.0, 60.0))
+  released = stack.release(Point(60.0, 60.0))
+  expect pressed.closed == ["nav"] and released.closed == []
+  expect pressed.receiver is none and released.receiver is none
+}
+
+test "a trigger counts in a layer that's behind a modal, and is hidden by one too" {
+  var stack = nested(popover)
+  stack.open(Overlay {
+    name: "confirm",
+    triggers: triggers_at(in_menu, :overlay("menu")) + triggers_at(in_color, :page),
+    policy: overlays.Policy { ..dialog, outside_press: :ignore },
+  })
+
+  expect stack.press(in_color).closed == []
+  expect stack.press(in_menu).closed == ["confirm"]
+}
+
+test "a trigger counts only while an overlay of the name that it gives is open" {
+  var stack = Stack.new()
+  stack.open(Overlay {
+    name: "popup",
+    triggers: triggers_at(on_button, :overlay("bar")),
+    policy: toast,
+  })
+
+  bar = Overlay { name: "bar", regions: around(on_button), policy: toast }
+  expect stack.press(on_button).reaches_page()
+  stack.open(bar)
+  _ = stack.close("bar")
+  expect stack.press(on_button).reaches_page()
+  stack.open(bar)
+  expect stack.press(on_button).closed == ["popup"]
+}
+
+test "a trigger doesn't count where it sticks out of its layer" {
+  var stack = nested(toast)
+  for name in ["menu", "color"] { stack.set_policy(name, toast) }
+  stack.set_triggers("color", triggers_at(on_button))
+  expect stack.press(on_button).reaches_page()
+  stack.set_regions("menu", around(in_menu) + around(on_button))
+  expect stack.press(on_button).closed == ["color"]
 }
