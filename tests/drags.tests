@@ -1,4 +1,4 @@
-import overlays { Overlay, Stack, dialog, drawer, popover }
+import overlays { Overlay, Point, Rect, Stack, dialog, drawer, popover, tooltip }
 import ./scene { around, in_color, in_dialog, in_menu, nested, nowhere }
 
 test "a click on the backdrop closes the popups at its press, and the dialog at its release" {
@@ -142,4 +142,55 @@ test "an overlay that one finger holds open still swallows another's press, with
   _ = stack.press(in_color, 1)
   outcome = stack.press(nowhere, 2)
   expect outcome.closed == [] and outcome.objectors == [] and outcome.receiver is none
+}
+
+// The system's menu keeps the release of a right click.
+fn right_clicked(policy: overlays.Policy) -> Stack {
+  var stack = Stack.new()
+  stack.open(Overlay { name: "form", regions: [Rect(100.0, 100.0, 400.0, 300.0)], policy })
+  _ = stack.press(Point(150.0, 150.0), 2)
+  stack
+}
+
+const corner: Point = Point(20.0, 20.0)
+
+test "a click on the backdrop closes a dialog after a right click in it" {
+  var stack = right_clicked(dialog)
+  expect stack.press(corner).closed == []
+  expect stack.release(corner).closed == ["form"]
+  expect stack.release(Point(150.0, 150.0), 2).receiver is none
+}
+
+test "a dialog's unsaved work objects to a click on the backdrop after a right click in it" {
+  var stack = right_clicked(dialog)
+  stack.set_unsaved_work("form", true)
+  expect stack.press(corner).objectors == []
+  released = stack.release(corner)
+  expect released.closed == [] and released.objectors == ["form"] and released.kept_open == ["form"]
+}
+
+test "the first outside click closes a menu after a right click in it" {
+  var stack = right_clicked(overlays.menu)
+  pressed = stack.press(corner)
+  expect pressed.closed == ["form"] and pressed.receiver is none and pressed.scroll_locked == []
+}
+
+test "a pointer that's down in a tooltip spares it from a scroll, but not from another's press" {
+  var stack = Stack.new()
+  stack.open(Overlay { name: "tip", regions: [Rect(100.0, 100.0, 200.0, 200.0)], policy: tooltip })
+  _ = stack.press(Point(150.0, 150.0), 1)
+  scrolled = stack.scroll(corner)
+  expect scrolled.closed == [] and scrolled.reaches_page()
+  pressed = stack.press(corner)
+  expect pressed.closed == ["tip"] and pressed.reaches_page()
+}
+
+test "a touch that's canceled in a drawer doesn't spare it from another pointer's release" {
+  var stack = Stack.new()
+  stack.open(Overlay { name: "shelf", regions: [Rect(100.0, 100.0, 200.0, 200.0)], policy: drawer })
+  _ = stack.press(Point(150.0, 150.0), 1)
+  _ = stack.press(corner)
+  stack.cancel(1)
+  released = stack.release(corner)
+  expect released.closed == ["shelf"] and released.reaches_page()
 }
