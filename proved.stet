@@ -242,9 +242,9 @@ fn press_over_triggers(edit stack: Stack, at: Size, pointer: Pointer, point: Poi
   stack.press(point, pointer)
 }
 
-// A click outside an overlay is never lost on it, unless it ignores presses or another pointer is
-// down in it. It closes, at the press or at the release, unless its family has unsaved work. Then
-// the caller is told that it was kept open, and it objects if it has such work itself.
+// A click outside an overlay is never lost on it, unless it ignores presses, wherever other
+// pointers are down. It closes, at the press or at the release, unless its family has unsaved work.
+// Then the caller is told that it was kept open, and it objects if it has such work itself.
 fn click_outside(
   edit stack: Stack,
   at: Size,
@@ -254,7 +254,6 @@ fn click_outside(
   proved require is_pressed_away(stack.overlays, at, point)
   spec overlay = (old stack).overlays[at]
   spec is_asked = overlay.policy.outside_press is not :ignore
-    and not (old stack).is_held_by_other(pointer, overlay.name)
   claim if is_asked and not has_work_at_stake((old stack).overlays, at) {
     not stack.is_open(overlay.name)
   }
@@ -288,7 +287,6 @@ fn click_outside(
     stays_outside(before, stack.overlays, pressed.closed, at, k, point)
   }
 
-  prove if is_asked { not stack.is_held_by_other(pointer, overlay.name) }
   prove every k, still in stack.overlays {
     if still.name == overlay.name and is_asked and not is_at_press {
       stack.release_dismisses(k, point, pointer) and belongs_to(stack.overlays, k, k)

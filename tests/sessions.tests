@@ -15,6 +15,8 @@ fn trigger_of(button: Button) -> Trigger {
   Trigger { rect: rect_of(button.cell), layer: button.layer }
 }
 
+fn any_point(edit rng: random.Rng) -> Point { Point(F64(rng.below(cell_count)) + 0.5, 0.5) }
+
 fn any_cells(edit rng: random.Rng) -> List<Int> {
   List.filled_by(rng.below(3), _ => rng.below(cell_count))
 }
@@ -142,9 +144,47 @@ test "giving up the work that objects to a click ends as if there had been none"
   var stack = copy clean
   for name in unsaved { stack.set_unsaved_work(name, true) }
 
-  point = Point(F64(rng.below(cell_count)) + 0.5, 0.5)
+  point = any_point(edit rng)
   expect insist(edit clean, point) == []
   objectors = insist(edit stack, point)
   expect names.all(name => stack.is_open(name) == clean.is_open(name))
   expect objectors.sorted() == unsaved.filter(name => not stack.is_open(name))
+}
+
+// Other pointers go down and are canceled, and are never released. Returns what that closed.
+fn meddle(edit stack: Stack, edit rng: random.Rng) -> List<Text> {
+  var closed = List<Text>()
+  for _ in 0..rng.below(4) {
+    pointer = 1 + rng.below(2)
+    if rng.below(2) == 0 {
+      closed += stack.press(any_point(edit rng), pointer).closed
+    } else {
+      stack.cancel(pointer)
+    }
+  }
+
+  closed
+}
+
+// This doesn't ask the model either.
+test "a press and its release go as if no other pointer were down or had been canceled" (
+  seed: u32,
+) {
+  var rng = random.new(seed)
+  for _ in 0..30 {
+    var stack = Stack.new(), model = Model {}
+    for id, name in names {
+      open_one(edit stack, edit model, edit rng, id, name)
+      stack.set_unsaved_work(name, rng.below(6) == 0)
+    }
+
+    _ = meddle(edit stack, edit rng)
+    var alone = Stack.new()
+    for overlay in stack.overlays { alone.open(overlay) }
+
+    (from, to) = (any_point(edit rng), any_point(edit rng))
+    expect stack.press(from) == alone.press(from)
+    for name in meddle(edit stack, edit rng) { _ = alone.discard(name) }
+    expect stack.release(to) == alone.release(to)
+  }
 }
