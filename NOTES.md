@@ -8,14 +8,12 @@
   To keep the parent open, the child has to be modal or have unsaved work.
 - **When is a canceled drag over?** Nothing says, so it's taken to go on until the next press. Until
   then, even a wheel doesn't dismiss what it began in. Telling the two apart would take a new call.
-- **Should one pointer hold an overlay open against another's outside press?** It does, so a release
-  that's lost with no `cancel` leaves the overlay deaf to outside input until that pointer's next
-  press. Keys and its trigger still close it. The spec only spares it from the drag itself.
 
 ## Rules that must always hold
 1. One Escape closes at most one overlay, even if I hold the key down.
 2. Children close before their parents, and none is left open without its parent.
-3. A drag that I begin inside an overlay never dismisses it.
+3. A drag that I begin inside an overlay never dismisses it, and never keeps another pointer's click
+   from dismissing it.
 4. Pressing an open popup's own trigger closes it once. A click on a trigger that I can see never
    reopens its popup, whichever layer opened first.
 5. I never lose unsaved work, unless the program discards it on purpose.
@@ -31,13 +29,10 @@
 - One click on a backdrop dismisses the modal as well as the popups above it.
 - `:close_on_release` needs both the press and the release to be outside, and the overlay to have
   been open since the press.
-- A press on a trigger that counts is never outside its overlay's ancestors, and closes the overlay
-  even if another pointer is down in it.
+- A press on a trigger that counts is never outside its overlay's ancestors.
 - Unsaved work keeps its overlay's ancestors open. Other overlays that the input dismisses still close.
 - An input that raises an objection reaches nobody. One click raises all of its objections together:
   if anything objects to the press, what would object to the release does so at the press instead.
-- An outside press that an overlay's policy or unsaved work swallows is swallowed even if another
-  pointer is holding that overlay open, in which case it doesn't object.
 - A release goes to the layer that got the press, or to nobody if that has closed or been blocked. A
   release with no press closes nothing, and goes to the layer under it.
 - A second press by a pointer that's already down starts over, as if its release had been lost.

@@ -79,9 +79,18 @@ that closed the last overlay may have to be swallowed.
 | Call | For |
 |-|-|
 | `press(point, pointer = 0)`, `release(point, pointer = 0)` | A finger, a pen or a mouse button. Give each its own number. |
-| `cancel(pointer = 0)` | A press that will have no release. Until it ends, outside input can't dismiss what it began in. It may have turned into a pan, so scrolls and releases can't until the next press. |
+| `cancel(pointer = 0)` | A press that will have no release. It closes nothing. |
 | `scroll(point)` | A wheel or a pan at that point. |
 | `key(:escape or :back or :other, is_repeat = false)` | A key or the back action. Pass an Escape that the focused control needs, as in a composition, as `:other`. |
+
+A press and its release close overlays, raise objections and are swallowed just as if no other
+pointer were down or had been canceled. So a second finger can dismiss what the first is in, and the
+first one's release then reaches nobody.
+
+A scroll names no pointer, so it can't be told from a drag. It spares what any pointer is down in,
+and what a canceled press began in until the next press. So if a release is lost, no scroll
+dismisses what that press began in until you `cancel` it and another press comes, or that pointer is
+pressed again.
 
 Coordinates have to be finite. All of these but `cancel` return an `Outcome`, as do `close` and
 `discard`:
@@ -107,7 +116,7 @@ These hold for any stack and any policy. An overlay's *family* is itself and its
 - **Unsaved work.** Only `discard` closes an overlay that's marked as having it, and only
   `set_unsaved_work` clears the mark. An input that raises an objection reaches nobody.
 - **Drags.** The overlay that a press lands in, and its ancestors, are still open after the release,
-  wherever that is, unless a key, `close`, `discard` or another pointer's press on a trigger closed
+  wherever that is, unless a key, `close`, `discard` or another pointer's press or release closed
   them. Any calls may come between, including `open` and the `set_` calls, but for another press by
   the same pointer. If the press is canceled instead, the same holds until any pointer's next press.
 - **Triggers.** A trigger counts just where the list above says. Nobody gets either half of a click
@@ -119,8 +128,8 @@ These hold for any stack and any policy. An overlay's *family* is itself and its
 - **Outside input.** A press, a release or a scroll closes just the families that it should, by the
   policies and the rules in [pointer_rules.stet](pointer_rules.stet). It lists just the right
   objectors, and goes to the right layer, which is still open. So a press and a release at one point
-  outside an overlay close it, unless it ignores presses, or its family has a trigger at that point
-  or another pointer down in it. If its family has unsaved work, it's listed in `kept_open` instead,
+  outside an overlay close it, unless it ignores presses, or its family has a trigger that counts at
+  that point. Other pointers make no difference to that, whether they're down or canceled. If its family has unsaved work, it's listed in `kept_open` instead,
   and in `objectors` if it has such work itself. No point is outside an overlay that's behind a
   modal, and only its backdrop is outside a modal.
 - **Modals.** No input is given to a layer behind a modal, or closes one.

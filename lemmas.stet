@@ -107,3 +107,8 @@ proof fn keeps_families(before: [Overlay], after: [Overlay], was: Int, now: Int,
 
   if end > 0 { keeps_families(before, after, was, now, end - 1) }
 }
+
+proof fn keeps_parents(before: [Overlay], after: [Overlay], closed: [Text], names: Set<Text>) {
+  require closes_in_order(before, after, closed), includes_parents(before, names)
+  claim includes_parents(after, names)
+}

@@ -44,6 +44,11 @@ pub type Stack {
   claim every _, drag in @drags {
     if drag.receiver is some(:overlay(name)) { drag.inside.has(name) }
   }
+  claim every _, drag in @drags {
+    every overlay in @overlays {
+      not (drag.inside.has(overlay.name) and drag.pending.has(overlay.name))
+    }
+  }
   claim includes_parents(@overlays, @pans)
   claim every pub method except [open, press, cancel] { identical(@pans, old @pans) }
   claim every pub method except [key] { identical(@taken_keys, old @taken_keys) }

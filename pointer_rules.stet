@@ -17,10 +17,6 @@ spec fn Stack.is_swallowing(self, pointer: Pointer) -> Bool {
   @drags.get(pointer) is some(drag) and drag.receiver is none
 }
 
-spec fn Stack.is_held_by_other(self, pointer: Pointer, name: Text) -> Bool {
-  any other, drag in @drags { other != pointer and drag.inside.has(name) }
-}
-
 // The point is outside the overlay at a position, and isn't on a trigger of anything in its family.
 spec fn is_pressed_away(overlays: [Overlay], at: Int, point: Point) -> Bool {
   is_outside(overlays, at, point) and not any i in 0..overlays.size {
@@ -28,20 +24,11 @@ spec fn is_pressed_away(overlays: [Overlay], at: Int, point: Point) -> Bool {
   }
 }
 
-// The point is on a trigger of the overlay at a position, or of an ancestor of it.
-spec fn is_toggled(overlays: [Overlay], at: Int, point: Point) -> Bool {
-  any root in 0..overlays.size {
-    is_on_trigger(overlays, root, point) and belongs_to(overlays, at, root)
-  }
-}
-
 // The overlay at a position is to close at the press, without waiting for its release.
-spec fn Stack.is_due_at_press(self, at: Int, point: Point, pointer: Pointer) -> Bool {
-  @overlays.get(at) is some(overlay)
-    and (is_on_trigger(@overlays, at, point)
-      or (is_pressed_away(@overlays, at, point)
-        and not @is_held_by_other(pointer, overlay.name)
-        and overlay.policy.outside_press is :close_on_press))
+spec fn is_due_at_press(overlays: [Overlay], at: Int, point: Point) -> Bool {
+  is_on_trigger(overlays, at, point)
+    or (is_pressed_away(overlays, at, point)
+      and overlays[at].policy.outside_press is :close_on_press)
 }
 
 spec fn is_due_at_release(overlays: [Overlay], at: Int, point: Point) -> Bool {
@@ -49,24 +36,20 @@ spec fn is_due_at_release(overlays: [Overlay], at: Int, point: Point) -> Bool {
 }
 
 // Something objects to the press, and the overlay at a position would object to its release.
-spec fn Stack.objects_early(self, at: Int, point: Point, pointer: Pointer) -> Bool {
-  is_due_at_release(@overlays, at, point)
-    and has_work_at_stake(@overlays, at)
-    and any root in 0..@overlays.size {
-      @is_due_at_press(root, point, pointer) and has_work_at_stake(@overlays, root)
+spec fn objects_early(overlays: [Overlay], at: Int, point: Point) -> Bool {
+  is_due_at_release(overlays, at, point)
+    and has_work_at_stake(overlays, at)
+    and any root in 0..overlays.size {
+      is_due_at_press(overlays, root, point) and has_work_at_stake(overlays, root)
     }
 }
 
-spec fn Stack.press_dismisses(self, at: Int, point: Point, pointer: Pointer) -> Bool {
-  @is_due_at_press(at, point, pointer)
-    or (@objects_early(at, point, pointer) and not @is_held_by_other(pointer, @overlays[at].name))
+spec fn press_dismisses(overlays: [Overlay], at: Int, point: Point) -> Bool {
+  is_due_at_press(overlays, at, point) or objects_early(overlays, at, point)
 }
 
 spec fn Stack.release_dismisses(self, at: Int, point: Point, pointer: Pointer) -> Bool {
   @overlays.get(at) is some(overlay)
-    and not @is_dragging(pointer, overlay.name)
-    and not @is_held_by_other(pointer, overlay.name)
-    and not @pans.has(overlay.name)
     and @is_waiting(pointer, overlay.name)
     and is_outside(@overlays, at, point)
     and overlay.policy.outside_press is :close_on_release

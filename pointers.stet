@@ -15,7 +15,8 @@ type Drag {
 }
 
 // Closes the overlays that the press falls outside, as their policies say, and those whose trigger
-// it's on. If the pointer was already down, its release is taken to have been lost.
+// it's on, wherever other pointers are down. If this one was already down, its release is taken to
+// have been lost.
 pub fn Stack.press(edit self, point: Point, pointer: Pointer = 0) -> Outcome {
   claim closes_safely(old @overlays, @overlays, result.closed)
   claim @is_described_by(result)
@@ -26,16 +27,12 @@ pub fn Stack.press(edit self, point: Point, pointer: Pointer = 0) -> Outcome {
   claim every name in (old self).inside(point) { @is_dragging(pointer, name) }
   claim @pans.is_empty()
 
-  // A press never closes what it lands in, and only a trigger closes what another pointer is in.
+  // A press never closes what it lands in.
   claim every i, overlay in old @overlays {
-    if result.closed.has(overlay.name) {
-      not is_inside(old @overlays, i, point)
-        and (is_toggled(old @overlays, i, point)
-          or not (old self).is_held_by_other(pointer, overlay.name))
-    }
+    if result.closed.has(overlay.name) { not is_inside(old @overlays, i, point) }
   }
 
-  claim dismisses(old @overlays, result, root => (old self).press_dismisses(root, point, pointer))
+  claim dismisses(old @overlays, result, root => press_dismisses(old @overlays, root, point))
   claim every i, overlay in old @overlays {
     if is_on_trigger(old @overlays, i, point) {
       result.receiver is none
@@ -49,8 +46,7 @@ pub fn Stack.press(edit self, point: Point, pointer: Pointer = 0) -> Outcome {
 
   claim every i, overlay in old @overlays {
     @is_waiting(pointer, overlay.name)
-      == (is_due_at_release(old @overlays, i, point)
-        and not (old self).objects_early(i, point, pointer))
+      == (is_due_at_release(old @overlays, i, point) and not objects_early(old @overlays, i, point))
   }
 
   claim if swallows_press_at(old @overlays, point) {
@@ -60,7 +56,7 @@ pub fn Stack.press(edit self, point: Point, pointer: Pointer = 0) -> Outcome {
   }
 
   spec before = self
-  plan = @plan_press(point, pointer)
+  plan = @plan_press(point)
   inside = @inside(point)
   outcome = @dismiss(plan.now)
   proof includes_ancestors(before.overlays, inside, before.overlays.size)
@@ -77,19 +73,11 @@ pub fn Stack.press(edit self, point: Point, pointer: Pointer = 0) -> Outcome {
 // The overlays that a press wants closed now and at its release, and who gets it.
 type PressPlan { now: Set<Text>, later: Set<Text>, receiver: Layer? }
 
-fn Stack.plan_press(self, point: Point, pointer: Pointer) -> PressPlan {
+fn Stack.plan_press(self, point: Point) -> PressPlan {
   claim every i, overlay in @overlays {
-    result.now.has(overlay.name) == @press_dismisses(i, point, pointer)
+    result.now.has(overlay.name) == press_dismisses(@overlays, i, point)
       and result.later.has(overlay.name)
-        == (is_due_at_release(@overlays, i, point) and not @objects_early(i, point, pointer))
-  }
-
-  claim every root, wanted in @overlays {
-    every i, overlay in @overlays {
-      if result.now.has(wanted.name) and belongs_to(@overlays, i, root) {
-        is_on_trigger(@overlays, root, point) or not @is_held_by_other(pointer, overlay.name)
-      }
-    }
+        == (is_due_at_release(@overlays, i, point) and not objects_early(@overlays, i, point))
   }
 
   claim every i, overlay in @overlays {
@@ -118,12 +106,9 @@ fn Stack.plan_press(self, point: Point, pointer: Pointer) -> PressPlan {
     == not any i in 0..@overlays.size { is_on_trigger(@overlays, i, point) }
   is_swallowed = not triggered.is_empty() or @swallows_press(at_once.union(later))
 
-  // Another pointer holds an overlay open against a stray press, but not against its own trigger.
-  held = @held_by_others(pointer)
-  proof includes_ancestors(@overlays, held, @overlays.size)
-  due = at_once.difference(held).union(triggered)
+  due = at_once.union(triggered)
   prove every i, overlay in @overlays {
-    due.has(overlay.name) == @is_due_at_press(i, point, pointer)
+    due.has(overlay.name) == is_due_at_press(@overlays, i, point)
   }
 
   // If anything objects to the press, what would object to the release does so now, so that the
@@ -132,11 +117,11 @@ fn Stack.plan_press(self, point: Point, pointer: Pointer) -> PressPlan {
   is_opposed = @overlays.any(overlay => due.has(overlay.name) and kept.has(overlay.name))
   early = if is_opposed { later.intersection(kept) } else { Set<Text>() }
   prove every i, overlay in @overlays {
-    early.has(overlay.name) == @objects_early(i, point, pointer)
+    early.has(overlay.name) == objects_early(@overlays, i, point)
   }
 
   PressPlan {
-    now: due.union(early.difference(held)),
+    now: due.union(early),
     later: later.difference(early),
     receiver: if is_swallowed { none } else { @layer_at(point) },
   }
@@ -152,7 +137,7 @@ pub fn Stack.release(edit self, point: Point, pointer: Pointer = 0) -> Outcome {
   claim respects_modals(old @overlays, result)
   claim @can_dispatch(result)
   claim @continues_other_drags(old self, pointer)
-  claim (old self).spares_drags(result.closed)
+  claim every name in result.closed { not (old self).is_dragging(pointer, name) }
   claim dismisses(old @overlays, result, root => (old self).release_dismisses(root, point, pointer))
   claim not @drags.has(pointer)
   claim if (old @drags).get(pointer) is some(drag) {
@@ -168,12 +153,12 @@ pub fn Stack.release(edit self, point: Point, pointer: Pointer = 0) -> Outcome {
   drag = @drags.get(pointer) else return Outcome { ..@outcome(), receiver: @layer_at(point) }
   wanted = @closing_on(:close_on_release, @outside(point).intersection(drag.pending))
   prove every i, overlay in @overlays {
-    (wanted.has(overlay.name) and not @is_held(overlay.name))
-      == @release_dismisses(i, point, pointer)
+    wanted.has(overlay.name) == @release_dismisses(i, point, pointer)
   }
 
   is_still_interactive = drag.receiver is some(layer) and @interactive().has(layer)
-  outcome = @dismiss_by_pointer(wanted)
+  proof includes_ancestors(@overlays, drag.inside, @overlays.size)
+  outcome = @dismiss(wanted)
   receiver = if is_still_interactive and outcome.objectors.is_empty() {
     drag.receiver
   } else {
@@ -186,7 +171,7 @@ pub fn Stack.release(edit self, point: Point, pointer: Pointer = 0) -> Outcome {
 
 // Ends a press that will have no release, as when a touch turns into a scroll or the window loses
 // the pointer. It closes nothing. The drag may be going on, so until the next press, no scroll
-// or release dismisses what it began in.
+// dismisses what it began in.
 pub fn Stack.cancel(edit self, pointer: Pointer = 0) {
   claim identical(@overlays, old @overlays)
   claim @continues_other_drags(old self, pointer) and not @drags.has(pointer)
@@ -241,7 +226,7 @@ pub fn Stack.scroll(edit self, point: Point) -> Outcome {
     }
   }
 
-  outcome = @dismiss_by_pointer(wanted)
+  outcome = @dismiss_by_scroll(wanted)
   receiver = if is_locked or not outcome.objectors.is_empty() { none } else { under }
   Outcome { ..outcome, receiver }
 }
@@ -272,8 +257,9 @@ fn Stack.swallows_press(self, wanted: Set<Text>) -> Bool {
   )
 }
 
-// Leaves alone any overlay that a pointer is down in, or may be panning from.
-fn Stack.dismiss_by_pointer(edit self, wanted: Set<Text>) -> Outcome {
+// A scroll names no pointer, so this leaves alone any overlay that one is down in, or may be
+// panning from.
+fn Stack.dismiss_by_scroll(edit self, wanted: Set<Text>) -> Outcome {
   proved require every i, overlay in @overlays {
     if is_behind_modal(@overlays, i) { not wanted.has(overlay.name) }
   }
@@ -300,19 +286,6 @@ fn Stack.dismiss_by_pointer(edit self, wanted: Set<Text>) -> Outcome {
 
 fn Stack.is_held(self, name: Str) -> Bool {
   @pans.has(name) or @drags.any((_, drag) => drag.inside.has(name))
-}
-
-fn Stack.held_by_others(self, pointer: Pointer) -> Set<Text> {
-  claim every overlay in @overlays {
-    result.has(overlay.name) == @is_held_by_other(pointer, overlay.name)
-  }
-
-  claim includes_parents(@overlays, result)
-
-  names_where(
-    @overlays,
-    overlay => @drags.any((other, drag) => other != pointer and drag.inside.has(overlay.name)),
-  )
 }
 
 // A new overlay has no part in a drag that's under way, even if it has the name of one that did.

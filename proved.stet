@@ -23,7 +23,7 @@ spec fn Meanwhile.opens(self, name: Text) -> Bool {
 }
 
 // Makes the call, unless it would end the pointer's press. Returns what was closed on purpose, by a
-// key, a trigger or the program.
+// key, another pointer's click or the program.
 fn happen(edit stack: Stack, event: Meanwhile, pointer: Pointer) -> List<Text> {
   claim every name: Text {
     if (old stack).is_open(name) and (old stack).is_dragging(pointer, name) {
@@ -44,10 +44,8 @@ fn happen(edit stack: Stack, event: Meanwhile, pointer: Pointer) -> List<Text> {
   claim if (old stack).is_swallowing(pointer) { stack.is_swallowing(pointer) }
 
   match event {
-    :press(point, other) => if other != pointer {
-      return toggled_by_press(edit stack, point, other)
-    }
-    :release(point, other) => if other != pointer { _ = stack.release(point, other) }
+    :press(point, other) => if other != pointer { return stack.press(point, other).closed }
+    :release(point, other) => if other != pointer { return stack.release(point, other).closed }
     :cancel(other) => if other != pointer { stack.cancel(other) }
     :scroll(point) => _ = stack.scroll(point)
     :key(key, is_repeat) => return stack.key(key, is_repeat).closed
@@ -63,41 +61,8 @@ fn happen(edit stack: Stack, event: Meanwhile, pointer: Pointer) -> List<Text> {
   []
 }
 
-// Makes a press, and returns what it closed by a trigger.
-fn toggled_by_press(edit stack: Stack, point: Point, pointer: Pointer) -> List<Text> {
-  claim stack.continues_other_drags(old stack, pointer)
-  claim every name: Text {
-    if stack.is_open(name) { (old stack).is_open(name) }
-  }
-
-  claim every overlay in (old stack).overlays {
-    if (old stack).is_held_by_other(pointer, overlay.name) {
-      stack.is_open(overlay.name) or result.has(overlay.name)
-    }
-  }
-
-  claim every i, overlay in (old stack).overlays {
-    if result.has(overlay.name) { is_toggled((old stack).overlays, i, point) }
-  }
-
-  toggled = with_descendants(stack.overlays, stack.triggered(point))
-  spec before = stack
-  prove every i, overlay in before.overlays {
-    toggled.has(overlay.name) == is_toggled(before.overlays, i, point)
-  }
-
-  closed = stack.press(point, pointer).closed
-
-  by_trigger = closed.filter(name => toggled.has(name))
-  prove every overlay in before.overlays {
-    by_trigger.has(overlay.name) == (closed.has(overlay.name) and toggled.has(overlay.name))
-  }
-
-  by_trigger
-}
-
 // Everything that a press was inside is still open after its release, wherever that is and whatever
-// calls came between, unless a key, another pointer's press on a trigger or the program closed it.
+// calls came between, unless a key, another pointer's press or release, or the program closed it.
 // Returns whether one of those did.
 fn drag(
   edit stack: Stack,
@@ -213,11 +178,7 @@ fn click_visible_trigger(
     if shielded.has(still.name) { not stack.is_waiting(pointer, still.name) }
   }
 
-  prove every still in stack.overlays {
-    any original in before { identical(original, still) }
-  }
-
-  prove includes_parents(stack.overlays, shielded)
+  proof keeps_parents(before, stack.overlays, pressed.closed, shielded)
   proof includes_ancestors(stack.overlays, shielded, stack.overlays.size)
   released = stack.release(point, pointer)
   prove if shielded.has(name) { not released.closed.has(name) }
@@ -267,7 +228,7 @@ fn click_outside(
   }
 
   spec before = stack.overlays
-  spec is_at_press = stack.press_dismisses(at, point, pointer)
+  spec is_at_press = press_dismisses(before, at, point)
   spec hit = stack.hit(point)
   prove hit is some(top) and lands_in(before, top, point) or not is_covered(before, at, point)
   prove belongs_to(before, at, at)

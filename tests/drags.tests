@@ -1,4 +1,4 @@
-import overlays { Overlay, Point, Rect, Stack, dialog, drawer, popover, tooltip }
+import overlays { Overlay, Point, Policy, Rect, Stack, dialog, drawer, popover, tooltip }
 import ./scene { around, in_color, in_dialog, in_menu, nested, nowhere }
 
 test "a click on the backdrop closes the popups at its press, and the dialog at its release" {
@@ -26,21 +26,22 @@ test "a drag out of a popup dismisses neither it nor what it belongs to" {
 }
 
 test "a dialog that's dragged by its title bar stays open, even if it lags behind the pointer" {
-  var stack = nested(each(popover, drawer, dialog))
+  var stack = nested(Policy { ..each(popover, drawer, dialog), outside_scroll: :close })
   _ = stack.press(in_dialog)
   stack.set_regions("dialog", around(in_menu))
   stack.open(Overlay { name: "guides", policy: overlays.toast })
   stack.set_regions("dialog", around(in_color))
-  expect stack.press(nowhere, 1).closed == [] and stack.release(nowhere, 1).closed == []
+  expect stack.scroll(nowhere).closed == []
   released = stack.release(nowhere)
   expect released.closed == [] and released.receiver == :overlay("dialog")
 }
 
 test "an open that's refused doesn't end a drag in the overlay of that name" {
   var stack = nested(popover)
+  stack.set_policy("color", tooltip)
   _ = stack.press(in_color)
   expect stack.open(Overlay { name: "color" }) fails :already_open("color")
-  expect stack.press(nowhere, 1).closed == []
+  expect stack.scroll(nowhere).closed == []
   expect stack.release(nowhere).receiver == :overlay("color")
 }
 
@@ -59,12 +60,13 @@ test "a press that's dragged back in, or canceled, doesn't close a dialog" {
   expect stack.release(nowhere).closed == [] and stack.is_open("dialog")
 }
 
-test "a second finger can't dismiss what the first is dragging in" {
+test "a second finger dismisses what the first is dragging in, whose release then reaches nobody" {
   var stack = nested(dialog)
   _ = stack.press(in_menu, 1)
-  expect stack.press(nowhere, 2).closed == [] and stack.release(nowhere, 2).closed == []
-  expect stack.release(nowhere, 1).closed == []
   expect stack.press(nowhere, 2).closed == ["menu"]
+  expect stack.release(nowhere, 2).closed == ["dialog"]
+  released = stack.release(nowhere, 1)
+  expect released.closed == [] and released.receiver is none
 }
 
 test "a lost release doesn't make an overlay stick" {
@@ -131,21 +133,16 @@ test "one click's objections all come together, and a drawer with no work waits 
   expect released.closed == ["help"] and released.objectors == []
 }
 
-test "an overlay that one finger holds open still swallows another's press, without objecting" {
+test "unsaved work that one finger is down in objects to another's press, and swallows it" {
   var stack = nested(popover)
-  if each(true, false) {
-    stack.set_policy("menu", overlays.menu)
-  } else {
-    stack.set_unsaved_work("menu", true)
-  }
-
+  stack.set_unsaved_work("menu", true)
   _ = stack.press(in_color, 1)
   outcome = stack.press(nowhere, 2)
-  expect outcome.closed == [] and outcome.objectors == [] and outcome.receiver is none
+  expect outcome.closed == ["color"] and outcome.objectors == ["menu"] and outcome.receiver is none
 }
 
 // The system's menu keeps the release of a right click.
-fn right_clicked(policy: overlays.Policy) -> Stack {
+fn right_clicked(policy: Policy) -> Stack {
   var stack = Stack.new()
   stack.open(Overlay { name: "form", regions: [Rect(100.0, 100.0, 400.0, 300.0)], policy })
   _ = stack.press(Point(150.0, 150.0), 2)

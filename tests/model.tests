@@ -130,13 +130,12 @@ pub fn Model.press(edit self, cell: Int, pointer: Int) -> Outcome {
   is_swallowed = not toggled.is_empty()
     or leaving.any(pane => pane.policy.swallows_press or @has_unsaved(pane.id))
   target = if is_swallowed { Target.nobody } else { under }
-  @presses[pointer] = Press { began_in, waiting: [], target }
-  due = toggled + @not_held(leaving.filter(pane => pane.policy.outside_press is :close_on_press))
+  due = toggled + leaving.filter(pane => pane.policy.outside_press is :close_on_press)
   later = leaving.filter(pane => pane.policy.outside_press is :close_on_release)
   early = later.filter(pane => @has_unsaved(pane.id) and due.any(root => @has_unsaved(root.id)))
   waiting = later.filter(pane => not early.has(pane))
   @presses[pointer] = Press { began_in, waiting: waiting.map(pane => pane.id), target }
-  @finish(due + @not_held(early), target)
+  @finish(due + early, target)
 }
 
 pub fn Model.release(edit self, cell: Int, pointer: Int) -> Outcome {
@@ -146,7 +145,7 @@ pub fn Model.release(edit self, cell: Int, pointer: Int) -> Outcome {
       and @is_outside(pane, cell)
       and pane.policy.outside_press is :close_on_release
   )
-  @finish(@not_held(leaving), if @is_live(press.target) { press.target } else { :nobody })
+  @finish(leaving, if @is_live(press.target) { press.target } else { :nobody })
 }
 
 pub fn Model.cancel(edit self, pointer: Int) {

@@ -107,11 +107,11 @@ test "a popup with unsaved work objects to its trigger while another finger is d
   expect outcome.closed == [] and outcome.objectors == ["color"] and outcome.receiver is none
 }
 
-test "a trigger closes only its own popup from under another finger" {
+test "a press on a trigger also closes what it's outside, even from under another finger" {
   var stack = nested(popover)
   stack.open(Overlay { name: "popup", triggers: triggers_at(on_button), policy: toast })
   _ = stack.press(in_color, 1)
-  expect stack.press(on_button, 2).closed == ["popup"]
+  expect stack.press(on_button, 2).closed == ["popup", "color", "menu", "dialog"]
 }
 
 const button: Rect = Rect(50.0, 50.0, 40.0, 20.0)
