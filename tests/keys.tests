@@ -74,3 +74,49 @@ test "a tooltip doesn't leave its dialog deaf to Escape or back" {
   stack.open(Overlay { name: "tip", parent: "dialog", policy: overlays.tooltip })
   for name in ["tip", "menu", "dialog"] { expect stack.key(key).closed == [name] }
 }
+
+test "Escape and back close a dialog's toasts from the top down, and then the dialog" {
+  var stack = Stack.new()
+  stack.open(Overlay { name: "form", policy: overlays.dialog })
+  for name in ["saved", "synced"] {
+    stack.open(Overlay { name, parent: "form", policy: overlays.toast })
+  }
+
+  stack.open(Overlay { name: "mail", policy: overlays.toast })
+  outcomes = [
+    stack.key(:escape),
+    stack.key(:escape, is_repeat: true),
+    stack.key(:back),
+    stack.key(:escape),
+  ]
+
+  expect outcomes.map(outcome => outcome.closed) == [["synced"], [], ["saved"], ["form"]]
+  expect outcomes.all(outcome => outcome.receiver is none)
+  expect stack.key(:escape).reaches_page() and stack.is_open("mail")
+}
+
+test "a toast's unsaved work objects to its dialog's Escape, unless a modal shields them" {
+  var stack = Stack.new()
+  stack.open(Overlay { name: "form", policy: overlays.dialog })
+  stack.open(Overlay {
+    name: "note",
+    parent: "form",
+    policy: overlays.toast,
+    has_unsaved_work: true,
+  })
+
+  refused = stack.key(:escape)
+  expect refused.closed == [] and refused.receiver is none
+  expect refused.objectors == ["note"] and refused.kept_open == ["note"]
+
+  stack.open(Overlay {
+    name: "busy",
+    parent: "form",
+    policy: Policy { ..overlays.dialog, closes_on_escape: false },
+  })
+
+  shielded = stack.key(:escape)
+  expect shielded.closed == []
+    and shielded.objectors == []
+    and shielded.receiver == :overlay("busy")
+}
