@@ -18,6 +18,11 @@ pub fn Stack.key(edit self, key: Keystroke, is_repeat: Bool = false) -> Outcome 
     result.receiver is none
   }
 
+  // A keystroke is never lost. If nobody gets it, it has closed an overlay or raised an objection.
+  claim if not is_repeat and result.receiver is none {
+    not result.closed.is_empty() or not result.objectors.is_empty()
+  }
+
   claim respects_modals(old @overlays, result)
   claim @can_dispatch(result)
   claim every i, overlay in old @overlays {
