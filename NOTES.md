@@ -1,8 +1,6 @@
 # Notes
 
 ## Open questions about the spec
-- **Escape on a parent whose child ignores Escape.** Closing the parent would take the child with
-  it, which is two overlays. So nothing closes, and the key goes no further.
 - **Is back like Escape?** The spec limits only Escape to one overlay. Back has the same limit here.
 - **A child that ignores outside presses, under a parent that doesn't.** It closes with its parent.
   To keep the parent open, the child has to be modal or have unsaved work.
@@ -21,7 +19,8 @@
 
 ## Other rules that a user would notice
 - Escape and back go to the top overlay that closes on them, passing over any that don't, but never
-  past a modal.
+  past a modal. If that overlay has descendants, the key closes the topmost of them instead, whatever
+  its policy. If that one has unsaved work, it objects, and it alone is in `kept_open`.
 - Once an overlay has taken a key, that key's repeats reach nobody.
 - An overlay that opens after a modal is above it and interactive, whoever its parent is.
 - Where overlays overlap, a point is in the top one only.

@@ -107,10 +107,12 @@ Coordinates have to be finite. All of these but `cancel` return an `Outcome`, as
 ## What's proved
 These hold for any stack and any policy. An overlay's *family* is itself and its descendants.
 
-- **Keys.** One Escape or back closes at most one overlay, and a held key's repeats close none. It
-  closes the top overlay whose policy has that key, passing over others but never a modal, unless
-  that overlay has children or unsaved work. A key that an overlay takes reaches nobody, and nor do
-  its repeats. Any other reaches the top modal, or else the page.
+- **Keys.** One Escape or back closes at most one overlay, and a held key's repeats close none. The
+  top overlay whose policy has that key takes it, passing over others but never a modal. The key
+  closes the topmost of that overlay's family, whatever that one's policy, unless it has unsaved
+  work. Then it alone objects and is in `kept_open`. A key that an overlay takes reaches nobody, and
+  nor do its repeats. Any other reaches the top modal, or else the page. So a keystroke that isn't a
+  repeat always closes an overlay, raises an objection or reaches a layer.
 - **Order.** `closed` lists exactly the overlays that left the stack, once each, with children
   before their parents. Every open overlay's parent is open.
 - **Unsaved work.** Only `discard` closes an overlay that's marked as having it, and only

@@ -32,8 +32,22 @@ fn Overlay.has_parent_in(self, names: Set<Text>) -> Bool {
   @parent is some(parent) and names.has(parent)
 }
 
-fn has_children(overlays: [Overlay], name: Str) -> Bool {
-  overlays.any(overlay => overlay.parent == name)
+// The overlay at a position is the topmost of the one at `root` and its descendants.
+spec fn is_top_of_family(overlays: [Overlay], at: Int, root: Int) -> Bool {
+  belongs_to(overlays, at, root) and every i in 0..overlays.size {
+    if i > at { not belongs_to(overlays, i, root) }
+  }
+}
+
+fn top_of_family(overlays: [Overlay], root: Int) -> Int {
+  require 0 <= root < overlays.size
+  proved require is_well_formed(overlays)
+  claim is_top_of_family(overlays, result, root)
+  claim every overlay in overlays { overlay.parent != overlays[result].name }
+
+  family = with_descendants(overlays, Set<Text>.of([overlays[root].name]))
+  prove every i, overlay in overlays { family.has(overlay.name) == belongs_to(overlays, i, root) }
+  overlays.find_last_where(overlay => overlay.has_parent_in(family)) else root
 }
 
 spec fn includes_children(overlays: [Overlay], names: Set<Text>) -> Bool {

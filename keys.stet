@@ -5,8 +5,9 @@ part of overlays
 // Pass an Escape that the focused control needs, as when it cancels a composition, as `:other`.
 pub type Keystroke = escape | back | other
 
-// Gives Escape or back to the top overlay that closes on it. A key that no overlay takes is
-// received by the top modal, or else by the page, and should go to whatever has the focus.
+// Gives Escape or back to the top overlay that closes on it. If that has descendants, the topmost
+// of them closes instead, whatever its policy. A key that no overlay takes is received by the top
+// modal, or else by the page, and should go to whatever has the focus.
 //
 // Set `is_repeat` for the keystrokes that holding a key down sends. They close nothing.
 pub fn Stack.key(edit self, key: Keystroke, is_repeat: Bool = false) -> Outcome {
@@ -26,9 +27,9 @@ pub fn Stack.key(edit self, key: Keystroke, is_repeat: Bool = false) -> Outcome 
   claim respects_modals(old @overlays, result)
   claim @can_dispatch(result)
   claim every i, overlay in old @overlays {
-    is_asked = not is_repeat
-      and takes_key(old @overlays, i, key)
-      and every other in old @overlays { other.parent != overlay.name }
+    is_asked = not is_repeat and any root in 0..(old @overlays).size {
+      takes_key(old @overlays, root, key) and is_top_of_family(old @overlays, i, root)
+    }
 
     result.closed.has(overlay.name) == (is_asked and not overlay.has_unsaved_work)
       and result.objectors.has(overlay.name) == (is_asked and overlay.has_unsaved_work)
@@ -54,18 +55,18 @@ pub fn Stack.key(edit self, key: Keystroke, is_repeat: Bool = false) -> Outcome 
   claim identical(@drags, old @drags)
 
   if not is_repeat { @taken_keys.swap_remove(key) }
-  at = @key_taker(key) else {
+  taker = @key_taker(key) else {
     // The rest of a keystroke that closed the last overlay mustn't leak to the page.
     if @taken_keys.has(key) { return @outcome() }
     return Outcome { ..@outcome(), receiver: @lowest_interactive() }
   }
 
   @taken_keys.add(key)
-  name = @overlays[at].name
+  if is_repeat { return @outcome() }
 
-  // Any children are ones that ignore this key, and they'd have to close too.
-  if is_repeat or has_children(@overlays, name) { return @outcome() }
-  wanted = Set<Text>.of([name])
+  // This has no children, so it closes alone.
+  at = top_of_family(@overlays, taker)
+  wanted = Set<Text>.of([@overlays[at].name])
   spec before = @overlays
   outcome = @dismiss(wanted)
   proof childless_is_alone(before, at, before.size)

@@ -46,11 +46,30 @@ test "a modal that ignores Escape shields what's behind it" {
   expect stack.key(:back).closed == ["busy"]
 }
 
-test "Escape leaves a parent open if its child would have to close too" {
+test "Escape closes its overlay's topmost descendant, of any generation and whatever its policy" {
   var stack = dialog_with_menu()
-  stack.open(Overlay { name: "pinned", parent: "menu", policy: overlays.toast })
+  for (name, parent) in [
+    ("pinned", "menu"),
+    ("status", "menu"),
+    ("hint", "pinned"),
+    ("saved", "dialog"),
+  ] {
+    stack.open(Overlay { name, parent, policy: overlays.toast })
+  }
+
+  for name in ["hint", "status", "pinned", "menu", "saved", "dialog"] {
+    outcome = stack.key(:escape)
+    expect outcome.closed == [name] and outcome.receiver is none
+  }
+}
+
+test "a dialog's unsaved work doesn't object to the Escape that closes its toast" {
+  var stack = Stack.new()
+  stack.open(Overlay { name: "form", policy: overlays.dialog, has_unsaved_work: true })
+  stack.open(Overlay { name: "saved", parent: "form", policy: overlays.toast })
   outcome = stack.key(:escape)
-  expect outcome.closed == [] and outcome.receiver is none
+  expect outcome.closed == ["saved"] and outcome.objectors == [] and outcome.kept_open == []
+  expect stack.key(:escape).objectors == ["form"]
 }
 
 test "an objection uses the key up, and isn't repeated while it's held" {

@@ -113,7 +113,7 @@ pub fn Model.key(edit self, key: Keystroke, is_repeat: Bool) -> Outcome {
 
   pane = taker else return @finish([], if @used_keys.has(key) { :nobody } else { live[0] })
   @used_keys.push(key)
-  @finish(@family(pane.id).filter(_ => not is_repeat and @family(pane.id).size == 1), :nobody)
+  @finish(@family(pane.id).last_items(if is_repeat { 0 } else { 1 }), :nobody)
 }
 
 pub fn Model.press(edit self, cell: Int, pointer: Int) -> Outcome {
