@@ -1,14 +1,10 @@
 # Notes
 
 ## Open questions about the spec
-- **Is back like Escape?** The spec limits only Escape to one overlay. Back has the same limit here.
-- **A child that ignores outside presses, under a parent that doesn't.** It closes with its parent.
-  To keep the parent open, the child has to be modal or have unsaved work.
-- **When is a canceled drag over?** Nothing says, so it's taken to go on until the next press. Until
-  then, even a wheel doesn't dismiss what it began in. Telling the two apart would take a new call.
+None.
 
 ## Rules that must always hold
-1. One Escape closes at most one overlay, even if I hold the key down.
+1. One Escape or back closes at most one overlay, even if I hold the key down.
 2. Children close before their parents, and none is left open without its parent.
 3. A drag that I begin inside an overlay never dismisses it, and never keeps another pointer's click
    from dismissing it.
@@ -26,6 +22,10 @@
 - Where overlays overlap, a point is in the top one only.
 - Only its backdrop is outside a modal. A press on an unrelated overlay above it doesn't dismiss it.
 - One click on a backdrop dismisses the modal as well as the popups above it.
+- A child that ignores outside presses closes with its parent. To keep the parent open, the child has
+  to be modal or have unsaved work.
+- A canceled drag lasts until the next press, by any pointer. Until then, even a wheel doesn't dismiss
+  what it began in.
 - `:close_on_release` needs both the press and the release to be outside, and the overlay to have
   been open since the press.
 - A press on a trigger that counts is never outside its overlay's ancestors.
