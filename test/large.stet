@@ -1,7 +1,7 @@
 // Runs each input through far more overlays than a screen holds, to catch work that's quadratic or
 // that recurses for each generation.
 
-import overlays { Overlay, Point, Rect, Stack }
+import overlays { Overlay, Point, Rect, Stack, Trigger }
 
 const depth = 10_000
 
@@ -9,7 +9,28 @@ fn check(holds: Bool, what: Str) {
   if not holds { panic("wrong outcome for {what}") }
 }
 
+// Nested toasts in a dialog, each with a trigger at the same point of its parent.
+fn check_toasts() {
+  var stack = Stack.new()
+  stack.open(Overlay { name: "0", regions: [Rect(0.0, 0.0, 1.0, 1.0)], policy: overlays.dialog })
+  for n in 1..depth {
+    stack.open(Overlay {
+      name: "{n}",
+      parent: "{n - 1}",
+      triggers: [Trigger { rect: Rect(0.0, 0.0, 1.0, 1.0) }],
+      policy: overlays.toast,
+    })
+  }
+
+  for n in 1..=20 {
+    check(stack.key(:escape).closed == ["{depth - n}"], "Escape over toasts")
+  }
+
+  check(stack.press(Point(0.0, 0.0)).closed.size == depth - 21, "a press on a trigger")
+}
+
 fn main() {
+  check_toasts()
   var stack = Stack.new()
   for n in 0..depth {
     parent: Text? = if n == 0 { none } else { "{n - 1}" }
