@@ -129,11 +129,12 @@ These hold for any stack and any policy. An overlay's *family* is itself and its
   that's hidden doesn't take the press from the overlay that hides it.
 - **Outside input.** A press, a release or a scroll closes just the families that it should, by the
   policies and the rules in [pointer_rules.stet](pointer_rules.stet). It lists just the right
-  objectors, and goes to the right layer, which is still open. So a press and a release at one point
-  outside an overlay close it, unless it ignores presses, or its family has a trigger that counts at
-  that point. Other pointers make no difference to that, whether they're down or canceled. If its family has unsaved work, it's listed in `kept_open` instead,
-  and in `objectors` if it has such work itself. No point is outside an overlay that's behind a
-  modal, and only its backdrop is outside a modal.
+  objectors, and goes to the right layer, which is still open. Only a scroll's rules depend on other
+  pointers, down or canceled. So a press and a release at one point outside an overlay close it,
+  unless it ignores presses, or its family has a trigger that counts at that point. If its family
+  has unsaved work, it's listed in `kept_open` instead, and in `objectors` if it has such work
+  itself. No point is outside an overlay that's behind a modal, and only its backdrop is outside a
+  modal.
 - **Modals.** No input is given to a layer behind a modal, or closes one.
 - **Layers.** `interactive()` lists just the layers with no modal above them, and `scroll_locked()`
   just those with a modal or a lock above them. So do an outcome's fields, for the stack as it is
@@ -142,8 +143,9 @@ These hold for any stack and any policy. An overlay's *family* is itself and its
   change nothing. A `set_` call changes only that field of that overlay. `discard` closes just the
   named family, and so does `close` if none of it has unsaved work.
 
-The proofs stop at `covers`, which says whether a point is in a rectangle or a list of them. The claims and
-the code share it, so it's only tested, on a grid and at the edges. These are only tested too:
+The proofs stop at `covers`, which says whether a point is in a rectangle or a list of them. The
+claims and the code share it, so it's only tested, on a grid and at the edges. These are only tested
+too:
 - The ready-made policies, which a test compares with the table above.
 - The order of each list but `closed`.
 - That one click raises all of its objections together, and that discarding its `kept_open` leaves
@@ -151,8 +153,8 @@ the code share it, so it's only tested, on a grid and at the edges. These are on
 - That `Point(…)` and `Rect(…)` put their arguments in the right fields.
 - Which `Problem` a call fails with.
 
-Besides examples, random sessions with three pointers are compared with a plain model, and a script
-runs 10,000 nested overlays.
+Besides examples, random sessions with three pointers are compared with a plain model, random clicks
+are compared with the same clicks with no other pointers, and a script runs 10,000 nested overlays.
 
 That a coordinate is finite is checked at run time: making a `Point` or a `Rect` from a NaN or an
 infinity panics. `Coordinate.of(number)` returns none for those.
