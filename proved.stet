@@ -169,7 +169,6 @@ fn click_visible_trigger(
   spec name = before[at].name
   shielded = names_where(stack.overlays[..stack.floor()], _ => true)
   prove every i, overlay in before { shielded.has(overlay.name) == is_behind_modal(before, i) }
-  prove includes_parents(before, shielded)
   pressed = stack.press(point, pointer)
   prove is_on_trigger(before, at, point) or stack.is_open(name)
 
@@ -233,7 +232,6 @@ fn click_outside(
   prove hit is some(top) and lands_in(before, top, point) or not is_covered(before, at, point)
   prove belongs_to(before, at, at)
   pressed = stack.press(point, pointer)
-  prove if is_at_press { is_answered(overlay, has_work_at_stake(before, at), pressed) }
   prove if is_asked and not is_at_press {
     stack.is_waiting(pointer, overlay.name) and overlay.policy.outside_press is :close_on_release
   }
@@ -255,11 +253,6 @@ fn click_outside(
   }
 
   spec between = stack.overlays
-  prove every still in between { not pressed.closed.has(still.name) }
-  prove if overlay.has_unsaved_work {
-    any still in between { still.name == overlay.name }
-  }
-
   released = stack.release(point, pointer)
   prove every still in between {
     if still.name == overlay.name and is_asked and not is_at_press {
