@@ -4,7 +4,8 @@
 None.
 
 ## Rules that must always hold
-1. One Escape or back closes at most one overlay, even if I hold the key down.
+1. One Escape or back closes at most one overlay, even if I hold the key down, and wherever the
+   focus goes next.
 2. Children close before their parents, and none is left open without its parent.
 3. A drag that I begin inside an overlay never dismisses it, and never keeps another pointer's click
    from dismissing it.
@@ -12,6 +13,8 @@ None.
    reopens its popup, whichever layer opened first.
 5. I never lose unsaved work, unless the program discards it on purpose.
 6. Nothing behind a modal gets my input, or is dismissed by it.
+7. The focus is always in a layer that's open and isn't behind a modal.
+8. Moving the focus never loses unsaved work, or dismisses what I'm dragging from.
 
 ## Other rules that a user would notice
 - Escape and back go to the top overlay that closes on them, passing over any that don't, but never
@@ -38,3 +41,19 @@ None.
 - A scroll lock covers every layer below the overlay, including its ancestors. A scroll that a lock
   stops still closes the overlays that close on an outside scroll.
 - A rectangle covers its left and top edges, and not its right and bottom ones.
+- The focus starts in the page. Each layer remembers its own control, at first none. An overlay that's
+  opened again under an old name is a new one.
+- A key that no overlay takes reaches the focus's layer.
+- An overlay that takes the focus gets it as it opens. Changing its policy later doesn't take it.
+- When the focus's layer closes or falls behind a modal, the focus goes to the open, interactive layer
+  that had it most recently, or else to the top modal, at the control remembered there. That closes
+  nothing.
+- A move to an overlay that isn't open fails. One to a layer behind a modal changes nothing, and
+  reaches nobody.
+- Any other move dismisses each interactive overlay that closes on outside focus, unless it's modal,
+  the move is into its family, or a scroll would spare it. If anything objects, the move isn't made.
+- A quiet move dismisses nothing, and nor does one to just where the focus is.
+- A move that closes the focus's layer goes straight to where it's headed. No other layer counts as
+  having had the focus on the way.
+- Tabbing out is a move to the layer's parent, or the page, at the control remembered there. If that's
+  behind a modal, it's to the top modal. From a modal or the page, it's to where the focus is.
