@@ -16,6 +16,7 @@ pub data Outcome {
   // What the stack's methods of the same names return, now that the closures are done.
   interactive: List<Layer>,
   scroll_locked: List<Layer>,
+  focus: Focus,
 }
 
 pub fn Outcome.reaches_page(self) -> Bool {
@@ -102,6 +103,7 @@ fn Stack.outcome(self) -> Outcome {
     receiver: none,
     interactive: @interactive(),
     scroll_locked: @scroll_locked(),
+    focus: @focus(),
   }
 }
 
@@ -118,6 +120,8 @@ fn Stack.remove(edit self, names: Set<Text>) -> List<Text> {
     overlay => not closed.has(overlay.name),
   )
   @overlays.retain(overlay => not names.has(overlay.name))
+  @visits.retain(visit => not (visit.layer is :overlay(name) and names.has(name)))
+  recover_focus(edit @visits, @overlays)
   closed
 }
 

@@ -8,7 +8,7 @@ pub fn Stack.layer_at(self, point: Point) -> Layer? {
   claim if result == :page { not is_covered(@overlays, 0, point) }
 
   if @hit(point) is some(at) { return :overlay(@overlays[at].name) }
-  if @top_modal() is none { :page } else { none }
+  if top_modal(@overlays) is none { :page } else { none }
 }
 
 // The position of the top interactive overlay that covers the point.

@@ -58,7 +58,7 @@ pub fn Stack.key(edit self, key: Keystroke, is_repeat: Bool = false) -> Outcome 
   taker = @key_taker(key) else {
     // The rest of a keystroke that closed the last overlay mustn't leak to the page.
     if @taken_keys.has(key) { return @outcome() }
-    return Outcome { ..@outcome(), receiver: @lowest_interactive() }
+    return Outcome { ..@outcome(), receiver: lowest_interactive(@overlays) }
   }
 
   @taken_keys.add(key)

@@ -8,8 +8,7 @@ pub type Layer = page | overlay(Text)
 pub fn Stack.interactive(self) -> List<Layer> {
   claim lists_interactive(@overlays, result)
 
-  modal = @top_modal() else return [Layer.page] + as_layers(@overlays)
-  as_layers(@overlays[modal..])
+  interactive_layers(@overlays)
 }
 
 // Lists the layers that mustn't scroll, from the bottom up.
@@ -20,16 +19,26 @@ pub fn Stack.scroll_locked(self) -> List<Layer> {
   [Layer.page] + as_layers(@overlays[..lock])
 }
 
-fn Stack.top_modal(self) -> Int? {
-  @overlays.find_last_where(overlay => overlay.policy.is_modal)
+fn top_modal(overlays: [Overlay]) -> Int? {
+  overlays.find_last_where(overlay => overlay.policy.is_modal)
 }
 
 // The position of the lowest overlay that takes input.
-fn Stack.floor(self) -> Int { @top_modal() else 0 }
+fn Stack.floor(self) -> Int { top_modal(@overlays) else 0 }
 
-fn Stack.lowest_interactive(self) -> Layer {
-  modal = @top_modal() else return :page
-  :overlay(@overlays[modal].name)
+fn lowest_interactive(overlays: [Overlay]) -> Layer {
+  modal = top_modal(overlays) else return :page
+  :overlay(overlays[modal].name)
+}
+
+fn interactive_layers(overlays: [Overlay]) -> List<Layer> {
+  modal = top_modal(overlays) else return [Layer.page] + as_layers(overlays)
+  as_layers(overlays[modal..])
+}
+
+fn is_interactive(overlays: [Overlay], layer: Layer) -> Bool {
+  :overlay(name) = layer else return top_modal(overlays) is none
+  overlays.last_where(overlay => overlay.name == name or overlay.policy.is_modal)?.name == name
 }
 
 fn as_layers(overlays: [Overlay]) -> List<Layer> {

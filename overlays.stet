@@ -3,7 +3,8 @@
 
 pub module
 
-part geometry, policy, family, layers, hits, closing, keys, pointers, pointer_rules, proved, lemmas
+part geometry, policy, family, layers, hits, closing, keys, pointers, pointer_rules, focus
+part proved, lemmas
 
 must only panic explicitly
 
@@ -38,6 +39,9 @@ pub type Stack {
   drags: Map<Pointer, Drag>,
   // What the presses that were canceled since the latest press began in. They may be panning now.
   pans: Set<Text>,
+  // Each open layer that has had the focus, with the control that it remembers, from the least
+  // recent to the one that has it now.
+  visits: List<Focus>,
 }
   claim is_well_formed(@overlays)
   claim every _, drag in @drags { includes_parents(@overlays, drag.inside) }
@@ -50,6 +54,7 @@ pub type Stack {
     }
   }
   claim includes_parents(@overlays, @pans)
+  claim @visits.size > 0
   claim every pub method except [open, press, cancel] { identical(@pans, old @pans) }
   claim every pub method except [key] { identical(@taken_keys, old @taken_keys) }
   claim every pub method except [discard, set_unsaved_work] {
@@ -71,7 +76,7 @@ pub fn Stack.new() -> Stack {
   claim result.overlays.is_empty() and result.taken_keys.is_empty()
   claim result.drags.is_empty() and result.pans.is_empty()
 
-  Stack { overlays: [], taken_keys: Set(), drags: Map(), pans: Set() }
+  Stack { overlays: [], taken_keys: Set(), drags: Map(), pans: Set(), visits: [Focus(:page)] }
 }
 
 pub fn Stack.is_open(self, name: Str) -> Bool {
@@ -80,7 +85,8 @@ pub fn Stack.is_open(self, name: Str) -> Bool {
   @overlays.any(overlay => overlay.name == name)
 }
 
-// Puts an overlay on top. Fails if its name is in use, or if its parent isn't open.
+// Puts an overlay on top, with the focus if it takes it. Fails if its name is in use, or if its
+// parent isn't open.
 pub fn Stack.open(edit self, take overlay: Overlay) fails Problem {
   claim fails
     == ((old self).is_open(old overlay.name)
@@ -110,6 +116,12 @@ pub fn Stack.open(edit self, take overlay: Overlay) fails Problem {
   if overlay.parent is some(parent) and not @is_open(parent) { fail :not_open(parent) }
   for _, edit drag in @drags { drag.forget(overlay.name) }
   @pans.swap_remove(overlay.name)
+
+  // A new modal is the only interactive layer, so it gets the focus whatever its policy says.
+  if overlay.policy.takes_focus or overlay.policy.is_modal {
+    @visits.push(Focus(:overlay(overlay.name)))
+  }
+
   @overlays.push(overlay)
 }
 
@@ -130,12 +142,14 @@ pub fn Stack.set_triggers(edit self, name: Str, take triggers: List<Trigger>) fa
   @replace_at(at, Overlay { ..@overlays[at], triggers })
 }
 
+// If this puts the focus behind a modal, the focus moves.
 pub fn Stack.set_policy(edit self, name: Str, policy: Policy) fails Problem {
   claim fails == not (old self).is_open(name)
   claim @changes_only(old self, name, overlay => Overlay { ..overlay, policy })
 
   at = @position(name)
-  @replace_at(at, Overlay { ..@overlays[at], policy })
+  @overlays[at].policy = policy
+  recover_focus(edit @visits, @overlays)
 }
 
 pub fn Stack.set_unsaved_work(edit self, name: Str, has_unsaved_work: Bool) fails Problem {

@@ -24,6 +24,8 @@ pub data Policy {
   // Whether a press that dismisses the overlay is kept from what it landed on.
   swallows_press: Bool = false,
   outside_scroll: OutsideScroll = :allow,
+  // Whether it gets the focus as it opens. A modal always does.
+  takes_focus: Bool = true,
 }
 
 fn Policy.locks_scrolling(self) -> Bool { @is_modal or @outside_scroll is :lock }
@@ -32,7 +34,7 @@ fn Policy.locks_scrolling(self) -> Bool { @is_modal or @outside_scroll is :lock 
 
 pub const popover: Policy = Policy {}
 pub const menu: Policy = Policy { swallows_press: true, outside_scroll: :lock }
-pub const tooltip: Policy = Policy { outside_scroll: :close }
+pub const tooltip: Policy = Policy { outside_scroll: :close, takes_focus: false }
 pub const drawer: Policy = Policy { outside_press: :close_on_release }
 pub const dialog: Policy = Policy { is_modal: true, outside_press: :close_on_release }
 
@@ -40,4 +42,5 @@ pub const toast: Policy = Policy {
   closes_on_escape: false,
   closes_on_back: false,
   outside_press: :ignore,
+  takes_focus: false,
 }

@@ -1,7 +1,7 @@
 // A slow, plain version of the rules, which follows parent links one by one and calls none of the
 // package's code. The screen is a row of cells, and each opening gets a number that's never reused.
 
-import overlays { Keystroke, Layer, Outcome, Policy }
+import overlays { Focus, Keystroke, Layer, Outcome, Policy }
 
 pub data Pane {
   id: Int,
@@ -17,12 +17,15 @@ pub data Button { cell: Int, layer: Layer? }
 
 type Target = page | pane(Int) | nobody
 type Press { began_in: List<Int>, waiting: List<Int>, target: Target }
+type Spot { target: Target, control: Text? }
 
 pub data Model {
   panes: List<Pane> = [],
   presses: Map<Int, Press> = Map(),
   canceled: List<Press> = [],
   used_keys: List<Keystroke> = [],
+  // Every place that the focus has ever been, in order.
+  trail: List<Spot> = [Spot { target: :page, control: none }],
 }
 
 // A pane's id, its parent's, and so on up.
@@ -81,6 +84,34 @@ fn Model.not_held(self, panes: [Pane]) -> List<Pane> {
   panes.filter(pane => not holding.any(press => press.began_in.has(pane.id)))
 }
 
+fn Model.spot(self) -> Spot { @trail[@trail.size - 1] }
+
+pub fn Model.focus(self) -> Focus {
+  layer = @layer(@spot().target) else panic("the focus's layer is open")
+  Focus { layer, control: @spot().control }
+}
+
+fn Model.remembered(self, target: Target) -> Spot {
+  @trail.last_where(spot => spot.target == target) else Spot { target, control: none }
+}
+
+fn Model.top_modal(self) -> Target {
+  :pane((@panes.last_where(pane => pane.policy.is_modal) else panic("a modal is open")).id)
+}
+
+// Moves the focus, if its layer has closed or fallen behind a modal.
+pub fn Model.settle(edit self) {
+  if @is_live(@spot().target) { return }
+  target = @trail.last_where(spot => @is_live(spot.target))?.target else @top_modal()
+  @trail.push(@remembered(target))
+}
+
+pub fn Model.open(edit self, pane: Pane) {
+  @panes.push(pane)
+  if pane.policy.takes_focus { @trail.push(@remembered(:pane(pane.id))) }
+  @settle()
+}
+
 // Tries to close each wanted pane's family. The target gets the input if nobody objects.
 fn Model.finish(edit self, wanted: [Pane], target: Target, is_forced: Bool = false) -> Outcome {
   asked = @panes.reversed().filter(pane => wanted.any(root => @line(pane.id).has(root.id)))
@@ -88,6 +119,7 @@ fn Model.finish(edit self, wanted: [Pane], target: Target, is_forced: Bool = fal
   closed = asked.filter(pane => free.any(root => @line(pane.id).has(root.id)))
   kept = asked.filter(pane => not closed.has(pane))
   @panes.retain(pane => not closed.has(pane))
+  @settle()
   Outcome {
     closed: closed.map(pane => pane.name),
     objectors: kept.filter(pane => pane.is_unsaved).map(pane => pane.name),
@@ -95,6 +127,7 @@ fn Model.finish(edit self, wanted: [Pane], target: Target, is_forced: Bool = fal
     receiver: if kept.is_empty() { @layer(target) } else { none },
     interactive: @targets().filter(each => @is_live(each)).filter_map(each => @layer(each)),
     scroll_locked: @targets().filter(each => @is_locked(each)).filter_map(each => @layer(each)),
+    focus: @focus(),
   }
 }
 

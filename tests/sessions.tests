@@ -45,6 +45,7 @@ fn any_policy(edit rng: random.Rng) -> Policy {
     outside_press: OutsidePress.all[rng.below(3)],
     swallows_press: rng.below(4) == 0,
     outside_scroll: OutsideScroll.all[rng.below(3)],
+    takes_focus: rng.below(3) > 0,
   }
 }
 
@@ -67,7 +68,7 @@ fn open_one(edit stack: Stack, edit model: Model, edit rng: random.Rng, id: Int,
     policy: pane.policy,
   })
 
-  model.panes.push(pane)
+  model.open(pane)
 }
 
 fn change_one(edit stack: Stack, edit pane: Pane, edit rng: random.Rng) {
@@ -101,6 +102,7 @@ test "a session with three pointers goes as the model says" (seed: u32) {
     match rng.below(20) {
       0..=7 => if edit model.panes.first_where(pane => pane.name == name) is some(pane) {
         change_one(edit stack, edit pane, edit rng)
+        model.settle()
       } else {
         open_one(edit stack, edit model, edit rng, step, name)
       }
@@ -124,6 +126,7 @@ test "a session with three pointers goes as the model says" (seed: u32) {
     }
 
     expect stack.overlays.map(overlay => overlay.name) == model.panes.map(pane => pane.name)
+    expect stack.focus() == model.focus()
   }
 }
 
