@@ -6,8 +6,8 @@ part of overlays
 pub type Keystroke = escape | back | other
 
 // Gives Escape or back to the top overlay that closes on it. If that has descendants, the topmost
-// of them closes instead, whatever its policy. A key that no overlay takes is received by the top
-// modal, or else by the page, and should go to whatever has the focus.
+// of them closes instead, whatever its policy. A key that no overlay takes is received by the
+// focus's layer.
 //
 // Set `is_repeat` for the keystrokes that holding a key down sends. They close nothing.
 pub fn Stack.key(edit self, key: Keystroke, is_repeat: Bool = false) -> Outcome {
@@ -48,17 +48,14 @@ pub fn Stack.key(edit self, key: Keystroke, is_repeat: Bool = false) -> Outcome 
     other == key or @taken_keys.has(other) == (old @taken_keys).has(other)
   }
 
-  claim if result.receiver is some(:overlay(name)) {
-    any overlay in @overlays { overlay.name == name and overlay.policy.is_modal }
-  }
-
+  claim if result.receiver is some(layer) { layer == (old self).focus().layer }
   claim identical(@drags, old @drags)
 
   if not is_repeat { @taken_keys.swap_remove(key) }
   taker = @key_taker(key) else {
     // The rest of a keystroke that closed the last overlay mustn't leak to the page.
     if @taken_keys.has(key) { return @outcome() }
-    return Outcome { ..@outcome(), receiver: lowest_interactive(@overlays) }
+    return Outcome { ..@outcome(), receiver: @focus().layer }
   }
 
   @taken_keys.add(key)

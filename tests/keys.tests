@@ -80,11 +80,27 @@ test "an objection uses the key up, and isn't repeated while it's held" {
   expect stack.key(:back, is_repeat: true).objectors == []
 }
 
-test "other keys close nothing, and reach the page unless a modal is open" {
+test "other keys close nothing, and reach the focus's layer" {
   var stack = dialog_with_menu()
-  expect stack.key(:other).receiver == :overlay("dialog")
+  expect stack.key(:other).receiver == :overlay("menu")
   stack.set_policy("dialog", overlays.popover)
-  expect stack.key(:other).reaches_page() and stack.overlays.size == 2
+  expect stack.key(:other).receiver == :overlay("menu") and stack.overlays.size == 2
+}
+
+test "a key passes by an overlay that doesn't have the focus" {
+  var stack = Stack.new()
+  stack.open(Overlay { name: "tip", policy: overlays.tooltip })
+  expect stack.key(:other).reaches_page()
+  stack.open(Overlay { name: "form", policy: overlays.dialog })
+  stack.open(Overlay { name: "hint", parent: "form", policy: overlays.tooltip })
+  expect stack.key(:other).receiver == :overlay("form")
+}
+
+test "an Escape or back that no overlay takes reaches the focus's layer" {
+  var stack = Stack.new()
+  stack.open(Overlay { name: "pinned", policy: Policy { ..overlays.toast, takes_focus: true } })
+  outcome = stack.key(each(overlays.Keystroke.escape, overlays.Keystroke.back))
+  expect outcome.closed == [] and outcome.receiver == :overlay("pinned")
 }
 
 test "a tooltip doesn't leave its dialog deaf to Escape or back" {

@@ -144,7 +144,7 @@ pub fn Model.key(edit self, key: Keystroke, is_repeat: Bool) -> Outcome {
         or (key is :back and pane.policy.closes_on_back))
   )
 
-  pane = taker else return @finish([], if @used_keys.has(key) { :nobody } else { live[0] })
+  pane = taker else return @finish([], if @used_keys.has(key) { :nobody } else { @spot().target })
   @used_keys.push(key)
   @finish(@family(pane.id).last_items(if is_repeat { 0 } else { 1 }), :nobody)
 }
