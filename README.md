@@ -60,14 +60,14 @@ them. It may name an overlay that isn't open, and counts only while one of that 
 A press on a trigger that counts closes its overlay whatever the policy, and the control never gets
 that click. So don't give triggers to a tooltip, or to a dialog that has to be answered.
 
-| Policy | `is_modal` | `closes_on_escape`, `closes_on_back` | `outside_press` | `swallows_press` | `outside_scroll` |
-|-|-|-|-|-|-|
-| `popover` (default) | no | yes | `:close_on_press` | no | `:allow` |
-| `menu` | no | yes | `:close_on_press` | yes | `:lock` |
-| `tooltip` | no | yes | `:close_on_press` | no | `:close` |
-| `drawer` | no | yes | `:close_on_release` | no | `:allow` |
-| `dialog` | yes | yes | `:close_on_release` | no | `:allow` |
-| `toast` | no | no | `:ignore` | no | `:allow` |
+| Policy | `is_modal` | `closes_on_escape`, `closes_on_back` | `outside_press` | `swallows_press` | `outside_scroll` | `takes_focus` | `closes_on_outside_focus` |
+|-|-|-|-|-|-|-|-|
+| `popover` (default) | no | yes | `:close_on_press` | no | `:allow` | yes | yes |
+| `menu` | no | yes | `:close_on_press` | yes | `:lock` | yes | yes |
+| `tooltip` | no | yes | `:close_on_press` | no | `:close` | no | yes |
+| `drawer` | no | yes | `:close_on_release` | no | `:allow` | yes | no |
+| `dialog` | yes | yes | `:close_on_release` | no | `:allow` | yes | no |
+| `toast` | no | no | `:ignore` | no | `:allow` | no | no |
 
 A modal blocks all input to what's below it, scrolling included. To vary a policy, write
 `Policy { ..overlays.drawer, is_modal: true }`.

@@ -1,4 +1,4 @@
-// Where the keyboard's focus is, and where it goes back to.
+// Where the keyboard's focus is, what its moves close, and where it goes back to.
 
 part of overlays
 
@@ -10,6 +10,43 @@ pub fn Focus.new(take layer: Layer, take control: Text? = none) -> Focus {
 }
 
 pub fn Stack.focus(self) -> Focus { @visits[@visits.size - 1] }
+
+// Moves the focus, and dismisses the overlays that close when it goes outside them. If one objects,
+// or the layer is behind a modal, the move isn't made and reaches nobody. Fails if the layer isn't
+// open.
+//
+// Set `is_quiet` for a move that a pointer caused, or that carries out this package's own decision.
+// It dismisses nothing, and nor does a move to just where the focus is.
+pub fn Stack.move_focus(edit self, to: Focus, is_quiet: Bool = false) -> Outcome fails Problem {
+  if to.layer is :overlay(name) and not @is_open(name) { fail :not_open(name) }
+  if not is_interactive(@overlays, to.layer) { return @outcome() }
+  @move_to(to, is_quiet)
+}
+
+fn Stack.move_to(edit self, to: Focus, is_quiet: Bool) -> Outcome {
+  wanted = if is_quiet or to == @focus() { Set<Text>() } else { @left_behind(to.layer) }
+  if wanted.has_any(with_work_at_stake(@overlays)) { return @dismiss(wanted) }
+
+  // This comes first, or closing the focus's layer would send it to a third layer on the way.
+  record_visit(edit @visits, to)
+  Outcome { ..@dismiss(wanted), receiver: to.layer }
+}
+
+// The overlays that a move into a layer wants closed.
+fn Stack.left_behind(self, layer: Layer) -> Set<Text> {
+  inside = match layer {
+    :page => Set<Text>()
+    :overlay(name) => with_ancestors(@overlays, Set<Text>.of([name]))
+  }
+
+  names_where(
+    @overlays[@floor()..],
+    overlay => overlay.policy.closes_on_outside_focus
+      and not overlay.policy.is_modal
+      and not inside.has(overlay.name)
+      and not @is_held(overlay.name),
+  )
+}
 
 // Gives the focus to the interactive layer that had it most recently, or else to the top modal.
 fn recover_focus(edit visits: List<Focus>, overlays: [Overlay]) {

@@ -171,7 +171,7 @@ pub fn Stack.release(edit self, point: Point, pointer: Pointer = 0) -> Outcome {
 
 // Ends a press that will have no release, as when a touch turns into a scroll or the window loses
 // the pointer. It closes nothing. The drag may be going on, so until the next press, no scroll
-// dismisses what it began in.
+// or move of the focus dismisses what it began in.
 pub fn Stack.cancel(edit self, pointer: Pointer = 0) {
   claim identical(@overlays, old @overlays)
   claim @continues_other_drags(old self, pointer) and not @drags.has(pointer)

@@ -26,6 +26,9 @@ pub data Policy {
   outside_scroll: OutsideScroll = :allow,
   // Whether it gets the focus as it opens. A modal always does.
   takes_focus: Bool = true,
+  // Whether a move of the focus to outside it and its descendants dismisses it. A modal ignores
+  // this.
+  closes_on_outside_focus: Bool = true,
 }
 
 fn Policy.locks_scrolling(self) -> Bool { @is_modal or @outside_scroll is :lock }
@@ -35,12 +38,22 @@ fn Policy.locks_scrolling(self) -> Bool { @is_modal or @outside_scroll is :lock 
 pub const popover: Policy = Policy {}
 pub const menu: Policy = Policy { swallows_press: true, outside_scroll: :lock }
 pub const tooltip: Policy = Policy { outside_scroll: :close, takes_focus: false }
-pub const drawer: Policy = Policy { outside_press: :close_on_release }
-pub const dialog: Policy = Policy { is_modal: true, outside_press: :close_on_release }
+
+pub const drawer: Policy = Policy {
+  outside_press: :close_on_release,
+  closes_on_outside_focus: false,
+}
+
+pub const dialog: Policy = Policy {
+  is_modal: true,
+  outside_press: :close_on_release,
+  closes_on_outside_focus: false,
+}
 
 pub const toast: Policy = Policy {
   closes_on_escape: false,
   closes_on_back: false,
   outside_press: :ignore,
   takes_focus: false,
+  closes_on_outside_focus: false,
 }

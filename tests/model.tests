@@ -112,13 +112,21 @@ pub fn Model.open(edit self, pane: Pane) {
   @settle()
 }
 
-// Tries to close each wanted pane's family. The target gets the input if nobody objects.
-fn Model.finish(edit self, wanted: [Pane], target: Target, is_forced: Bool = false) -> Outcome {
+// Tries to close each wanted pane's family. If nobody objects, the target gets the input, and the
+// focus goes to `arrival`.
+fn Model.finish(
+  edit self,
+  wanted: [Pane],
+  target: Target,
+  is_forced: Bool = false,
+  arrival: Spot? = none,
+) -> Outcome {
   asked = @panes.reversed().filter(pane => wanted.any(root => @line(pane.id).has(root.id)))
   free = wanted.filter(root => is_forced or not @has_unsaved(root.id))
   closed = asked.filter(pane => free.any(root => @line(pane.id).has(root.id)))
   kept = asked.filter(pane => not closed.has(pane))
   @panes.retain(pane => not closed.has(pane))
+  if kept.is_empty() and arrival is some(spot) { @trail.push(spot) }
   @settle()
   Outcome {
     closed: closed.map(pane => pane.name),
@@ -188,4 +196,22 @@ pub fn Model.cancel(edit self, pointer: Int) {
 pub fn Model.scroll(edit self, cell: Int) -> Outcome {
   leaving = @panes.filter(pane => @is_outside(pane, cell) and pane.policy.outside_scroll is :close)
   @finish(@not_held(leaving), if @is_locked(@under(cell)) { :nobody } else { @under(cell) })
+}
+
+// Returns none if the layer isn't open.
+pub fn Model.move_focus(edit self, to: Focus, is_quiet: Bool) -> Outcome? {
+  target = try @targets().first_where(each => @layer(each) == to.layer)
+  @move(Spot { target, control: to.control }, is_quiet)
+}
+
+fn Model.move(edit self, to: Spot, is_quiet: Bool) -> Outcome {
+  if not @is_live(to.target) { return @finish([], :nobody) }
+  if is_quiet or to == @spot() { return @finish([], to.target, arrival: to) }
+  leaving = @panes.filter(
+    pane => @is_live(:pane(pane.id))
+      and pane.policy.closes_on_outside_focus
+      and not pane.policy.is_modal
+      and not @family(pane.id).any(member => to.target == :pane(member.id))
+  )
+  @finish(@not_held(leaving), to.target, arrival: to)
 }

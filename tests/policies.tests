@@ -21,7 +21,8 @@ fn yes_or_no(is_so: Bool) -> Str {
 fn row(title: Str, policy: Policy) -> Text {
   "| {title} | {yes_or_no(policy.is_modal)} | {yes_or_no(policy.closes_on_escape)} "
     + "| `:{policy.outside_press.name}` | {yes_or_no(policy.swallows_press)} "
-    + "| `:{policy.outside_scroll.name}` |"
+    + "| `:{policy.outside_scroll.name}` | {yes_or_no(policy.takes_focus)} "
+    + "| {yes_or_no(policy.closes_on_outside_focus)} |"
 }
 
 test "each ready-made policy is as README.md's table says" {

@@ -1,7 +1,8 @@
 // Random sessions, in which every outcome has to be the model's.
 
 import overlays {
-  Keystroke, Layer, OutsidePress, OutsideScroll, Overlay, Point, Policy, Rect, Stack, Trigger,
+  Focus, Keystroke, Layer, OutsidePress, OutsideScroll, Overlay, Point, Policy, Rect, Stack,
+  Trigger,
 }
 import random
 import ./model { Button, Model, Pane }
@@ -46,6 +47,7 @@ fn any_policy(edit rng: random.Rng) -> Policy {
     swallows_press: rng.below(4) == 0,
     outside_scroll: OutsideScroll.all[rng.below(3)],
     takes_focus: rng.below(3) > 0,
+    closes_on_outside_focus: rng.below(2) == 0,
   }
 }
 
@@ -92,14 +94,25 @@ fn change_one(edit stack: Stack, edit pane: Pane, edit rng: random.Rng) {
   }
 }
 
+fn move_once(edit stack: Stack, edit model: Model, edit rng: random.Rng) {
+  controls: List<Text?> = [none, "x", "y"]
+  to = Focus(any_layer(edit rng) else model.focus().layer, controls[rng.below(3)])
+  is_quiet = rng.below(3) == 0
+  if model.move_focus(to, is_quiet) is some(outcome) {
+    expect stack.move_focus(to, is_quiet) == outcome
+  } else {
+    expect stack.move_focus(to, is_quiet) fails :not_open(_)
+  }
+}
+
 test "a session with three pointers goes as the model says" (seed: u32) {
   var rng = random.new(seed), stack = Stack.new(), model = Model {}
-  for step in 0..300 {
+  for step in 0..360 {
     name = names[rng.below(names.size)]
     cell = rng.below(cell_count)
     point = Point(F64(cell) + 0.5, 0.5)
     pointer = rng.below(3)
-    match rng.below(20) {
+    match rng.below(24) {
       0..=7 => if edit model.panes.first_where(pane => pane.name == name) is some(pane) {
         change_one(edit stack, edit pane, edit rng)
         model.settle()
@@ -118,6 +131,7 @@ test "a session with three pointers goes as the model says" (seed: u32) {
         is_repeat = rng.below(3) == 0
         expect stack.key(key, is_repeat) == model.key(key, is_repeat)
       }
+      19..=22 => move_once(edit stack, edit model, edit rng)
       else => if rng.below(2) == 0 {
         expect stack.close(name) == model.close(name, is_forced: false)
       } else {
