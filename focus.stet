@@ -23,6 +23,24 @@ pub fn Stack.move_focus(edit self, to: Focus, is_quiet: Bool = false) -> Outcome
   @move_to(to, is_quiet)
 }
 
+// Call this when Tab runs off either end of the focus's layer. It's a move to that layer's parent,
+// or to the top modal if the parent is behind it, at the control remembered there. From a modal or
+// the page, the focus stays where it is, and the caller wraps around.
+pub fn Stack.tab_out(edit self) -> Outcome {
+  layer = @tab_target()
+  to = @visits.last_where(visit => visit.layer == layer) else Focus(layer)
+  @move_to(to, is_quiet: false)
+}
+
+// A modal's parent is behind it, so the focus never tabs out of one.
+fn Stack.tab_target(self) -> Layer {
+  :overlay(name) = @focus().layer else return :page
+  overlay =
+    @overlays.first_where(overlay => overlay.name == name) else panic("the focus's layer is open")
+  parent = overlay.parent_layer()
+  if is_interactive(@overlays, parent) { parent } else { lowest_interactive(@overlays) }
+}
+
 fn Stack.move_to(edit self, to: Focus, is_quiet: Bool) -> Outcome {
   wanted = if is_quiet or to == @focus() { Set<Text>() } else { @left_behind(to.layer) }
   if wanted.has_any(with_work_at_stake(@overlays)) { return @dismiss(wanted) }

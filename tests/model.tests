@@ -204,6 +204,13 @@ pub fn Model.move_focus(edit self, to: Focus, is_quiet: Bool) -> Outcome? {
   @move(Spot { target, control: to.control }, is_quiet)
 }
 
+pub fn Model.tab_out(edit self) -> Outcome {
+  pane = @panes.first_where(pane => @spot().target == :pane(pane.id) and not pane.policy.is_modal)
+    else return @move(@spot(), is_quiet: false)
+  parent = if pane.parent is some(id) { Target.pane(id) } else { Target.page }
+  @move(@remembered(if @is_live(parent) { parent } else { @top_modal() }), is_quiet: false)
+}
+
 fn Model.move(edit self, to: Spot, is_quiet: Bool) -> Outcome {
   if not @is_live(to.target) { return @finish([], :nobody) }
   if is_quiet or to == @spot() { return @finish([], to.target, arrival: to) }

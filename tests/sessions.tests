@@ -107,12 +107,12 @@ fn move_once(edit stack: Stack, edit model: Model, edit rng: random.Rng) {
 
 test "a session with three pointers goes as the model says" (seed: u32) {
   var rng = random.new(seed), stack = Stack.new(), model = Model {}
-  for step in 0..360 {
+  for step in 0..390 {
     name = names[rng.below(names.size)]
     cell = rng.below(cell_count)
     point = Point(F64(cell) + 0.5, 0.5)
     pointer = rng.below(3)
-    match rng.below(24) {
+    match rng.below(26) {
       0..=7 => if edit model.panes.first_where(pane => pane.name == name) is some(pane) {
         change_one(edit stack, edit pane, edit rng)
         model.settle()
@@ -132,6 +132,7 @@ test "a session with three pointers goes as the model says" (seed: u32) {
         expect stack.key(key, is_repeat) == model.key(key, is_repeat)
       }
       19..=22 => move_once(edit stack, edit model, edit rng)
+      23 | 24 => expect stack.tab_out() == model.tab_out()
       else => if rng.below(2) == 0 {
         expect stack.close(name) == model.close(name, is_forced: false)
       } else {
