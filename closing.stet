@@ -70,6 +70,7 @@ fn Stack.dismiss(edit self, wanted: Set<Text>) -> Outcome {
   }
 
   claim result.receiver is none and identical(@drags, old @drags)
+  claim follows(@overlays, old @visits, @visits)
 
   kept = with_work_at_stake(@overlays)
   free = wanted.difference(kept)
@@ -112,6 +113,7 @@ fn Stack.remove(edit self, names: Set<Text>) -> List<Text> {
   proved require includes_children(@overlays, names)
   claim closes_in_order(old @overlays, @overlays, result)
   claim every overlay in old @overlays { result.has(overlay.name) == names.has(overlay.name) }
+  claim follows(@overlays, old @visits, @visits)
 
   closed = top_first(@overlays, names)
   proof filter_same(
@@ -120,6 +122,11 @@ fn Stack.remove(edit self, names: Set<Text>) -> List<Text> {
     overlay => not closed.has(overlay.name),
   )
   @overlays.retain(overlay => not names.has(overlay.name))
+  proof filter_same(
+    @visits,
+    visit => not (visit.layer is :overlay(name) and names.has(name)),
+    visit => is_layer(@overlays, visit.layer),
+  )
   @visits.retain(visit => not (visit.layer is :overlay(name) and names.has(name)))
   recover_focus(edit @visits, @overlays)
   closed
@@ -147,6 +154,7 @@ fn top_first(overlays: [Overlay], names: Set<Text>) -> List<Text> {
 spec fn Stack.is_described_by(self, outcome: Outcome) -> Bool {
   lists_interactive(@overlays, outcome.interactive)
     and lists_scroll_locked(@overlays, outcome.scroll_locked)
+    and @visits.last() == outcome.focus
 }
 
 // The caller is never told to give an input to an overlay that has closed, or to anyone while it

@@ -9,7 +9,12 @@ pub fn Focus.new(take layer: Layer, take control: Text? = none) -> Focus {
   Focus { layer, control }
 }
 
-pub fn Stack.focus(self) -> Focus { @visits[@visits.size - 1] }
+pub fn Stack.focus(self) -> Focus {
+  claim @visits.last() == result
+  claim takes_input(@overlays, result.layer)
+
+  @visits[@visits.size - 1]
+}
 
 // Moves the focus, and dismisses the overlays that close when it goes outside them. If one objects,
 // or the layer is behind a modal, the move isn't made and reaches nobody. Fails if the layer isn't
@@ -34,6 +39,8 @@ pub fn Stack.tab_out(edit self) -> Outcome {
 
 // A modal's parent is behind it, so the focus never tabs out of one.
 fn Stack.tab_target(self) -> Layer {
+  claim takes_input(@overlays, result)
+
   :overlay(name) = @focus().layer else return :page
   overlay =
     @overlays.first_where(overlay => overlay.name == name) else panic("the focus's layer is open")
@@ -42,6 +49,8 @@ fn Stack.tab_target(self) -> Layer {
 }
 
 fn Stack.move_to(edit self, to: Focus, is_quiet: Bool) -> Outcome {
+  proved require takes_input(@overlays, to.layer)
+
   wanted = if is_quiet or to == @focus() { Set<Text>() } else { @left_behind(to.layer) }
   if wanted.has_any(with_work_at_stake(@overlays)) { return @dismiss(wanted) }
 
@@ -68,6 +77,10 @@ fn Stack.left_behind(self, layer: Layer) -> Set<Text> {
 
 // Gives the focus to the interactive layer that had it most recently, or else to the top modal.
 fn recover_focus(edit visits: List<Focus>, overlays: [Overlay]) {
+  proved require is_well_formed(overlays) and are_open_visits(overlays, visits)
+  claim recovers(overlays, old visits, visits)
+  claim has_usable_focus(overlays, visits) and are_open_visits(overlays, visits)
+
   if visits.last() is some(focus) and is_interactive(overlays, focus.layer) { return }
 
   interactive = Set<Layer>.of(interactive_layers(overlays))
@@ -76,6 +89,8 @@ fn recover_focus(edit visits: List<Focus>, overlays: [Overlay]) {
 }
 
 fn record_visit(edit visits: List<Focus>, take focus: Focus) {
+  claim identical(visits, after_visit(old visits, old focus))
+
   visits.retain(visit => visit.layer != focus.layer)
   visits.push(focus)
 }

@@ -27,16 +27,23 @@ fn top_modal(overlays: [Overlay]) -> Int? {
 fn Stack.floor(self) -> Int { top_modal(@overlays) else 0 }
 
 fn lowest_interactive(overlays: [Overlay]) -> Layer {
+  claim is_base(overlays, result)
+
   modal = top_modal(overlays) else return :page
   :overlay(overlays[modal].name)
 }
 
 fn interactive_layers(overlays: [Overlay]) -> List<Layer> {
+  proved require is_well_formed(overlays)
+  claim lists_interactive(overlays, result)
+
   modal = top_modal(overlays) else return [Layer.page] + as_layers(overlays)
   as_layers(overlays[modal..])
 }
 
 fn is_interactive(overlays: [Overlay], layer: Layer) -> Bool {
+  claim result == takes_input(overlays, layer)
+
   :overlay(name) = layer else return top_modal(overlays) is none
   overlays.last_where(overlay => overlay.name == name or overlay.policy.is_modal)?.name == name
 }

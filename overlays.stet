@@ -3,8 +3,8 @@
 
 pub module
 
-part geometry, policy, family, layers, hits, closing, keys, pointers, pointer_rules, focus
-part proved, lemmas
+part geometry, policy, family, layers, hits, closing, keys, pointers, pointer_rules
+part focus, focus_rules, proved, lemmas
 
 must only panic explicitly
 
@@ -54,7 +54,11 @@ pub type Stack {
     }
   }
   claim includes_parents(@overlays, @pans)
-  claim @visits.size > 0
+  claim has_usable_focus(@overlays, @visits)
+  claim are_open_visits(@overlays, @visits)
+  claim every pub method except [open, move_focus, tab_out] {
+    follows(@overlays, old @visits, @visits)
+  }
   claim every pub method except [open, press, cancel] { identical(@pans, old @pans) }
   claim every pub method except [key] { identical(@taken_keys, old @taken_keys) }
   claim every pub method except [discard, set_unsaved_work] {
@@ -75,6 +79,7 @@ Problem is Shown {
 pub fn Stack.new() -> Stack {
   claim result.overlays.is_empty() and result.taken_keys.is_empty()
   claim result.drags.is_empty() and result.pans.is_empty()
+  claim result.visits == [Focus { layer: :page, control: none }]
 
   Stack { overlays: [], taken_keys: Set(), drags: Map(), pans: Set(), visits: [Focus(:page)] }
 }
@@ -93,6 +98,12 @@ pub fn Stack.open(edit self, take overlay: Overlay) fails Problem {
       or (old overlay.parent is some(parent) and not (old self).is_open(parent)))
   claim identical(@overlays, if succeeds { old @overlays + [old overlay] } else { old @overlays })
   claim if fails { identical(self, old self) }
+
+  claim if succeeds and (old overlay.policy.takes_focus or old overlay.policy.is_modal) {
+    identical(@visits, old @visits + [Focus { layer: :overlay(old overlay.name), control: none }])
+  } else {
+    identical(@visits, old @visits)
+  }
 
   // The drags that are under way go on, and the new overlay has no part in them.
   claim every pointer: Pointer {
@@ -167,11 +178,12 @@ fn Stack.position(self, name: Str) -> Int fails Problem {
 fn Stack.replace_at(edit self, at: Int, take overlay: Overlay) {
   require 0 <= at < @overlays.size
   proved require overlay.name == @overlays[at].name and overlay.parent == @overlays[at].parent
+  proved require overlay.policy == @overlays[at].policy
 
   @overlays[at] = overlay
 }
 
-// The named overlay has had this change, if it's open, and all else is as it was.
+// The named overlay has had this change, if it's open, and all else but the focus is as it was.
 spec fn Stack.changes_only(
   self,
   before: Stack,
