@@ -23,6 +23,33 @@ pub fn Stack.focus(self) -> Focus {
 // Set `is_quiet` for a move that a pointer caused, or that carries out this package's own decision.
 // It dismisses nothing, and nor does a move to just where the focus is.
 pub fn Stack.move_focus(edit self, to: Focus, is_quiet: Bool = false) -> Outcome fails Problem {
+  claim fails == not is_layer(old @overlays, to.layer)
+  claim if not takes_input(old @overlays, to.layer) { identical(self, old self) }
+  claim identical(@drags, old @drags)
+  claim if succeeds {
+    closes_safely(old @overlays, @overlays, result.closed)
+      and @is_described_by(result)
+      and respects_modals(old @overlays, result)
+      and @can_dispatch(result)
+      and @spares_drags(result.closed)
+  }
+
+  claim if succeeds {
+    if takes_input(old @overlays, to.layer) {
+      @has_moved(old self, to, is_quiet, result)
+    } else {
+      result.receiver is none and dismisses(old @overlays, result, _ => false)
+    }
+  }
+
+  // Carrying out the package's own decision, or a pointer's, never closes anything more.
+  claim if succeeds and (is_quiet or to == (old self).focus()) {
+    result.closed.is_empty() and result.objectors.is_empty()
+  } by {
+    lists_nothing(old @overlays, result.closed)
+    lists_nothing(old @overlays, result.objectors)
+  }
+
   if to.layer is :overlay(name) and not @is_open(name) { fail :not_open(name) }
   if not is_interactive(@overlays, to.layer) { return @outcome() }
   @move_to(to, is_quiet)
@@ -32,14 +59,27 @@ pub fn Stack.move_focus(edit self, to: Focus, is_quiet: Bool = false) -> Outcome
 // or to the top modal if the parent is behind it, at the control remembered there. From a modal or
 // the page, the focus stays where it is, and the caller wraps around.
 pub fn Stack.tab_out(edit self) -> Outcome {
+  claim closes_safely(old @overlays, @overlays, result.closed)
+  claim @is_described_by(result)
+  claim respects_modals(old @overlays, result)
+  claim @can_dispatch(result)
+  claim identical(@drags, old @drags) and @spares_drags(result.closed)
+  claim any to: Focus {
+    is_tab_stop(old @overlays, old @visits, to) and @has_moved(old self, to, false, result)
+  }
+
+  // A Tab is never lost. It reaches the layer that then has the focus, or raises an objection.
+  claim result.receiver == result.focus.layer or not result.objectors.is_empty()
+
   layer = @tab_target()
   to = @visits.last_where(visit => visit.layer == layer) else Focus(layer)
+  prove is_tab_stop(@overlays, @visits, to)
   @move_to(to, is_quiet: false)
 }
 
 // A modal's parent is behind it, so the focus never tabs out of one.
 fn Stack.tab_target(self) -> Layer {
-  claim takes_input(@overlays, result)
+  claim takes_input(@overlays, result) and is_tab_target(@overlays, @focus().layer, result)
 
   :overlay(name) = @focus().layer else return :page
   overlay =
@@ -50,17 +90,49 @@ fn Stack.tab_target(self) -> Layer {
 
 fn Stack.move_to(edit self, to: Focus, is_quiet: Bool) -> Outcome {
   proved require takes_input(@overlays, to.layer)
+  claim closes_safely(old @overlays, @overlays, result.closed)
+  claim @is_described_by(result)
+  claim respects_modals(old @overlays, result)
+  claim @can_dispatch(result)
+  claim identical(@drags, old @drags) and @spares_drags(result.closed)
+  claim @has_moved(old self, to, is_quiet, result)
 
   wanted = if is_quiet or to == @focus() { Set<Text>() } else { @left_behind(to.layer) }
-  if wanted.has_any(with_work_at_stake(@overlays)) { return @dismiss(wanted) }
+  prove every i, overlay in @overlays {
+    wanted.has(overlay.name)
+      == (not is_quiet and @visits.last() != to and @is_left_behind(i, to.layer))
+  }
+
+  is_opposed = wanted.has_any(with_work_at_stake(@overlays))
+  prove is_opposed
+    == any i, overlay in @overlays { wanted.has(overlay.name) and has_work_at_stake(@overlays, i) }
+  proof leaves_alone(self, to.layer, wanted)
 
   // This comes first, or closing the focus's layer would send it to a third layer on the way.
-  record_visit(edit @visits, to)
-  Outcome { ..@dismiss(wanted), receiver: to.layer }
+  if not is_opposed { record_visit(edit @visits, to) }
+  spec before = self
+  outcome = @dismiss(wanted)
+  prove if outcome.objectors.size > 0 {
+    any overlay in before.overlays { overlay.name == outcome.objectors[0] }
+  }
+
+  prove is_opposed == not outcome.objectors.is_empty()
+  prove if to.layer is :overlay(name) { not outcome.closed.has(name) }
+  proof stays_interactive(before.overlays, @overlays, outcome.closed, to.layer)
+  prove if not is_opposed {
+    has_usable_focus(@overlays, open_visits(@overlays, before.visits))
+  }
+
+  Outcome { ..outcome, receiver: if is_opposed { none } else { to.layer } }
 }
 
 // The overlays that a move into a layer wants closed.
 fn Stack.left_behind(self, layer: Layer) -> Set<Text> {
+  claim every i, overlay in @overlays { result.has(overlay.name) == @is_left_behind(i, layer) }
+  claim every name in result {
+    any overlay in @overlays { overlay.name == name }
+  }
+
   inside = match layer {
     :page => Set<Text>()
     :overlay(name) => with_ancestors(@overlays, Set<Text>.of([name]))

@@ -67,3 +67,55 @@ spec fn follows(overlays: [Overlay], before: [Focus], after: [Focus]) -> Bool {
 
   recovers(overlays, open_visits(overlays, before), after)
 }
+
+// A move into the layer dismisses the overlay at a position, if it dismisses anything.
+spec fn Stack.is_left_behind(self, at: Int, layer: Layer) -> Bool {
+  @overlays.get(at) is some(overlay)
+    and overlay.policy.closes_on_outside_focus
+    and not overlay.policy.is_modal
+    and not is_behind_modal(@overlays, at)
+    and not is_in_family(@overlays, layer, at)
+    and not (any _, drag in @drags { drag.inside.has(overlay.name) })
+    and not @pans.has(overlay.name)
+}
+
+spec fn is_in_family(overlays: [Overlay], layer: Layer, root: Int) -> Bool {
+  layer is :overlay(name)
+    and any i, overlay in overlays { overlay.name == name and belongs_to(overlays, i, root) }
+}
+
+// This is what a move to an interactive layer does.
+spec fn Stack.has_moved(self, before: Stack, to: Focus, is_quiet: Bool, outcome: Outcome) -> Bool {
+  may_dismiss = not is_quiet and before.visits.last() != to
+  dismisses(before.overlays, outcome, root => may_dismiss and before.is_left_behind(root, to.layer))
+    and if outcome.objectors.is_empty() {
+      outcome.receiver == to.layer
+        and outcome.focus == to
+        and identical(@visits, open_visits(@overlays, after_visit(before.visits, to)))
+    } else {
+      outcome.receiver is none and follows(@overlays, before.visits, @visits)
+    }
+}
+
+// Tabbing out goes to this layer, at the control that it remembers.
+spec fn is_tab_stop(overlays: [Overlay], visits: [Focus], to: Focus) -> Bool {
+  visits.last() is some(focus)
+    and is_tab_target(overlays, focus.layer, to.layer)
+    and (visits.has(to)
+      or (to.control is none and every visit in visits { visit.layer != to.layer }))
+}
+
+spec fn is_tab_target(overlays: [Overlay], from: Layer, to: Layer) -> Bool {
+  :overlay(name) = from else return to is :page
+  any overlay in overlays {
+    parent = if overlay.parent is some(owner) { Layer.overlay(owner) } else { Layer.page }
+    overlay.name == name
+      and if overlay.policy.is_modal {
+        to == from
+      } else if takes_input(overlays, parent) {
+        to == parent
+      } else {
+        is_base(overlays, to)
+      }
+  }
+}

@@ -112,3 +112,41 @@ proof fn keeps_parents(before: [Overlay], after: [Overlay], closed: [Text], name
   require closes_in_order(before, after, closed), includes_parents(before, names)
   claim includes_parents(after, names)
 }
+
+proof fn lists_nothing(overlays: [Overlay], names: [Text]) {
+  require are_distinct_overlays(overlays, names),
+    every overlay in overlays { not names.has(overlay.name) }
+  claim names.is_empty()
+
+  prove if names.size > 0 {
+    any overlay in overlays { overlay.name == names[0] }
+  }
+}
+
+// The families that a move dismisses have in them no modal, nothing that's held, and not its layer.
+proof fn leaves_alone(stack: Stack, layer: Layer, wanted: Set<Text>) {
+  require every i, overlay in stack.overlays {
+    if wanted.has(overlay.name) { stack.is_left_behind(i, layer) }
+  }
+
+  claim every i, overlay in stack.overlays {
+    every root, ancestor in stack.overlays {
+      if wanted.has(ancestor.name) and belongs_to(stack.overlays, i, root) {
+        not stack.pans.has(overlay.name)
+          and (every _, drag in stack.drags { not drag.inside.has(overlay.name) })
+          and not is_behind_modal(stack.overlays, i)
+          and not overlay.policy.is_modal
+          and layer != :overlay(overlay.name)
+      }
+    }
+  }
+
+  held = names_where(stack.overlays, overlay => stack.is_held(overlay.name))
+  includes_ancestors(stack.overlays, held, stack.overlays.size)
+}
+
+proof fn stays_interactive(before: [Overlay], after: [Overlay], closed: [Text], layer: Layer) {
+  require is_well_formed(before), closes_in_order(before, after, closed), takes_input(before, layer)
+  require if layer is :overlay(name) { not closed.has(name) }
+  claim takes_input(after, layer)
+}

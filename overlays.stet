@@ -59,6 +59,10 @@ pub type Stack {
   claim every pub method except [open, move_focus, tab_out] {
     follows(@overlays, old @visits, @visits)
   }
+  // The user doesn't lose their place while they can still use it.
+  claim every pub method except [open, move_focus, tab_out] {
+    if has_usable_focus(@overlays, old @visits) { @visits.last() == (old @visits).last() }
+  }
   claim every pub method except [open, press, cancel] { identical(@pans, old @pans) }
   claim every pub method except [key] { identical(@taken_keys, old @taken_keys) }
   claim every pub method except [discard, set_unsaved_work] {

@@ -10,6 +10,8 @@ type Meanwhile =
   | cancel(Pointer)
   | scroll(Point)
   | key(Keystroke, Bool)
+  | move_focus(Focus, Bool)
+  | tab_out
   | open(Overlay)
   | set_regions(Text, List<Rect>)
   | set_triggers(Text, List<Trigger>)
@@ -49,6 +51,8 @@ fn happen(edit stack: Stack, event: Meanwhile, pointer: Pointer) -> List<Text> {
     :cancel(other) => if other != pointer { stack.cancel(other) }
     :scroll(point) => _ = stack.scroll(point)
     :key(key, is_repeat) => return stack.key(key, is_repeat).closed
+    :move_focus(to, is_quiet) => _ = stack.move_focus(to, is_quiet) catch _ {}
+    :tab_out => _ = stack.tab_out()
     :open(overlay) => stack.open(overlay) catch _ {}
     :set_regions(name, regions) => stack.set_regions(name, regions) catch _ {}
     :set_triggers(name, triggers) => stack.set_triggers(name, triggers) catch _ {}
