@@ -276,3 +276,31 @@ spec fn is_answered(overlay: Overlay, may_stay: Bool, outcome: Outcome) -> Bool 
   (outcome.closed.has(overlay.name) or (may_stay and outcome.kept_open.has(overlay.name)))
     and if overlay.has_unsaved_work { outcome.objectors.has(overlay.name) }
 }
+
+// A user who opens an overlay, goes to a control in it and closes it is back where they were.
+fn look_in(edit stack: Stack, overlay: Overlay, control: Text?) fails Problem {
+  claim if succeeds { stack.focus() == (old stack).focus() }
+
+  spec before = stack
+  inside = Focus(:overlay(overlay.name), control)
+  stack.open(overlay)
+  spec opened = stack
+  moved = stack.move_focus(inside, is_quiet: true)
+  proof filter_all(opened.overlays, each => not moved.closed.has(each.name))
+  prove identical(stack.overlays, opened.overlays)
+  prove takes_input(opened.overlays, inside.layer)
+  prove every visit in before.visits { visit.layer != inside.layer }
+  proof filter_all(before.visits, visit => visit.layer != inside.layer)
+  prove identical(after_visit(opened.visits, inside), before.visits + [inside])
+  proof filter_all(before.visits + [inside], visit => is_layer(stack.overlays, visit.layer))
+  prove identical(stack.visits, before.visits + [inside])
+  discarded = stack.discard(overlay.name)
+  prove every i, each in before.overlays {
+    each.name == opened.overlays[i].name and not discarded.closed.has(each.name)
+  }
+
+  proof filter_all(before.overlays, each => not discarded.closed.has(each.name))
+  prove identical(stack.overlays, before.overlays)
+  proof filter_all(before.visits, visit => is_layer(stack.overlays, visit.layer))
+  prove identical(open_visits(stack.overlays, before.visits + [inside]), before.visits)
+}
