@@ -1,7 +1,7 @@
 // Runs each input through far more overlays than a screen holds, to catch work that's quadratic or
 // that recurses for each generation.
 
-import overlays { Overlay, Point, Rect, Stack, Trigger }
+import overlays { Focus, Overlay, Point, Policy, Rect, Stack, Trigger }
 
 const depth = 10_000
 
@@ -29,8 +29,32 @@ fn check_toasts() {
   check(stack.press(Point(0.0, 0.0)).closed.size == depth - 21, "a press on a trigger")
 }
 
+// Nested popovers, each of which has had the focus.
+fn check_focus() {
+  var stack = Stack.new()
+  _ = stack.move_focus(Focus(:page, "start"))
+  for n in 0..depth {
+    parent: Text? = if n == 0 { none } else { "{n - 1}" }
+    stack.open(Overlay { name: "{n}", parent })
+  }
+
+  for n in 1..=20 {
+    check(stack.tab_out().closed == ["{depth - n}"], "tabbing out")
+  }
+
+  check(
+    stack.move_focus(Focus(:overlay("0"), "x"), is_quiet: true).closed.is_empty(),
+    "a quiet move",
+  )
+  stack.set_policy("1", Policy { ..overlays.popover, is_modal: true })
+  check(stack.focus() == Focus(:overlay("{depth - 21}")), "falling behind a modal")
+  check(stack.move_focus(Focus(:overlay("1"))).closed.size == depth - 22, "a move to a modal")
+  check(stack.close("0").focus == Focus(:page, "start"), "the return to the page")
+}
+
 fn main() {
   check_toasts()
+  check_focus()
   var stack = Stack.new()
   for n in 0..depth {
     parent: Text? = if n == 0 { none } else { "{n - 1}" }
