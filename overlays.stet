@@ -164,7 +164,7 @@ pub fn Stack.set_policy(edit self, name: Str, policy: Policy) fails Problem {
 
   at = @position(name)
   @overlays[at].policy = policy
-  recover_focus(edit @visits, @overlays)
+  if policy.is_modal { recover_focus(edit @visits, @overlays) }
 }
 
 pub fn Stack.set_unsaved_work(edit self, name: Str, has_unsaved_work: Bool) fails Problem {
