@@ -27,8 +27,8 @@ None.
 - One click on a backdrop dismisses the modal as well as the popups above it.
 - A child that ignores outside presses closes with its parent. To keep the parent open, the child has
   to be modal or have unsaved work.
-- A canceled drag lasts until the next press, by any pointer. Until then, even a wheel doesn't dismiss
-  what it began in.
+- A canceled drag lasts until the next press, by any pointer. Until then, even a wheel or a Tab
+  doesn't dismiss what it began in.
 - `:close_on_release` needs both the press and the release to be outside, and the overlay to have
   been open since the press.
 - A press on a trigger that counts is never outside its overlay's ancestors.
@@ -41,19 +41,6 @@ None.
 - A scroll lock covers every layer below the overlay, including its ancestors. A scroll that a lock
   stops still closes the overlays that close on an outside scroll.
 - A rectangle covers its left and top edges, and not its right and bottom ones.
-- The focus starts in the page. Each layer remembers its own control, at first none. An overlay that's
-  opened again under an old name is a new one.
-- A key that no overlay takes reaches the focus's layer.
-- An overlay that takes the focus gets it as it opens. Changing its policy later doesn't take it.
-- When the focus's layer closes or falls behind a modal, the focus goes to the open, interactive layer
-  that had it most recently, or else to the top modal, at the control remembered there. That closes
-  nothing.
-- A move to an overlay that isn't open fails. One to a layer behind a modal changes nothing, and
-  reaches nobody.
-- Any other move dismisses each interactive overlay that closes on outside focus, unless it's modal,
-  the move is into its family, or a scroll would spare it. If anything objects, the move isn't made.
-- A quiet move dismisses nothing, and nor does one to just where the focus is.
+- Giving an open overlay a policy that takes the focus doesn't take it.
 - A move that closes the focus's layer goes straight to where it's headed. No other layer counts as
   having had the focus on the way.
-- Tabbing out is a move to the layer's parent, or the page, at the control remembered there. If that's
-  behind a modal, it's to the top modal. From a modal or the page, it's to where the focus is.

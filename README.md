@@ -1,7 +1,7 @@
 # overlays
 Decides which popovers, drawers and dialogs an outside press, Escape or back action should close,
-and whether that input also reaches the page. It draws nothing. You tell it what's open and where,
-pass it each input, and do what the outcome says.
+and whether that input also reaches the page. It also keeps track of the keyboard's focus. It draws
+nothing. You tell it what's open and where, pass it each input, and do what the outcome says.
 
 Add it to a Stet program with `stet add PATH/TO/THIS/FOLDER ui/overlays`.
 
@@ -29,8 +29,8 @@ fn main() {
 }
 ```
 
-[demo/main.stet](demo/main.stet) is a longer session, with a drag, a trigger and unsaved work. Run it
-with `stet run demo/main.stet`.
+[demo/main.stet](demo/main.stet) is a longer session, with a drag, a trigger and unsaved work. Run
+it with `stet run demo/main.stet`.
 
 ## Overlays
 An `Overlay` has a `name`, a logical `parent`, the `regions` where it's drawn, the `triggers` that
@@ -43,11 +43,11 @@ is also inside all of its ancestors, wherever they're drawn.
 | `set_regions`, `set_triggers`, `set_policy`, `set_unsaved_work` | Change an overlay, by name. They fail if it isn't open. |
 | `close(name)` | Closes it and its descendants, unless one of them has unsaved work. |
 | `discard(name)` | Closes them regardless. |
-| `overlays`, `is_open(name)`, `layer_at(point)`, `interactive()`, `scroll_locked()` | Read the stack. Read the last two again after `open` or `set_policy`. |
+| `overlays`, `is_open(name)`, `layer_at(point)`, `interactive()`, `scroll_locked()`, `focus()` | Read the stack. Read the last three again after `open` or `set_policy`. |
 
-A trigger is a `rect` and the `layer` that it's drawn in, which is `:page` or `:overlay(name)`, as in
-`Trigger { rect, layer: :overlay("toolbar") }`. One that names none is drawn in its popup's parent,
-or in the page if there's no parent. It counts at a point just when all of these are true:
+A trigger is a `rect` and the `layer` that it's drawn in, which is `:page` or `:overlay(name)`, as
+in `Trigger { rect, layer: :overlay("toolbar") }`. One that names none is drawn in its popup's
+parent, or in the page if there's no parent. It counts at a point just when all of these are true:
 - Its rectangle covers the point.
 - Its layer is the top one drawn there. The page is drawn everywhere, and a modal's backdrop hides
   nothing for this purpose.
@@ -82,15 +82,17 @@ that closed the last overlay may have to be swallowed.
 | `cancel(pointer = 0)` | A press that will have no release. It closes nothing. |
 | `scroll(point)` | A wheel or a pan at that point. |
 | `key(:escape or :back or :other, is_repeat = false)` | A key or the back action. Pass an Escape that the focused control needs, as in a composition, as `:other`. |
+| `move_focus(to, is_quiet = false)` | A move of [the focus](#the-focus). Fails if it names an overlay that isn't open. |
+| `tab_out()` | A Tab that runs off either end of the focus's layer. |
 
 A press and its release close overlays, raise objections and are swallowed just as if no other
 pointer were down or had been canceled. So a second finger can dismiss what the first is in, and the
 first one's release then reaches nobody.
 
 A scroll names no pointer, so it can't be told from a drag. It spares what any pointer is down in,
-and what a canceled press began in until the next press. So if a release is lost, no scroll
-dismisses what that press began in until you `cancel` it and another press comes, or that pointer is
-pressed again.
+and what a canceled press began in until the next press. So does a move of the focus. So if a
+release is lost, no scroll or move dismisses what that press began in until you `cancel` it and
+another press comes, or that pointer is pressed again.
 
 Coordinates have to be finite. All of these but `cancel` return an `Outcome`, as do `close` and
 `discard`:
@@ -100,9 +102,69 @@ Coordinates have to be finite. All of these but `cancel` return an `Outcome`, as
 | `closed` | Hide these, in this order. They're already off the stack. |
 | `objectors` | These have unsaved work, and refused to close. Ask the user. |
 | `kept_open` | If the user gives that work up, `discard` each of these. |
-| `receiver` | Dispatch the input to this layer, `:page` or `:overlay(name)`, or to nobody if it's none. Dispatch a key that has a receiver to whatever has the focus. `reaches_page()` is short for `receiver == :page`. |
+| `receiver` | Dispatch the input to this layer, `:page` or `:overlay(name)`, or to nobody if it's none. For a key, that's the focus's layer. `reaches_page()` is short for `receiver == :page`. |
 | `interactive` | Make every other layer inert. |
 | `scroll_locked` | Stop these layers from scrolling. |
+| `focus` | Put your own focus here, if it's elsewhere. This is where it is after the closures. |
+
+## The focus
+A `Focus` is a `layer` and, optionally, your name for a `control` in it. It starts in the page. Each
+layer remembers its own control, at first none, and an overlay that's opened again under an old name
+is a new one. This session is [demo/keyboard.stet](demo/keyboard.stet):
+
+```stet
+import ui/overlays { Focus, Outcome, Overlay, Stack }
+
+// A real program would hide what closed, and then put its own focus where the outcome says.
+fn show(outcome: Outcome) {
+  for name in outcome.closed { Console.print("hide {name}") }
+  Console.print("focus {outcome.focus.control else "the layer itself"}")
+}
+
+fn main() {
+  var stack = Stack.new()
+  show(stack.move_focus(Focus(:page, "edit")))  // The user tabs to a button, and presses Enter.
+
+  // The dialog takes the focus. The program picks its first control, so that move is quiet.
+  stack.open(Overlay { name: "form", policy: overlays.dialog })
+  show(stack.move_focus(Focus(:overlay("form"), "title"), is_quiet: true))
+  show(stack.move_focus(Focus(:overlay("form"), "style")))  // The user tabs on, and opens a menu.
+
+  stack.open(Overlay { name: "styles", parent: "form", policy: overlays.menu })
+  show(stack.move_focus(Focus(:overlay("styles"), "bold"), is_quiet: true))
+
+  show(stack.tab_out())     // Tab runs off the menu, which closes. The focus is back on "style".
+  show(stack.key(:escape))  // The dialog closes. The focus is back on "edit".
+}
+```
+
+**The package moves the focus** in two cases, and neither closes anything:
+- An overlay with `takes_focus` gets it as it opens.
+- When the focus's layer closes or falls behind a modal, by any call, the focus goes to the open,
+  interactive layer that had it most recently, or else to the top modal. It lands on the control
+  that this layer remembers. That's the only way that a press or a release moves it.
+
+**You pass in each move** with `move_focus`. One to a layer behind a modal is refused: nothing
+changes, and it reaches nobody. Any other dismisses each interactive overlay with
+`closes_on_outside_focus`, whether or not that had the focus, unless the move is into it or a
+descendant, it's modal, or it's spared for a drag. If nothing objects, the focus moves, the layer
+remembers the control or that there's none, and the move reaches that layer. If anything objects,
+the other overlays still close, but the move isn't made and reaches nobody, so put your own focus
+back at the outcome's `focus`.
+
+A move to just where the focus already is dismisses nothing, and nor does a quiet one. **Mark a move
+as quiet** when what closes is already settled:
+
+| The move | `is_quiet` |
+|-|-|
+| A pointer caused it, as when a click focuses a field. The press and the release decide what closes. | `true` |
+| It carries out the package's decision: you focus what `focus` names, or pick a control in a layer that has just been given the focus. | `true` |
+| The user made it by Tab, an arrow key, a shortcut or a screen reader, or your program chose to go elsewhere. | `false` |
+
+**Call `tab_out`** when Tab runs off either end of the focus's layer. That's a move, not a quiet
+one, to the layer's parent, or to the page if it has none, at the control remembered there. If that
+layer is behind a modal, the move is to the top modal instead. From a modal or the page, the focus
+stays where it is. Then wrap around, and pass that in as a move.
 
 ## What's proved
 These hold for any stack and any policy. An overlay's *family* is itself and its descendants.
@@ -111,16 +173,17 @@ These hold for any stack and any policy. An overlay's *family* is itself and its
   top overlay whose policy has that key takes it, passing over others but never a modal. The key
   closes the topmost of that overlay's family, whatever that one's policy, unless it has unsaved
   work. Then it alone objects and is in `kept_open`. A key that an overlay takes reaches nobody, and
-  nor do its repeats. Any other reaches the top modal, or else the page. So a keystroke that isn't a
-  repeat always closes an overlay, raises an objection or reaches a layer.
+  nor do its repeats. Any other reaches the focus's layer. So a keystroke that isn't a repeat
+  always closes an overlay, raises an objection or reaches a layer.
 - **Order.** `closed` lists exactly the overlays that left the stack, once each, with children
   before their parents. Every open overlay's parent is open.
 - **Unsaved work.** Only `discard` closes an overlay that's marked as having it, and only
   `set_unsaved_work` clears the mark. An input that raises an objection reaches nobody.
 - **Drags.** The overlay that a press lands in, and its ancestors, are still open after the release,
   wherever that is, unless a key, `close`, `discard` or another pointer's press or release closed
-  them. Any calls may come between, including `open` and the `set_` calls, but for another press by
-  the same pointer. If the press is canceled instead, the same holds until any pointer's next press.
+  them. Any calls may come between, including `open`, the `set_` calls and moves of the focus, but
+  for another press by the same pointer. If the press is canceled instead, the same holds until any
+  pointer's next press.
 - **Triggers.** A trigger counts just where the list above says. Nobody gets either half of a click
   on one that counts. The press closes the popup, unless its own family has unsaved work, which then
   objects. Only `open` brings it back. That holds for any pointer, wherever the others are down,
@@ -129,19 +192,30 @@ These hold for any stack and any policy. An overlay's *family* is itself and its
   that's hidden doesn't take the press from the overlay that hides it.
 - **Outside input.** A press, a release or a scroll closes just the families that it should, by the
   policies and the rules in [pointer_rules.stet](pointer_rules.stet). It lists just the right
-  objectors, and goes to the right layer, which is still open. Only a scroll's rules depend on other
-  pointers, down or canceled. So a press and a release at one point outside an overlay close it,
-  unless it ignores presses, or its family has a trigger that counts at that point. If its family
-  has unsaved work, it's listed in `kept_open` instead, and in `objectors` if it has such work
-  itself. No point is outside an overlay that's behind a modal, and only its backdrop is outside a
-  modal.
+  objectors, and goes to the right layer, which is still open. Of these, only a scroll depends on
+  other pointers, down or canceled. So a press and a release at one point outside an overlay close
+  it, unless it ignores presses, or its family has a trigger that counts at that point. If its
+  family has unsaved work, it's listed in `kept_open` instead, and in `objectors` if it has such
+  work itself. No point is outside an overlay that's behind a modal, and only its backdrop is
+  outside a modal.
+- **The focus.** It's always in a layer that's open and isn't behind a modal, and an outcome's
+  `focus` is what `focus()` then returns. `open` gives it to an overlay that takes it or is modal.
+  No other call but a move changes it while its layer is open and interactive, and otherwise it
+  returns just as [The focus](#the-focus) says. A layer's control is forgotten when it closes, and
+  changed only by a move into it. So opening an overlay, moving quietly into it and discarding it
+  puts the focus back where it was.
+- **Moves.** `move_focus` and `tab_out` fail, are refused, close families, list objectors and place
+  the focus just as that section says. Neither closes an overlay with unsaved work, or one that a
+  pointer is down in or that a canceled press began in since the latest press. A quiet move closes
+  nothing. Tabbing out always reaches the layer that then has the focus, or raises an objection.
 - **Modals.** No input is given to a layer behind a modal, or closes one.
 - **Layers.** `interactive()` lists just the layers with no modal above them, and `scroll_locked()`
   just those with a modal or a lock above them. So do an outcome's fields, for the stack as it is
   after the closures.
 - **The program's calls.** `open` and the `set_` calls fail just when the table above says, and then
-  change nothing. A `set_` call changes only that field of that overlay. `discard` closes just the
-  named family, and so does `close` if none of it has unsaved work.
+  change nothing. A `set_` call changes only that field of that overlay, and the focus if it falls
+  behind a modal. `discard` closes just the named family, and so does `close` if none of it has
+  unsaved work.
 
 The proofs stop at `covers`, which says whether a point is in a rectangle or a list of them. The
 claims and the code share it, so it's only tested, on a grid and at the edges. These are only tested
@@ -150,11 +224,12 @@ too:
 - The order of each list but `closed`.
 - That one click raises all of its objections together, and that discarding its `kept_open` leaves
   just what the click would have left with no unsaved work.
-- That `Point(…)` and `Rect(…)` put their arguments in the right fields.
+- That `Point(…)`, `Rect(…)` and `Focus(…)` put their arguments in the right fields.
 - Which `Problem` a call fails with.
 
-Besides examples, random sessions with three pointers are compared with a plain model, random clicks
-are compared with the same clicks with no other pointers, and a script runs 10,000 nested overlays.
+Besides examples, random sessions with three pointers and the focus are compared with a plain model,
+random clicks are compared with the same clicks with no other pointers, and a script runs 10,000
+nested overlays.
 
 That a coordinate is finite is checked at run time: making a `Point` or a `Rect` from a NaN or an
 infinity panics. `Coordinate.of(number)` returns none for those.
