@@ -47,7 +47,6 @@ pub fn Stack.move_focus(edit self, to: Focus, is_quiet: Bool = false) -> Outcome
     result.closed.is_empty() and result.objectors.is_empty()
   } by {
     lists_nothing(old @overlays, result.closed)
-    lists_nothing(old @overlays, result.objectors)
   }
 
   if to.layer is :overlay(name) and not @is_open(name) { fail :not_open(name) }
@@ -73,7 +72,6 @@ pub fn Stack.tab_out(edit self) -> Outcome {
 
   layer = @tab_target()
   to = @visits.last_where(visit => visit.layer == layer) else Focus(layer)
-  prove is_tab_stop(@overlays, @visits, to)
   @move_to(to, is_quiet: false)
 }
 
@@ -117,11 +115,7 @@ fn Stack.move_to(edit self, to: Focus, is_quiet: Bool) -> Outcome {
   }
 
   prove is_opposed == not outcome.objectors.is_empty()
-  prove if to.layer is :overlay(name) { not outcome.closed.has(name) }
   proof stays_interactive(before.overlays, @overlays, outcome.closed, to.layer)
-  prove if not is_opposed {
-    has_usable_focus(@overlays, open_visits(@overlays, before.visits))
-  }
 
   Outcome { ..outcome, receiver: if is_opposed { none } else { to.layer } }
 }

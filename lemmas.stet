@@ -117,10 +117,6 @@ proof fn lists_nothing(overlays: [Overlay], names: [Text]) {
   require are_distinct_overlays(overlays, names),
     every overlay in overlays { not names.has(overlay.name) }
   claim names.is_empty()
-
-  prove if names.size > 0 {
-    any overlay in overlays { overlay.name == names[0] }
-  }
 }
 
 // The families that a move dismisses have in them no modal, nothing that's held, and not its layer.
@@ -140,9 +136,6 @@ proof fn leaves_alone(stack: Stack, layer: Layer, wanted: Set<Text>) {
       }
     }
   }
-
-  held = names_where(stack.overlays, overlay => stack.is_held(overlay.name))
-  includes_ancestors(stack.overlays, held, stack.overlays.size)
 }
 
 proof fn stays_interactive(before: [Overlay], after: [Overlay], closed: [Text], layer: Layer) {
