@@ -233,3 +233,9 @@ nested overlays.
 
 That a coordinate is finite is checked at run time: making a `Point` or a `Rect` from a NaN or an
 infinity panics. `Coordinate.of(number)` returns none for those.
+
+## Changing the package
+After any change to the code, its claims or proof steps, this page's examples or the version of Stet,
+commit and then run `slow/add_to_program.sh`. It adds a clean clone to a new program, proves the
+claims there, runs the examples, and adds the package over an older copy. That takes some minutes,
+so `stet test --scripts` doesn't run it.
