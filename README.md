@@ -235,6 +235,11 @@ That a coordinate is finite is checked at run time: making a `Point` or a `Rect`
 infinity panics. `Coordinate.of(number)` returns none for those.
 
 ## Changing the package
+`stet add` doesn't copy `proofs/found/`, so a program has to find each proof for itself.
+`stet test --scripts` runs `test/prove_from_source.sh`, which proves the claims with nothing saved
+and without `--thorough`. If one fails only there, give it a proof step, with a comment so that
+`stet prove --prune` keeps it.
+
 After any change to the code, its claims or proof steps, this page's examples or the version of Stet,
 commit and then run `slow/add_to_program.sh`. It adds a clean clone to a new program, proves the
 claims there, runs the examples, and adds the package over an older copy. That takes some minutes,
