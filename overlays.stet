@@ -63,6 +63,7 @@ pub type Stack {
   claim every pub method except [open, move_focus, tab_out] {
     if has_usable_focus(@overlays, old @visits) { @visits.last() == (old @visits).last() }
   }
+  claim every pub method except [open] { opens_nothing(old @overlays, @overlays) }
   claim every pub method except [open, press, cancel] { identical(@pans, old @pans) }
   claim every pub method except [key] { identical(@taken_keys, old @taken_keys) }
   claim every pub method except [discard, set_unsaved_work] {
@@ -208,5 +209,11 @@ spec fn keeps_unsaved_work(before: [Overlay], after: [Overlay]) -> Bool {
     if was.has_unsaved_work {
       any now in after { now.name == was.name and now.has_unsaved_work }
     }
+  }
+}
+
+spec fn opens_nothing(before: [Overlay], after: [Overlay]) -> Bool {
+  every now in after {
+    any was in before { was.name == now.name }
   }
 }

@@ -58,8 +58,34 @@ pub fn Stack.press(edit self, point: Point, pointer: Pointer = 0) -> Outcome {
   spec before = self
   plan = @plan_press(point)
   inside = @inside(point)
+
+  // Nothing that the press is inside waits for the release.
+  prove every overlay in @overlays {
+    not (inside.has(overlay.name) and plan.later.has(overlay.name))
+  }
+
   outcome = @dismiss(plan.now)
   proof includes_ancestors(before.overlays, inside, before.overlays.size)
+
+  // The drag was worked out before the closures, and suits the overlays that are left too.
+  proof {
+    keeps_parents(before.overlays, @overlays, outcome.closed, inside)
+    prove every overlay in @overlays {
+      not (inside.has(overlay.name) and plan.later.has(overlay.name))
+    }
+  }
+
+  // The plan has nothing that's behind a modal, and descendants are higher still.
+  prove every i, overlay in before.overlays {
+    if is_behind_modal(before.overlays, i) { not outcome.closed.has(overlay.name) }
+  }
+
+  // Only unsaved work saves an overlay that's in the plan, such as one whose trigger was pressed.
+  prove every i, overlay in before.overlays {
+    if plan.now.has(overlay.name) {
+      outcome.closed.has(overlay.name) or has_work_at_stake(before.overlays, i)
+    }
+  }
 
   prove if outcome.objectors.size > 0 {
     any overlay in before.overlays { overlay.name == outcome.objectors[0] }

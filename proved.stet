@@ -151,6 +151,9 @@ fn click_trigger(
     // The release goes to whoever got the press, and no call can make that somebody.
     invariant stack.is_swallowing(pointer)
 
+    // Only `open` brings the popup back.
+    invariant if is_free and not events.any(each => each.opens(name)) { not stack.is_open(name) }
+
     _ = happen(edit stack, event, pointer)
   }
 
