@@ -292,7 +292,6 @@ fn look_in(edit stack: Stack, overlay: Overlay, control: Text?) fails Problem {
   proof filter_all(opened.overlays, each => not moved.closed.has(each.name))
   prove identical(stack.overlays, opened.overlays)
   prove takes_input(opened.overlays, inside.layer)
-  prove every visit in before.visits { visit.layer != inside.layer }
   proof filter_all(before.visits, visit => visit.layer != inside.layer)
   prove identical(after_visit(opened.visits, inside), before.visits + [inside])
   proof filter_all(before.visits + [inside], visit => is_layer(stack.overlays, visit.layer))
