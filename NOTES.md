@@ -1,7 +1,11 @@
 # Notes
 
 ## Open questions about the spec
-None.
+- May one Escape or back hide several overlays? The ticket that added `closes_on_outside_key` has any
+  keystroke dismiss every such overlay that it's outside, but SPEC.md and rule 1 let an Escape close
+  only one. Rule 1 is kept. Where more than one would close, the key closes the one that it would
+  without the setting, or if there's none, the topmost of them. The objections and the receiver are
+  as the ticket says.
 
 ## Rules that must always hold
 1. One Escape or back closes at most one overlay, even if I hold the key down, and wherever the
@@ -15,20 +19,24 @@ None.
 6. Nothing behind a modal gets my input, or is dismissed by it.
 7. The focus is always in a layer that's open and isn't behind a modal.
 8. Moving the focus never loses unsaved work, or dismisses what I'm dragging from.
+9. Hiding a tooltip never costs me the character that I typed, unless unsaved work objects.
+10. Typing in an overlay never closes it, or what it belongs to.
 
 ## Other rules that a user would notice
 - Escape and back go to the top overlay that closes on them, passing over any that don't, but never
   past a modal. If that overlay has descendants, the key closes the topmost of them instead, whatever
-  its policy. If that one has unsaved work, it objects, and it alone is in `kept_open`.
-- Once an overlay has taken a key, that key's repeats reach nobody.
+  its policy. If that one has unsaved work, it objects, and it alone is in `kept_open`, unless
+  the key also dismisses an overlay by `closes_on_outside_key`.
+- Once an overlay has taken a key, that key's repeats reach nobody. An overlay that's dismissed by
+  `closes_on_outside_key` doesn't take the key, even if it objects.
 - An overlay that opens after a modal is above it and interactive, whoever its parent is.
 - Where overlays overlap, a point is in the top one only.
 - Only its backdrop is outside a modal. A press on an unrelated overlay above it doesn't dismiss it.
 - One click on a backdrop dismisses the modal as well as the popups above it.
 - A child that ignores outside presses closes with its parent. To keep the parent open, the child has
   to be modal or have unsaved work.
-- A canceled drag lasts until the next press, by any pointer. Until then, even a wheel or a Tab
-  doesn't dismiss what it began in.
+- A canceled drag lasts until the next press, by any pointer. Until then, even a wheel or a move
+  of the focus doesn't dismiss what it began in. A keystroke may, even a Tab that's passed to `key`.
 - `:close_on_release` needs both the press and the release to be outside, and the overlay to have
   been open since the press.
 - A press on a trigger that counts is never outside its overlay's ancestors.
