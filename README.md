@@ -60,17 +60,23 @@ them. It may name an overlay that isn't open, and counts only while one of that 
 A press on a trigger that counts closes its overlay whatever the policy, and the control never gets
 that click. So don't give triggers to a tooltip, or to a dialog that has to be answered.
 
-| Policy | `is_modal` | `closes_on_escape`, `closes_on_back` | `outside_press` | `swallows_press` | `outside_scroll` | `takes_focus` | `closes_on_outside_focus` |
-|-|-|-|-|-|-|-|-|
-| `popover` (default) | no | yes | `:close_on_press` | no | `:allow` | yes | yes |
-| `menu` | no | yes | `:close_on_press` | yes | `:lock` | yes | yes |
-| `tooltip` | no | yes | `:close_on_press` | no | `:close` | no | yes |
-| `drawer` | no | yes | `:close_on_release` | no | `:allow` | yes | no |
-| `dialog` | yes | yes | `:close_on_release` | no | `:allow` | yes | no |
-| `toast` | no | no | `:ignore` | no | `:allow` | no | no |
+| Policy | `is_modal` | `closes_on_escape`, `closes_on_back` | `outside_press` | `swallows_press` | `outside_scroll` | `takes_focus` | `closes_on_outside_focus` | `closes_on_outside_key` |
+|-|-|-|-|-|-|-|-|-|
+| `popover` (default) | no | yes | `:close_on_press` | no | `:allow` | yes | yes | no |
+| `menu` | no | yes | `:close_on_press` | yes | `:lock` | yes | yes | no |
+| `tooltip` | no | yes | `:close_on_press` | no | `:close` | no | yes | yes |
+| `drawer` | no | yes | `:close_on_release` | no | `:allow` | yes | no | no |
+| `dialog` | yes | yes | `:close_on_release` | no | `:allow` | yes | no | no |
+| `toast` | no | no | `:ignore` | no | `:allow` | no | no | no |
 
 A modal blocks all input to what's below it, scrolling included. To vary a policy, write
 `Policy { ..overlays.drawer, is_modal: true }`.
+
+A keystroke is inside the focus's layer and that layer's ancestors, and outside every other overlay.
+One that isn't a repeat dismisses each interactive overlay with `closes_on_outside_key` that it's
+outside as it goes down, whatever the pointers are doing. A modal ignores the setting. This doesn't
+use the key up, though if anything objects, the key reaches nobody. **Leave the setting off for a
+list of suggestions under a field**, since the focus stays in the field, and typing would close it.
 
 ## Input
 Pass in every input before you dispatch it, even while nothing is open, since the release of a press

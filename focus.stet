@@ -127,11 +127,7 @@ fn Stack.left_behind(self, layer: Layer) -> Set<Text> {
     any overlay in @overlays { overlay.name == name }
   }
 
-  inside = match layer {
-    :page => Set<Text>()
-    :overlay(name) => with_ancestors(@overlays, Set<Text>.of([name]))
-  }
-
+  inside = @around(layer)
   names_where(
     @overlays[@floor()..],
     overlay => overlay.policy.closes_on_outside_focus
@@ -139,6 +135,12 @@ fn Stack.left_behind(self, layer: Layer) -> Set<Text> {
       and not inside.has(overlay.name)
       and not @is_held(overlay.name),
   )
+}
+
+// A layer's own overlay and its ancestors. The page has none.
+fn Stack.around(self, layer: Layer) -> Set<Text> {
+  :overlay(name) = layer else return Set()
+  with_ancestors(@overlays, Set<Text>.of([name]))
 }
 
 // Gives the focus to the interactive layer that had it most recently, or else to the top modal.

@@ -52,6 +52,15 @@ pub fn Stack.key(edit self, key: Keystroke, is_repeat: Bool = false) -> Outcome 
   claim identical(@drags, old @drags)
 
   if not is_repeat { @taken_keys.swap_remove(key) }
+  if key is :other and not is_repeat {
+    outside = @outside_keystroke()
+    if not outside.is_empty() {
+      layer = @focus().layer
+      hidden = @dismiss(outside)
+      return Outcome { ..hidden, receiver: if hidden.objectors.is_empty() { layer } else { none } }
+    }
+  }
+
   taker = @key_taker(key) else {
     // The rest of a keystroke that closed the last overlay mustn't leak to the page.
     if @taken_keys.has(key) { return @outcome() }
@@ -69,6 +78,17 @@ pub fn Stack.key(edit self, key: Keystroke, is_repeat: Bool = false) -> Outcome 
   proof childless_is_alone(before, at, before.size)
   prove if outcome.closed.size > 1 { outcome.closed[0] != outcome.closed[1] }
   outcome
+}
+
+// The overlays that close on an outside key, and that a keystroke would now be outside.
+fn Stack.outside_keystroke(self) -> Set<Text> {
+  willing = names_where(
+    @overlays[@floor()..],
+    overlay => overlay.policy.closes_on_outside_key and not overlay.policy.is_modal,
+  )
+
+  // Most keystrokes have nothing to hide, and needn't look for the focus's ancestors.
+  if willing.is_empty() { willing } else { willing.difference(@around(@focus().layer)) }
 }
 
 // The overlay at a position closes on the key, and all those above it let the key pass.

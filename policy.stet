@@ -29,6 +29,9 @@ pub data Policy {
   // Whether a move of the focus to outside it and its descendants dismisses it. A modal ignores
   // this.
   closes_on_outside_focus: Bool = true,
+  // Whether a keystroke dismisses it while the focus is outside it and its descendants. That
+  // doesn't use the key up. A modal ignores this.
+  closes_on_outside_key: Bool = false,
 }
 
 fn Policy.locks_scrolling(self) -> Bool { @is_modal or @outside_scroll is :lock }
@@ -37,7 +40,12 @@ fn Policy.locks_scrolling(self) -> Bool { @is_modal or @outside_scroll is :lock 
 
 pub const popover: Policy = Policy {}
 pub const menu: Policy = Policy { swallows_press: true, outside_scroll: :lock }
-pub const tooltip: Policy = Policy { outside_scroll: :close, takes_focus: false }
+
+pub const tooltip: Policy = Policy {
+  outside_scroll: :close,
+  takes_focus: false,
+  closes_on_outside_key: true,
+}
 
 pub const drawer: Policy = Policy {
   outside_press: :close_on_release,

@@ -80,7 +80,7 @@ test "an objection uses the key up, and isn't repeated while it's held" {
   expect stack.key(:back, is_repeat: true).objectors == []
 }
 
-test "other keys close nothing, and reach the focus's layer" {
+test "other keys close no dialog or popover, and reach the focus's layer" {
   var stack = dialog_with_menu()
   expect stack.key(:other).receiver == :overlay("menu")
   stack.set_policy("dialog", overlays.popover)

@@ -143,6 +143,14 @@ pub fn Model.close(edit self, name: Str, is_forced: Bool) -> Outcome {
   @finish(@panes.filter(pane => pane.name == name), :nobody, is_forced)
 }
 
+fn Model.hides_on_key(self, pane: Pane) -> Bool {
+  is_inside = @spot().target is :pane(id) and @line(id).has(pane.id)
+  pane.policy.closes_on_outside_key
+    and not pane.policy.is_modal
+    and @is_live(:pane(pane.id))
+    and not is_inside
+}
+
 pub fn Model.key(edit self, key: Keystroke, is_repeat: Bool) -> Outcome {
   if not is_repeat { @used_keys.retain(used => used != key) }
   live = @targets().filter(target => @is_live(target))
@@ -151,6 +159,10 @@ pub fn Model.key(edit self, key: Keystroke, is_repeat: Bool) -> Outcome {
       and ((key is :escape and pane.policy.closes_on_escape)
         or (key is :back and pane.policy.closes_on_back))
   )
+
+  if key is :other and not is_repeat {
+    return @finish(@panes.filter(pane => @hides_on_key(pane)), @spot().target)
+  }
 
   pane = taker else return @finish([], if @used_keys.has(key) { :nobody } else { @spot().target })
   @used_keys.push(key)

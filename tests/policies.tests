@@ -22,7 +22,7 @@ fn row(title: Str, policy: Policy) -> Text {
   "| {title} | {yes_or_no(policy.is_modal)} | {yes_or_no(policy.closes_on_escape)} "
     + "| `:{policy.outside_press.name}` | {yes_or_no(policy.swallows_press)} "
     + "| `:{policy.outside_scroll.name}` | {yes_or_no(policy.takes_focus)} "
-    + "| {yes_or_no(policy.closes_on_outside_focus)} |"
+    + "| {yes_or_no(policy.closes_on_outside_focus)} | {yes_or_no(policy.closes_on_outside_key)} |"
 }
 
 test "each ready-made policy is as README.md's table says" {
@@ -35,7 +35,7 @@ test "each ready-made policy is as README.md's table says" {
 
 expect Overlay { name: "plain" }.policy == overlays.popover
 
-type Input = escape | back | press | click | scroll
+type Input = escape | back | letter | press | click | scroll
 
 // Gives an input from outside to a lone overlay. Returns whether that closed, and whether the page
 // got the input.
@@ -45,6 +45,7 @@ fn respond(policy: Policy, input: Input) -> (Bool, Bool) {
   outcome = match input {
     :escape => stack.key(:escape)
     :back => stack.key(:back)
+    :letter => stack.key(:other)
     :press => stack.press(nowhere)
     :click => {
       _ = stack.press(nowhere)
@@ -61,7 +62,7 @@ fn closes_on(policy: Policy) -> List<Input> { Input.all.filter(input => respond(
 test closes_on {
   overlays.popover => [:escape, :back, :press, :click]
   overlays.menu    => [:escape, :back, :press, :click]
-  overlays.tooltip => [:escape, :back, :press, :click, :scroll]
+  overlays.tooltip => [:escape, :back, :letter, :press, :click, :scroll]
   overlays.drawer  => [:escape, :back, :click]
   overlays.dialog  => [:escape, :back, :click]
   overlays.toast   => []
@@ -74,8 +75,8 @@ fn lets_through(policy: Policy) -> List<Input> {
 test lets_through {
   overlays.popover => [:press, :click, :scroll]
   overlays.menu    => []
-  overlays.tooltip => [:press, :click, :scroll]
+  overlays.tooltip => [:letter, :press, :click, :scroll]
   overlays.drawer  => [:press, :click, :scroll]
   overlays.dialog  => []
-  overlays.toast   => [:escape, :back, :press, :click, :scroll]
+  overlays.toast   => [:escape, :back, :letter, :press, :click, :scroll]
 }

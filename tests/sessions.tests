@@ -48,6 +48,7 @@ fn any_policy(edit rng: random.Rng) -> Policy {
     outside_scroll: OutsideScroll.all[rng.below(3)],
     takes_focus: rng.below(3) > 0,
     closes_on_outside_focus: rng.below(2) == 0,
+    closes_on_outside_key: rng.below(2) == 0,
   }
 }
 

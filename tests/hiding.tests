@@ -1,0 +1,81 @@
+// The overlays that close on an outside key.
+
+import overlays { Focus, Overlay, Point, Policy, Rect, Stack, dialog, popover, toast, tooltip }
+
+test "a letter hides the tooltips, and leaves the suggestions and the focus alone" {
+  var stack = Stack.new()
+  _ = stack.move_focus(Focus(:page, "city"))
+  stack.open(Overlay { name: "hints", policy: Policy { ..popover, takes_focus: false } })
+  for name in ["tip", "format"] { stack.open(Overlay { name, policy: tooltip }) }
+
+  typed = stack.key(:other)
+  expect typed.closed == ["format", "tip"] and typed.reaches_page()
+  expect typed.focus == Focus(:page, "city")
+  expect stack.key(:other).closed == [] and stack.is_open("hints")
+}
+
+test "a repeat hides nothing" {
+  var stack = Stack.new()
+  expect stack.key(:other).reaches_page()
+  stack.open(Overlay { name: "tip", policy: tooltip })
+  held = stack.key(:other, is_repeat: true)
+  expect held.closed == [] and held.reaches_page()
+  typed = stack.key(:other)
+  expect typed.closed == ["tip"] and typed.reaches_page()
+}
+
+test "typing in a tooltip's child keeps both open, and typing elsewhere closes both" {
+  var stack = Stack.new()
+  stack.open(Overlay { name: "card", policy: tooltip })
+  stack.open(Overlay { name: "reply", parent: "card" })
+  inside = stack.key(:other)
+  expect inside.closed == [] and inside.receiver == :overlay("reply")
+
+  _ = stack.move_focus(Focus(:page, "search"), is_quiet: true)
+  outside = stack.key(:other)
+  expect outside.closed == ["reply", "card"] and outside.reaches_page()
+}
+
+test "a letter hides neither a modal nor what's behind one" {
+  var stack = Stack.new()
+  stack.open(Overlay { name: "old", policy: tooltip })
+  stack.open(Overlay { name: "form", policy: dialog })
+  stack.open(Overlay { name: "tip", parent: "form", policy: tooltip })
+  in_form = stack.key(:other)
+  expect in_form.closed == ["tip"] and in_form.receiver == :overlay("form")
+
+  stack.open(Overlay { name: "alert", policy: Policy { ..dialog, closes_on_outside_key: true } })
+  stack.open(Overlay { name: "mail", policy: toast })
+  _ = stack.move_focus(Focus(:overlay("mail")))
+  in_mail = stack.key(:other)
+  expect in_mail.closed == [] and in_mail.receiver == :overlay("mail")
+}
+
+test "unsaved work objects to a letter, but not to its repeats, and other tooltips still close" {
+  var stack = Stack.new()
+  stack.open(Overlay { name: "card", policy: tooltip })
+  stack.open(Overlay { name: "draft", parent: "card", policy: toast, has_unsaved_work: true })
+  stack.open(Overlay { name: "tip", policy: tooltip })
+  typed = stack.key(:other)
+  expect typed.closed == ["tip"] and typed.receiver is none
+  expect typed.objectors == ["draft"] and typed.kept_open == ["draft", "card"]
+
+  held = stack.key(:other, is_repeat: true)
+  expect held.closed == [] and held.objectors == [] and held.reaches_page()
+}
+
+test "a letter hides a tooltip that a pointer is down in, or was canceled in" {
+  var stack = Stack.new()
+  stack.open(Overlay { name: "tip", regions: [Rect(100.0, 100.0, 200.0, 50.0)], policy: tooltip })
+  in_tip = Point(150.0, 120.0)
+  _ = stack.press(in_tip)
+  is_canceled = each(false, true)
+  if is_canceled { stack.cancel() }
+  typed = stack.key(:other)
+  expect typed.closed == ["tip"] and typed.reaches_page()
+
+  if not is_canceled {
+    released = stack.release(in_tip)
+    expect released.closed == [] and released.receiver is none
+  }
+}
