@@ -78,6 +78,9 @@ outside as it goes down, whatever the pointers are doing. A modal ignores the se
 use the key up, though if anything objects, the key reaches nobody. **Leave the setting off for a
 list of suggestions under a field**, since the focus stays in the field, and typing would close it.
 
+One Escape or back still closes at most one overlay. Where the setting would make it more, the key
+closes the one that it would without the setting, or if there's none, the topmost of them.
+
 ## Input
 Pass in every input before you dispatch it, even while nothing is open, since the release of a press
 that closed the last overlay may have to be swallowed.

@@ -7,7 +7,11 @@ pub type Keystroke = escape | back | other
 
 // Gives Escape or back to the top overlay that closes on it. If that has descendants, the topmost
 // of them closes instead, whatever its policy. A key that no overlay takes is received by the
-// focus's layer.
+// focus's layer, unless an overlay objects.
+//
+// Any key also dismisses the overlays that close on an outside key, if the focus is outside them,
+// and that doesn't use it up. But Escape and back close at most one overlay in all: the one above,
+// or if that doesn't close, the topmost of those that another key would close.
 //
 // Set `is_repeat` for the keystrokes that holding a key down sends. They close nothing.
 pub fn Stack.key(edit self, key: Keystroke, is_repeat: Bool = false) -> Outcome {
@@ -52,32 +56,41 @@ pub fn Stack.key(edit self, key: Keystroke, is_repeat: Bool = false) -> Outcome 
   claim identical(@drags, old @drags)
 
   if not is_repeat { @taken_keys.swap_remove(key) }
-  if key is :other and not is_repeat {
-    outside = @outside_keystroke()
-    if not outside.is_empty() {
-      layer = @focus().layer
-      hidden = @dismiss(outside)
-      return Outcome { ..hidden, receiver: if hidden.objectors.is_empty() { layer } else { none } }
-    }
-  }
+  taker = @key_taker(key)
+  if taker is not none { @taken_keys.add(key) }
 
-  taker = @key_taker(key) else {
-    // The rest of a keystroke that closed the last overlay mustn't leak to the page.
-    if @taken_keys.has(key) { return @outcome() }
-    return Outcome { ..@outcome(), receiver: @focus().layer }
-  }
+  // The rest of a keystroke that closed the last overlay mustn't leak to the page.
+  receiver: Layer? = if @taken_keys.has(key) { none } else { @focus().layer }
+  wanted = if is_repeat { Set<Text>() } else { @wanted_by_key(key, taker) }
+  if wanted.is_empty() { return Outcome { ..@outcome(), receiver } }
 
-  @taken_keys.add(key)
-  if is_repeat { return @outcome() }
-
-  // This has no children, so it closes alone.
-  at = top_of_family(@overlays, taker)
-  wanted = Set<Text>.of([@overlays[at].name])
-  spec before = @overlays
   outcome = @dismiss(wanted)
-  proof childless_is_alone(before, at, before.size)
-  prove if outcome.closed.size > 1 { outcome.closed[0] != outcome.closed[1] }
-  outcome
+  Outcome { ..outcome, receiver: if outcome.objectors.is_empty() { receiver } else { none } }
+}
+
+// The overlays that a new keystroke wants closed.
+fn Stack.wanted_by_key(self, key: Keystroke, taker: Int?) -> Set<Text> {
+  outside = @outside_keystroke()
+  if key is :other { return outside }
+
+  // Escape and back close at most one overlay, but ask all of those that will object.
+  kept = if outside.is_empty() { Set<Text>() } else { with_work_at_stake(@overlays) }
+  var wanted = outside.intersection(kept)
+  if taker is some(root) {
+    // This has no children, so it closes alone.
+    top = @overlays[top_of_family(@overlays, root)]
+    wanted.add(top.name)
+    if not top.has_unsaved_work { return wanted }
+  }
+
+  // Nothing has closed, so the topmost of those that a letter would close can. It has no children.
+  if outside.is_empty() { return wanted }
+  closing = with_descendants(@overlays, outside.difference(kept))
+  if @overlays.last_where(overlay => closing.has(overlay.name)) is some(top) {
+    wanted.add(top.name)
+  }
+
+  wanted
 }
 
 // The overlays that close on an outside key, and that a keystroke would now be outside.

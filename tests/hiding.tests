@@ -1,6 +1,10 @@
 // The overlays that close on an outside key.
 
-import overlays { Focus, Overlay, Point, Policy, Rect, Stack, dialog, popover, toast, tooltip }
+import overlays {
+  Focus, Keystroke, Overlay, Point, Policy, Rect, Stack, dialog, popover, toast, tooltip,
+}
+
+const shy_toast: Policy = Policy { ..toast, closes_on_outside_key: true }
 
 test "a letter hides the tooltips, and leaves the suggestions and the focus alone" {
   var stack = Stack.new()
@@ -78,4 +82,83 @@ test "a letter hides a tooltip that a pointer is down in, or was canceled in" {
     released = stack.release(in_tip)
     expect released.closed == [] and released.receiver is none
   }
+}
+
+test "an Escape is used up by a tooltip that takes it, but not by a toast that it hides" {
+  key = each(Keystroke.escape, Keystroke.back)
+  var stack = Stack.new()
+  stack.open(Overlay { name: "tip", policy: tooltip })
+  taken = stack.key(key)
+  expect taken.closed == ["tip"] and taken.receiver is none
+  expect stack.key(key, is_repeat: true).receiver is none
+
+  stack.open(Overlay { name: "saved", policy: shy_toast })
+  passed = stack.key(key)
+  expect passed.closed == ["saved"] and passed.reaches_page()
+  expect stack.key(key, is_repeat: true).reaches_page()
+}
+
+test "an Escape that closes an overlay hides no other" {
+  key = each(Keystroke.escape, Keystroke.back)
+  var stack = Stack.new()
+  for name in ["tip", "format"] { stack.open(Overlay { name, policy: tooltip }) }
+  stack.open(Overlay { name: "picker" })
+  stack.open(Overlay { name: "saved", policy: shy_toast })
+  for name in ["picker", "format", "tip"] {
+    outcome = stack.key(key)
+    expect outcome.closed == [name] and outcome.receiver is none
+  }
+
+  expect stack.key(key).closed == ["saved"]
+}
+
+test "Escapes that no overlay takes hide one each, from the top down, and reach the page" {
+  key = each(Keystroke.escape, Keystroke.back)
+  var stack = Stack.new()
+  for name in ["saved", "synced"] { stack.open(Overlay { name, policy: shy_toast }) }
+  stack.open(Overlay { name: "details", parent: "saved", policy: toast })
+  for name in ["details", "synced", "saved"] {
+    outcome = stack.key(key)
+    expect outcome.closed == [name] and outcome.reaches_page()
+    expect stack.key(key, is_repeat: true).closed == []
+  }
+}
+
+test "an Escape that meets unsaved work still hides one overlay" {
+  var stack = Stack.new()
+  for name in ["tip", "format"] { stack.open(Overlay { name, policy: tooltip }) }
+  stack.open(Overlay { name: "note", has_unsaved_work: true })
+  for name in ["format", "tip"] {
+    outcome = stack.key(:escape)
+    expect outcome.closed == [name] and outcome.receiver is none
+    expect outcome.objectors == ["note"] and outcome.kept_open == ["note"]
+  }
+}
+
+test "what an Escape would hide objects in the same outcome, and doesn't take its repeats" {
+  var stack = Stack.new()
+  stack.open(Overlay { name: "card", policy: shy_toast })
+  stack.open(Overlay { name: "draft", parent: "card", policy: toast, has_unsaved_work: true })
+  stack.open(Overlay { name: "tip", policy: tooltip })
+  outcomes = [stack.key(:escape), stack.key(:escape)]
+  expect outcomes.map(outcome => outcome.closed) == [["tip"], []]
+  for outcome in outcomes {
+    expect outcome.objectors == ["draft"] and outcome.kept_open == ["draft", "card"]
+    expect outcome.receiver is none
+  }
+
+  expect stack.key(:escape, is_repeat: true).reaches_page()
+}
+
+test "an Escape is judged before it closes a modal or moves the focus" {
+  var stack = Stack.new()
+  stack.open(Overlay { name: "card", policy: shy_toast, has_unsaved_work: true })
+  if each(true, false) {
+    stack.open(Overlay { name: "top", policy: dialog })
+  } else {
+    stack.open(Overlay { name: "top", parent: "card" })
+  }
+
+  outcome = stack.key(:escape)
+  expect outcome.closed == ["top"] and outcome.objectors == [] and outcome.focus == Focus(:page)
 }

@@ -160,13 +160,21 @@ pub fn Model.key(edit self, key: Keystroke, is_repeat: Bool) -> Outcome {
         or (key is :back and pane.policy.closes_on_back))
   )
 
-  if key is :other and not is_repeat {
-    return @finish(@panes.filter(pane => @hides_on_key(pane)), @spot().target)
-  }
+  if taker is not none { @used_keys.push(key) }
+  target = if @used_keys.has(key) { Target.nobody } else { @spot().target }
+  if is_repeat { return @finish([], target) }
 
-  pane = taker else return @finish([], if @used_keys.has(key) { :nobody } else { @spot().target })
-  @used_keys.push(key)
-  @finish(@family(pane.id).last_items(if is_repeat { 0 } else { 1 }), :nobody)
+  asked: List<Pane> = if taker is some(pane) { @family(pane.id).last_items(1) } else { [] }
+  wanted = asked + @panes.filter(pane => @hides_on_key(pane))
+  closing = @panes.filter(
+    pane => wanted.any(root => @line(pane.id).has(root.id) and not @has_unsaved(root.id))
+  )
+
+  if key is :other or closing.size <= 1 { return @finish(wanted, target) }
+
+  // One Escape or back closes at most one overlay.
+  one = asked.first_where(pane => closing.has(pane)) else closing[closing.size - 1]
+  @finish(wanted.filter(root => @has_unsaved(root.id)) + [one], target)
 }
 
 pub fn Model.press(edit self, cell: Int, pointer: Int) -> Outcome {
