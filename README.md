@@ -178,12 +178,18 @@ stays where it is. Then wrap around, and pass that in as a move.
 ## What's proved
 These hold for any stack and any policy. An overlay's *family* is itself and its descendants.
 
-- **Keys.** One Escape or back closes at most one overlay, and a held key's repeats close none. The
-  top overlay whose policy has that key takes it, passing over others but never a modal. The key
-  closes the topmost of that overlay's family, whatever that one's policy, unless it has unsaved
-  work. Then it alone objects and is in `kept_open`. A key that an overlay takes reaches nobody, and
-  nor do its repeats. Any other reaches the focus's layer. So a keystroke that isn't a repeat
-  always closes an overlay, raises an objection or reaches a layer.
+- **Keys.** One Escape or back closes at most one overlay, and a held key's repeats close none and
+  raise no objection. The top overlay whose policy has that key takes it, passing over others but
+  never a modal. The key closes the topmost of that overlay's family, whatever that one's policy,
+  unless it has unsaved work. Then it objects and is in `kept_open`. A key that an overlay takes
+  reaches nobody, and nor do its repeats. Any other reaches the focus's layer, unless something
+  objects. So a keystroke that isn't a repeat always closes an overlay, raises an objection or
+  reaches a layer.
+- **Outside keys.** A keystroke dismisses the families that `closes_on_outside_key` calls for, as
+  [Overlays](#overlays) says, with its limit of one for Escape and back. Nothing else closes,
+  objects or is in `kept_open`. A key passed as `:other` never closes the focus's layer or an
+  ancestor of it, and one that isn't a repeat always reaches that layer, unless unsaved work
+  objects.
 - **Order.** `closed` lists exactly the overlays that left the stack, once each, with children
   before their parents. Every open overlay's parent is open.
 - **Unsaved work.** Only `discard` closes an overlay that's marked as having it, and only

@@ -50,6 +50,28 @@ fn top_of_family(overlays: [Overlay], root: Int) -> Int {
   overlays.find_last_where(overlay => overlay.has_parent_in(family)) else root
 }
 
+// The position of the topmost of the named overlays and their descendants.
+fn top_of_families(overlays: [Overlay], names: Set<Text>) -> Int? {
+  proved require is_well_formed(overlays)
+  claim if result is some(top) {
+    0 <= top < overlays.size and any root, ancestor in overlays {
+      names.has(ancestor.name) and belongs_to(overlays, top, root)
+    }
+  }
+
+  claim every i in 0..overlays.size {
+    every root, ancestor in overlays {
+      if names.has(ancestor.name) and belongs_to(overlays, i, root) {
+        result is some(top) and i <= top
+      }
+    }
+  }
+
+  if names.is_empty() { return none }
+  families = with_descendants(overlays, names)
+  overlays.find_last_where(overlay => families.has(overlay.name))
+}
+
 spec fn includes_children(overlays: [Overlay], names: Set<Text>) -> Bool {
   every overlay in overlays {
     if overlay.has_parent_in(names) { names.has(overlay.name) }

@@ -17,10 +17,21 @@ pub type Keystroke = escape | back | other
 pub fn Stack.key(edit self, key: Keystroke, is_repeat: Bool = false) -> Outcome {
   claim closes_safely(old @overlays, @overlays, result.closed)
   claim @is_described_by(result)
-  claim result.closed.size <= 1
-  claim if is_repeat or key is :other { result.closed.is_empty() }
-  claim if not result.closed.is_empty() or not result.objectors.is_empty() {
-    result.receiver is none
+  claim key is :other or result.closed.size <= 1
+  claim if is_repeat { result.closed.is_empty() and result.objectors.is_empty() }
+
+  // Hiding an overlay never costs the user a character, unless unsaved work objects.
+  claim if key is :other and not is_repeat {
+    result.receiver == (old self).focus().layer or any overlay in old @overlays {
+      overlay.has_unsaved_work and result.objectors.has(overlay.name)
+    }
+  }
+
+  // Typing in an overlay never closes it, or what it belongs to.
+  claim every i, overlay in old @overlays {
+    if key is :other and is_in_family(old @overlays, (old self).focus().layer, i) {
+      not result.closed.has(overlay.name)
+    }
   }
 
   // A keystroke is never lost. If nobody gets it, it has closed an overlay or raised an objection.
@@ -30,24 +41,18 @@ pub fn Stack.key(edit self, key: Keystroke, is_repeat: Bool = false) -> Outcome 
 
   claim respects_modals(old @overlays, result)
   claim @can_dispatch(result)
-  claim every i, overlay in old @overlays {
-    is_asked = not is_repeat and any root in 0..(old @overlays).size {
-      takes_key(old @overlays, root, key) and is_top_of_family(old @overlays, i, root)
-    }
-
-    result.closed.has(overlay.name) == (is_asked and not overlay.has_unsaved_work)
-      and result.objectors.has(overlay.name) == (is_asked and overlay.has_unsaved_work)
-      and result.kept_open.has(overlay.name) == result.objectors.has(overlay.name)
-  }
-
-  claim are_distinct_overlays(old @overlays, result.objectors)
-  claim are_distinct_overlays(old @overlays, result.kept_open)
+  claim dismisses(
+    old @overlays,
+    result,
+    root => not is_repeat and key_dismisses(old @overlays, root, key, (old self).focus().layer),
+  )
 
   // A keystroke that an overlay takes reaches nobody, and nor do its repeats. Any other gets
-  // through.
+  // through, unless something objects.
   spec is_taken = (is_repeat and (old @taken_keys).has(key))
     or any i in 0..(old @overlays).size { takes_key(old @overlays, i, key) }
-  claim (result.receiver is none) == is_taken and @taken_keys.has(key) == is_taken
+  claim (result.receiver is none) == (is_taken or not result.objectors.is_empty())
+  claim @taken_keys.has(key) == is_taken
   claim every other: Keystroke {
     other == key or @taken_keys.has(other) == (old @taken_keys).has(other)
   }
@@ -55,6 +60,8 @@ pub fn Stack.key(edit self, key: Keystroke, is_repeat: Bool = false) -> Outcome 
   claim if result.receiver is some(layer) { layer == (old self).focus().layer }
   claim identical(@drags, old @drags)
 
+  spec before = @overlays
+  spec focus = @focus().layer
   if not is_repeat { @taken_keys.swap_remove(key) }
   taker = @key_taker(key)
   if taker is not none { @taken_keys.add(key) }
@@ -62,39 +69,91 @@ pub fn Stack.key(edit self, key: Keystroke, is_repeat: Bool = false) -> Outcome 
   // The rest of a keystroke that closed the last overlay mustn't leak to the page.
   receiver: Layer? = if @taken_keys.has(key) { none } else { @focus().layer }
   wanted = if is_repeat { Set<Text>() } else { @wanted_by_key(key, taker) }
+  prove every i, overlay in before {
+    wanted.has(overlay.name) == (not is_repeat and key_dismisses(before, i, key, focus))
+  }
+
   if wanted.is_empty() { return Outcome { ..@outcome(), receiver } }
 
   outcome = @dismiss(wanted)
+  prove opens_nothing(before, @overlays) by { only_closes(before, @overlays, outcome.closed) }
+  prove dismisses(before, outcome, root => key_dismisses(before, root, key, focus))
+  proof key_spares(before, key, focus, outcome)
+  proof {
+    if key is not :other { escape_closes_one(before, key, focus, outcome) }
+  }
+
+  prove if outcome.objectors.size > 0 {
+    any overlay in before {
+      overlay.has_unsaved_work and outcome.objectors.has(overlay.name)
+    }
+  } by {
+    objects_for_work(before, outcome.objectors)
+  }
+
   Outcome { ..outcome, receiver: if outcome.objectors.is_empty() { receiver } else { none } }
 }
 
 // The overlays that a new keystroke wants closed.
 fn Stack.wanted_by_key(self, key: Keystroke, taker: Int?) -> Set<Text> {
+  proved require every i in 0..@overlays.size { takes_key(@overlays, i, key) == (taker == i) }
+  proved require if taker is some(root) { takes_key(@overlays, root, key) }
+  claim every i, overlay in @overlays {
+    result.has(overlay.name) == key_dismisses(@overlays, i, key, @focus().layer)
+  }
+
+  claim if taker is not none {
+    any overlay in @overlays { result.has(overlay.name) }
+  }
+
   outside = @outside_keystroke()
   if key is :other { return outside }
 
   // Escape and back close at most one overlay, but ask all of those that will object.
   kept = if outside.is_empty() { Set<Text>() } else { with_work_at_stake(@overlays) }
   var wanted = outside.intersection(kept)
+  prove every i, overlay in @overlays {
+    wanted.has(overlay.name)
+      == (is_typed_away(@overlays, i, @focus().layer) and has_work_at_stake(@overlays, i))
+  }
+
   if taker is some(root) {
     // This has no children, so it closes alone.
-    top = @overlays[top_of_family(@overlays, root)]
-    wanted.add(top.name)
-    if not top.has_unsaved_work { return wanted }
+    at = top_of_family(@overlays, root)
+    prove every i in 0..@overlays.size { is_asked_by(@overlays, i, key) == (i == at) }
+    wanted.add(@overlays[at].name)
+    if not @overlays[at].has_unsaved_work { return wanted }
+  }
+
+  prove every i, overlay in @overlays {
+    if is_asked_by(@overlays, i, key) { overlay.has_unsaved_work }
+  }
+
+  prove every i, overlay in @overlays {
+    wanted.has(overlay.name)
+      == (is_asked_by(@overlays, i, key)
+        or (is_typed_away(@overlays, i, @focus().layer) and has_work_at_stake(@overlays, i)))
   }
 
   // Nothing has closed, so the topmost of those that a letter would close can. It has no children.
-  if outside.is_empty() { return wanted }
-  closing = with_descendants(@overlays, outside.difference(kept))
-  if @overlays.last_where(overlay => closing.has(overlay.name)) is some(top) {
-    wanted.add(top.name)
+  free = outside.difference(kept)
+  prove every i, overlay in @overlays {
+    free.has(overlay.name)
+      == (is_typed_away(@overlays, i, @focus().layer) and not has_work_at_stake(@overlays, i))
   }
 
+  top = top_of_families(@overlays, free)
+  prove every i in 0..@overlays.size { is_top_hidden(@overlays, i, @focus().layer) == (top == i) }
+  if top is some(at) { wanted.add(@overlays[at].name) }
   wanted
 }
 
 // The overlays that close on an outside key, and that a keystroke would now be outside.
 fn Stack.outside_keystroke(self) -> Set<Text> {
+  claim every i, overlay in @overlays {
+    result.has(overlay.name) == is_typed_away(@overlays, i, @focus().layer)
+  }
+
   willing = names_where(
     @overlays[@floor()..],
     overlay => overlay.policy.closes_on_outside_key and not overlay.policy.is_modal,
@@ -102,20 +161,6 @@ fn Stack.outside_keystroke(self) -> Set<Text> {
 
   // Most keystrokes have nothing to hide, and needn't look for the focus's ancestors.
   if willing.is_empty() { willing } else { willing.difference(@around(@focus().layer)) }
-}
-
-// The overlay at a position closes on the key, and all those above it let the key pass.
-spec fn takes_key(overlays: [Overlay], at: Int, key: Keystroke) -> Bool {
-  0 <= at < overlays.size and is_bound_to(overlays[at].policy, key) and every i, above in overlays {
-    if i > at {
-      not is_bound_to(above.policy, key) and not above.policy.is_modal
-    }
-  }
-}
-
-// This is kept apart from `closes_on`, so that a slip there can't change the claims too.
-spec fn is_bound_to(policy: Policy, key: Keystroke) -> Bool {
-  (key is :escape and policy.closes_on_escape) or (key is :back and policy.closes_on_back)
 }
 
 fn Stack.key_taker(self, key: Keystroke) -> Int? {

@@ -62,14 +62,6 @@ proof fn finds_only_ancestors(
   }
 }
 
-proof fn childless_is_alone(overlays: [Overlay], root: Int, end: Int) {
-  require 0 <= root < overlays.size, 0 <= end <= overlays.size
-  require every overlay in overlays { overlay.parent != overlays[root].name }
-  claim every i in 0..end { belongs_to(overlays, i, root) == (i == root) }
-
-  if end > 0 { childless_is_alone(overlays, root, end - 1) }
-}
-
 // Closing other overlays leaves a point outside an overlay, if the one that it lands in stays open.
 proof fn stays_outside(
   before: [Overlay],
@@ -113,6 +105,22 @@ proof fn keeps_parents(before: [Overlay], after: [Overlay], closed: [Text], name
   claim includes_parents(after, names)
 }
 
+proof fn only_closes(before: [Overlay], after: [Overlay], closed: [Text]) {
+  require closes_in_order(before, after, closed)
+  claim opens_nothing(before, after)
+}
+
+proof fn objects_for_work(overlays: [Overlay], objectors: [Text]) {
+  require are_distinct_overlays(overlays, objectors), objectors.size > 0
+  require every overlay in overlays {
+    if objectors.has(overlay.name) { overlay.has_unsaved_work }
+  }
+
+  claim any overlay in overlays { overlay.has_unsaved_work and objectors.has(overlay.name) }
+
+  prove any overlay in overlays { overlay.name == objectors[0] }
+}
+
 proof fn lists_nothing(overlays: [Overlay], names: [Text]) {
   require are_distinct_overlays(overlays, names),
     every overlay in overlays { not names.has(overlay.name) }
@@ -142,4 +150,102 @@ proof fn stays_interactive(before: [Overlay], after: [Overlay], closed: [Text], 
   require is_well_formed(before), closes_in_order(before, after, closed), takes_input(before, layer)
   require if layer is :overlay(name) { not closed.has(name) }
   claim takes_input(after, layer)
+}
+
+proof fn belongs_through(overlays: [Overlay], at: Int, middle: Int, root: Int) {
+  require belongs_to(overlays, at, middle), belongs_to(overlays, middle, root)
+  claim belongs_to(overlays, at, root)
+  decreases max(at, 0)
+
+  prove every up in 0..at {
+    if belongs_to(overlays, up, middle) { belongs_to(overlays, up, root) }
+  } by {
+    if belongs_to(overlays, up, middle) { belongs_through(overlays, up, middle, root) }
+  }
+}
+
+proof fn families_nest(overlays: [Overlay]) {
+  claim every at in 0..overlays.size {
+    every middle in 0..overlays.size {
+      every root in 0..overlays.size {
+        if belongs_to(overlays, at, middle) and belongs_to(overlays, middle, root) {
+          belongs_to(overlays, at, root)
+        }
+      }
+    }
+  } by {
+    if belongs_to(overlays, at, middle) and belongs_to(overlays, middle, root) {
+      belongs_through(overlays, at, middle, root)
+    }
+  }
+}
+
+// A key closes nothing behind a modal. Unless an overlay takes it, it closes nothing that the focus
+// is in.
+proof fn key_spares(overlays: [Overlay], key: Keystroke, focus: Layer, outcome: Outcome) {
+  require is_well_formed(overlays)
+  require dismisses(overlays, outcome, root => key_dismisses(overlays, root, key, focus))
+  claim every i, overlay in overlays {
+    if is_behind_modal(overlays, i) { not outcome.closed.has(overlay.name) }
+  }
+
+  claim every i, overlay in overlays {
+    if is_in_family(overlays, focus, i) and outcome.closed.has(overlay.name) {
+      any root in 0..overlays.size { takes_key(overlays, root, key) }
+    }
+  }
+
+  families_nest(overlays)
+  prove every i in 0..overlays.size {
+    if key_dismisses(overlays, i, key, focus) { not is_behind_modal(overlays, i) }
+  }
+
+  prove every i in 0..overlays.size {
+    if key_dismisses(overlays, i, key, focus) {
+      is_asked_by(overlays, i, key) or not is_in_family(overlays, focus, i)
+    }
+  }
+}
+
+// Whichever overlay Escape or back picks is the top of its family, so it closes alone.
+proof fn escape_closes_one(overlays: [Overlay], key: Keystroke, focus: Layer, outcome: Outcome) {
+  require is_well_formed(overlays),
+    key is not :other,
+    are_distinct_overlays(overlays, outcome.closed)
+  require dismisses(overlays, outcome, root => key_dismisses(overlays, root, key, focus))
+  claim outcome.closed.size <= 1
+
+  families_nest(overlays)
+  prove every root in 0..overlays.size {
+    every i in 0..overlays.size {
+      if belongs_to(overlays, i, root)
+          and (is_asked_by(overlays, root, key) or is_top_hidden(overlays, root, focus)) {
+        i == root
+      }
+    }
+  }
+
+  prove every i, overlay in overlays {
+    if outcome.closed.has(overlay.name) {
+      key_dismisses(overlays, i, key, focus) and not has_work_at_stake(overlays, i)
+    }
+  }
+
+  prove every i in 0..overlays.size {
+    every j in 0..overlays.size {
+      if is_asked_by(overlays, i, key) and is_asked_by(overlays, j, key) { i == j }
+    }
+  }
+
+  prove every i, overlay in overlays {
+    if overlay.has_unsaved_work { has_work_at_stake(overlays, i) }
+  }
+
+  prove every i, one in overlays {
+    every j, other in overlays {
+      if outcome.closed.has(one.name) and outcome.closed.has(other.name) { i == j }
+    }
+  }
+
+  prove if outcome.closed.size > 1 { outcome.closed[0] != outcome.closed[1] }
 }

@@ -3,8 +3,8 @@
 
 pub module
 
-part geometry, policy, family, layers, hits, closing, keys, pointers, pointer_rules
-part focus, focus_rules, proved, lemmas
+part geometry, policy, family, layers, hits, closing, keys, key_rules, pointers
+part pointer_rules, focus, focus_rules, proved, lemmas
 
 must only panic explicitly
 
