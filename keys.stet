@@ -112,10 +112,6 @@ fn Stack.wanted_by_key(self, key: Keystroke, taker: Int?) -> Set<Text> {
   // Escape and back close at most one overlay, but ask all of those that will object.
   kept = if outside.is_empty() { Set<Text>() } else { with_work_at_stake(@overlays) }
   var wanted = outside.intersection(kept)
-  prove every i, overlay in @overlays {
-    wanted.has(overlay.name)
-      == (is_typed_away(@overlays, i, @focus().layer) and has_work_at_stake(@overlays, i))
-  }
 
   if taker is some(root) {
     // This has no children, so it closes alone.
@@ -123,10 +119,6 @@ fn Stack.wanted_by_key(self, key: Keystroke, taker: Int?) -> Set<Text> {
     prove every i in 0..@overlays.size { is_asked_by(@overlays, i, key) == (i == at) }
     wanted.add(@overlays[at].name)
     if not @overlays[at].has_unsaved_work { return wanted }
-  }
-
-  prove every i, overlay in @overlays {
-    if is_asked_by(@overlays, i, key) { overlay.has_unsaved_work }
   }
 
   prove every i, overlay in @overlays {

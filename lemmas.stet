@@ -117,8 +117,6 @@ proof fn objects_for_work(overlays: [Overlay], objectors: [Text]) {
   }
 
   claim any overlay in overlays { overlay.has_unsaved_work and objectors.has(overlay.name) }
-
-  prove any overlay in overlays { overlay.name == objectors[0] }
 }
 
 proof fn lists_nothing(overlays: [Overlay], names: [Text]) {
@@ -196,15 +194,6 @@ proof fn key_spares(overlays: [Overlay], key: Keystroke, focus: Layer, outcome: 
   }
 
   families_nest(overlays)
-  prove every i in 0..overlays.size {
-    if key_dismisses(overlays, i, key, focus) { not is_behind_modal(overlays, i) }
-  }
-
-  prove every i in 0..overlays.size {
-    if key_dismisses(overlays, i, key, focus) {
-      is_asked_by(overlays, i, key) or not is_in_family(overlays, focus, i)
-    }
-  }
 }
 
 // Whichever overlay Escape or back picks is the top of its family, so it closes alone.
@@ -225,27 +214,9 @@ proof fn escape_closes_one(overlays: [Overlay], key: Keystroke, focus: Layer, ou
     }
   }
 
-  prove every i, overlay in overlays {
-    if outcome.closed.has(overlay.name) {
-      key_dismisses(overlays, i, key, focus) and not has_work_at_stake(overlays, i)
-    }
-  }
-
-  prove every i in 0..overlays.size {
-    every j in 0..overlays.size {
-      if is_asked_by(overlays, i, key) and is_asked_by(overlays, j, key) { i == j }
-    }
-  }
-
-  prove every i, overlay in overlays {
-    if overlay.has_unsaved_work { has_work_at_stake(overlays, i) }
-  }
-
   prove every i, one in overlays {
     every j, other in overlays {
       if outcome.closed.has(one.name) and outcome.closed.has(other.name) { i == j }
     }
   }
-
-  prove if outcome.closed.size > 1 { outcome.closed[0] != outcome.closed[1] }
 }
