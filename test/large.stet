@@ -52,9 +52,34 @@ fn check_focus() {
   check(stack.close("0").focus == Focus(:page, "start"), "the return to the page")
 }
 
+// Nested overlays that close on an outside key, with the focus halfway up.
+fn check_hiding() {
+  var stack = Stack.new()
+  policy = Policy { ..overlays.toast, closes_on_outside_key: true }
+  for n in 0..depth {
+    parent: Text? = if n == 0 { none } else { "{n - 1}" }
+    stack.open(Overlay { name: "{n}", parent, policy })
+  }
+
+  half = depth / 2
+  _ = stack.move_focus(Focus(:overlay("{half - 1}")))
+  for n in 1..=20 {
+    check(stack.key(:escape).closed == ["{depth - n}"], "an Escape that hides")
+  }
+
+  stack.set_unsaved_work("{depth - 21}", true)
+  check(stack.key(:other).kept_open.size == half - 20, "an objection to a letter")
+  stack.set_unsaved_work("{depth - 21}", false)
+  check(stack.key(:other).closed.size == half - 20, "a letter")
+  for _ in 0..20 {
+    check(stack.key(:other).receiver == :overlay("{half - 1}"), "typing inside")
+  }
+}
+
 fn main() {
   check_toasts()
   check_focus()
+  check_hiding()
   var stack = Stack.new()
   for n in 0..depth {
     parent: Text? = if n == 0 { none } else { "{n - 1}" }
