@@ -176,61 +176,60 @@ layer is behind a modal, the move is to the top modal instead. From a modal or t
 stays where it is. Then wrap around, and pass that in as a move.
 
 ## What's proved
-These hold for any stack and any policy. An overlay's *family* is itself and its descendants.
+These hold for any stack and any policy. An overlay's *family* is itself and its descendants. To
+*dismiss* an overlay is to close its family, unless one of them has unsaved work. Then those with
+the work are listed in `objectors`, and all that stay open in `kept_open`.
 
-- **Keys.** One Escape or back closes at most one overlay, and a held key's repeats close none and
-  raise no objection. The top overlay whose policy has that key takes it, passing over others but
-  never a modal. The key closes the topmost of that overlay's family, whatever that one's policy,
-  unless it has unsaved work. Then it objects and is in `kept_open`. A key that an overlay takes
-  reaches nobody, and nor do its repeats. Any other reaches the focus's layer, unless something
-  objects. So a keystroke that isn't a repeat always closes an overlay, raises an objection or
-  reaches a layer.
-- **Outside keys.** A keystroke dismisses the families that `closes_on_outside_key` calls for, as
-  [Overlays](#overlays) says, with its limit of one for Escape and back. Nothing else closes,
-  objects or is in `kept_open`. A key passed as `:other` never closes the focus's layer or an
-  ancestor of it, and one that isn't a repeat always reaches that layer, unless unsaved work
-  objects.
+- **Escape and back.** One closes at most one overlay. The top overlay whose policy has that key
+  takes it, passing over others but never a modal. The key dismisses the topmost of that overlay's
+  family, whatever that one's policy. A key that an overlay takes reaches nobody, and nor do its
+  repeats.
+- **Any key.** Beyond that, a key dismisses just what `closes_on_outside_key` calls for, as
+  [Overlays](#overlays) says. A key passed as `:other` never closes the focus's layer or an ancestor
+  of it. A key that no overlay takes reaches the focus's layer, unless unsaved work objects. A held
+  key's repeats close nothing and raise no objection. A keystroke that isn't a repeat always closes
+  an overlay, raises an objection or reaches a layer.
 - **Order.** `closed` lists exactly the overlays that left the stack, once each, with children
   before their parents. Every open overlay's parent is open.
 - **Unsaved work.** Only `discard` closes an overlay that's marked as having it, and only
   `set_unsaved_work` clears the mark. An input that raises an objection reaches nobody.
 - **Drags.** The overlay that a press lands in, and its ancestors, are still open after the release,
   wherever that is, unless a key, `close`, `discard` or another pointer's press or release closed
-  them. Any calls may come between, including `open`, the `set_` calls and moves of the focus, but
-  for another press by the same pointer. If the press is canceled instead, the same holds until any
-  pointer's next press.
-- **Triggers.** A trigger counts just where the list above says. Nobody gets either half of a click
-  on one that counts. The press closes the popup, unless its own family has unsaved work, which then
-  objects. Only `open` brings it back. That holds for any pointer, wherever the others are down,
-  with any calls in between but for another press or a `cancel` by that pointer. A click on any
-  visible trigger, even one that doesn't count, either leaves its popup open or reaches nobody. One
-  that's hidden doesn't take the press from the overlay that hides it.
-- **Outside input.** A press, a release or a scroll closes just the families that it should, by the
-  policies and the rules in [pointer_rules.stet](pointer_rules.stet). It lists just the right
-  objectors, and goes to the right layer, which is still open. Of these, only a scroll depends on
-  other pointers, down or canceled. So a press and a release at one point outside an overlay close
-  it, unless it ignores presses, or its family has a trigger that counts at that point. If its
-  family has unsaved work, it's listed in `kept_open` instead, and in `objectors` if it has such
-  work itself. No point is outside an overlay that's behind a modal, and only its backdrop is
-  outside a modal.
+  them. Any calls may come between, except another press by the same pointer. If the press is
+  canceled instead, the same holds until any pointer's next press.
+- **Triggers.** A trigger counts just where [Overlays](#overlays) says. A press on one that counts
+  dismisses its popup, and nobody gets that press or its release. Any calls may come between, except
+  another press or a `cancel` by that pointer. Only `open` brings the popup back. A trigger that's
+  hidden doesn't take the press from the overlay that hides it.
+- **No reopening.** A click on a trigger whose layer is the top one drawn there either leaves its
+  popup open or reaches nobody, even if the trigger doesn't count. **That doesn't cover a trigger
+  that sticks out of its layer's `regions`, or that's given the wrong layer.** A click there can
+  close the popup and then reach the control, which opens it again.
+- **Outside input.** A press, a release or a scroll dismisses just the overlays that it should, and
+  goes to the right layer, which is still open. [pointer_rules.stet](pointer_rules.stet) has the
+  exact rules. Only a scroll depends on other pointers, down or canceled. A click outside an overlay
+  dismisses it, unless it ignores presses, or the click is on a trigger of its family that counts.
+  Only its backdrop is outside a modal, and no point is outside an overlay that's behind one.
 - **The focus.** It's always in a layer that's open and isn't behind a modal, and an outcome's
   `focus` is what `focus()` then returns. `open` gives it to an overlay that takes it or is modal.
-  No other call but a move changes it while its layer is open and interactive, and otherwise it
-  returns just as [The focus](#the-focus) says. A layer's control is forgotten when it closes, and
-  changed only by a move into it. So opening an overlay, moving quietly into it and discarding it
-  puts the focus back where it was.
-- **Moves.** `move_focus` and `tab_out` fail, are refused, close families, list objectors and place
-  the focus just as that section says. Neither closes an overlay with unsaved work, or one that a
-  pointer is down in or that a canceled press began in since the latest press. A quiet move closes
-  nothing. Tabbing out always reaches the layer that then has the focus, or raises an objection.
-- **Modals.** No input is given to a layer behind a modal, or closes one.
+  Otherwise only a move changes it, until its layer closes or falls behind a modal. Then it returns
+  just as [The focus](#the-focus) says. A layer's control is forgotten when it closes, and changed
+  only by a move into it. So opening an overlay, moving quietly into it and discarding it puts the
+  focus back where it was.
+- **Moves.** `move_focus` and `tab_out` do just what [The focus](#the-focus) says. Neither closes an
+  overlay that a pointer is down in, or that a canceled press began in since the latest press. A
+  quiet move closes nothing. Tabbing out always reaches the layer that then has the focus, or raises
+  an objection.
+- **Modals.** A layer that's behind a modal gets no input, and no input closes it.
 - **Layers.** `interactive()` lists just the layers with no modal above them, and `scroll_locked()`
   just those with a modal or a lock above them. So do an outcome's fields, for the stack as it is
   after the closures.
-- **The program's calls.** `open` and the `set_` calls fail just when the table above says, and then
-  change nothing. A `set_` call changes only that field of that overlay, and the focus if it falls
-  behind a modal. `discard` closes just the named family, and so does `close` if none of it has
-  unsaved work.
+- **The program's calls.** `open` and the `set_` calls fail just when [Overlays](#overlays) says,
+  and then change nothing. A `set_` call changes only that field of that overlay, and the focus if
+  it falls behind a modal. `discard` closes just the named family, and `close` dismisses it.
+
+A *click* here is a press and a release at one point, with no other call between. If you open a
+modal between them, as to ask about unsaved work, the release closes nothing that's behind it.
 
 The proofs stop at `covers`, which says whether a point is in a rectangle or a list of them. The
 claims and the code share it, so it's only tested, on a grid and at the edges. These are only tested
