@@ -42,3 +42,50 @@ Each of these follows README.md or NOTES.md, but could hurt a user. I saw each o
    up. README.md says only "Ask the user".
 6. **Escape hides only one tooltip.** With two open, it closes the top one. With a popover above a
    tooltip, it closes the popover and leaves the tooltip. This is the open question in NOTES.md.
+
+## 2027-01-07, at 9ee3dc1 (a second review)
+**One small bug found.** I looked where the review above didn't, from a new program and a new web
+page that each added the package with `stet add`:
+- README.md's advice to callers, followed by hand with the ready-made policies: submenus, Escapes
+  that a control needs, questions about unsaved work, and overlays that open late.
+- 2,000 random sessions of 300 steps, each replayed with one thing changed that shouldn't matter:
+  odd or long names, extreme pointer numbers, scaled or swapped axes, rectangles split and repeated,
+  Escape swapped with back, an extra empty toast, and calls that should do nothing or that edit a
+  copy of the stack. No outcome changed. The web page gave the same outcomes for the first 20.
+- Coordinates of -0 and the largest float, and an overlay that's its own parent.
+- A million overlays opened and closed in turn, with new names and pointers: 3 s, at a steady pace
+  and under 10 MB. A press on 100,000 regions took 2 ms. Discarding each of 10,000 in `kept_open`
+  took 2.2 s. That's quadratic, but no screen holds so many.
+
+### Bugs
+1. **One Escape closes two overlays, if it's passed as README.md says.**
+   - *Input:* Move to (page, "city"), and open the tooltips "tip" and "format". The user presses
+     Escape once, to cancel a composition in the field. README.md says to pass that as `key(:other)`.
+   - *Right answer:* At most one closes, and the key reaches the page. SPEC.md says "One Escape
+     closes at most one overlay", and NOTES.md's rule 1 and its open question keep that for tooltips
+     too. README.md calls it proved, with no exception.
+   - *What happened:* `closed` is ["format", "tip"], and the key reaches the page. A tooltip with a
+     child also closes both. `key(:escape)` closes only "format", but the field never gets it.
+   - No work is lost. If the owner answers the open question with yes, this is no longer a bug.
+
+### For the owner to decide
+Each of these follows README.md or NOTES.md, but could hurt a user. I saw each one. The worst is first.
+
+1. **Discarding `kept_open` can lose work that nobody was asked about.** Open the dialog "form" with
+   unsaved work, and its child toast "upload". Click the backdrop: "form" alone objects, and
+   `kept_open` is ["upload", "form"]. While the question is up, mark "upload" as unsaved. Discarding
+   each, as README.md says, closes both with no warning. A child with unsaved work that opens
+   meanwhile goes the same way. README.md doesn't say that the list can go stale.
+2. **With a submenu open, a click in its parent menu is lost.** Open the `menu` "file" and its child
+   `menu` "recent". A click on another item of "file" closes "recent", and nobody gets either half,
+   so the user has to click again. Should a menu swallow a press that lands in its own ancestor?
+3. **A late popover takes the typing from a dialog.** Open the dialog "login", and move to its
+   "password". Then open a popover with no parent, as a slow request from the page might. It takes
+   the focus, and the next letter reaches it.
+4. **A held Escape can close a dialog and then reach the page.** Move to (page, "search"), and open a
+   dialog. Escape closes it, and the focus returns. If that field needs Escape, as to clear itself,
+   README.md says to pass the repeats as `:other`, and they reach the page. NOTES.md says that a
+   taken key's repeats reach nobody, which holds only if they're passed as `:escape`.
+5. **Closing a dialog can leave the focus in a toast.** Move to (page, "edit"), open a dialog and
+   then the toast "mail", move to "mail" and back, and press Escape. The focus goes to "mail" and not
+   to "edit", so what's typed next goes there.
