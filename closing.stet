@@ -56,6 +56,30 @@ pub fn Stack.discard(edit self, name: Str) -> Outcome {
   Outcome { ..@outcome(), closed }
 }
 
+// Gives up the work that objected in an earlier outcome, and dismisses what that outcome kept open,
+// even behind a modal. Other unsaved work still keeps itself and its ancestors open. Then all that
+// stay with unsaved work object, so giving up the new outcome closes the rest.
+//
+// It goes by name, so it also gives up later edits to an objector, and an overlay that has since
+// opened under an objector's name.
+pub fn Stack.give_up(edit self, earlier: Outcome) -> Outcome {
+  claim closes_in_order(old @overlays, @overlays, result.closed)
+  claim @is_described_by(result)
+  claim identical(@drags, old @drags)
+  claim result.receiver is none
+  claim gives_up(old @overlays, earlier, result)
+
+  // The user never loses work in an overlay that they weren't asked about.
+  claim every was in old @overlays {
+    if was.has_unsaved_work and not earlier.objectors.has(was.name) {
+      any now in @overlays { identical(now, was) }
+    }
+  }
+
+  closed = @remove(with_descendants(@overlays, Set<Text>.of(earlier.kept_open)))
+  Outcome { ..@outcome(), closed }
+}
+
 // Closes each of the wanted overlays with its descendants, unless one of those has unsaved work.
 fn Stack.dismiss(edit self, wanted: Set<Text>) -> Outcome {
   claim closes_safely(old @overlays, @overlays, result.closed)
@@ -181,6 +205,36 @@ spec fn dismisses(overlays: [Overlay], outcome: Outcome, is_wanted: pure fn(Int)
         and outcome.objectors.has(overlay.name) == (is_asked and overlay.has_unsaved_work)
         and outcome.kept_open.has(overlay.name) == (is_asked and not closes)
     }
+}
+
+// Each overlay that was kept open closes with its descendants, unless one of them has unsaved work
+// and didn't object then. Those that stay are kept open again, and object if they have any work.
+spec fn gives_up(overlays: [Overlay], earlier: Outcome, outcome: Outcome) -> Bool {
+  are_distinct_overlays(overlays, outcome.objectors)
+    and are_distinct_overlays(overlays, outcome.kept_open)
+    and every i, overlay in overlays {
+      is_asked = any root, ancestor in overlays {
+        earlier.kept_open.has(ancestor.name) and belongs_to(overlays, i, root)
+      }
+
+      closes = any root, ancestor in overlays {
+        earlier.kept_open.has(ancestor.name)
+          and belongs_to(overlays, i, root)
+          and not has_other_work(overlays, root, earlier.objectors)
+      }
+
+      stays = is_asked and not closes
+      outcome.closed.has(overlay.name) == closes
+        and outcome.objectors.has(overlay.name) == (stays and overlay.has_unsaved_work)
+        and outcome.kept_open.has(overlay.name) == stays
+    }
+}
+
+// Whether the overlay at `root`, or a descendant of it, has unsaved work that isn't given up.
+spec fn has_other_work(overlays: [Overlay], root: Int, given_up: [Text]) -> Bool {
+  any i, overlay in overlays {
+    overlay.has_unsaved_work and not given_up.has(overlay.name) and belongs_to(overlays, i, root)
+  }
 }
 
 spec fn closes_safely(before: [Overlay], after: [Overlay], closed: [Text]) -> Bool {

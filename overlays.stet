@@ -66,7 +66,7 @@ pub type Stack {
   claim every pub method except [open] { opens_nothing(old @overlays, @overlays) }
   claim every pub method except [open, press, cancel] { identical(@pans, old @pans) }
   claim every pub method except [key] { identical(@taken_keys, old @taken_keys) }
-  claim every pub method except [discard, set_unsaved_work] {
+  claim every pub method except [discard, give_up, set_unsaved_work] {
     keeps_unsaved_work(old @overlays, @overlays)
   }
 

@@ -19,6 +19,7 @@ type Meanwhile =
   | set_unsaved_work(Text, Bool)
   | close(Text)
   | discard(Text)
+  | give_up(Outcome)
 
 spec fn Meanwhile.opens(self, name: Text) -> Bool {
   self is :open(overlay) and overlay.name == name
@@ -60,6 +61,7 @@ fn happen(edit stack: Stack, event: Meanwhile, pointer: Pointer) -> List<Text> {
     :set_unsaved_work(name, is_unsaved) => stack.set_unsaved_work(name, is_unsaved) catch _ {}
     :close(name) => return stack.close(name).closed
     :discard(name) => return stack.discard(name).closed
+    :give_up(earlier) => return stack.give_up(earlier).closed
   }
 
   []

@@ -1,15 +1,8 @@
 // Giving up the work that objected in an earlier outcome.
 
-import overlays { Outcome, Overlay, Point, Rect, Stack, dialog, toast }
+import overlays { Overlay, Point, Rect, Stack, dialog, toast }
 
 const corner: Point = Point(10.0, 10.0)
-
-// This is what README.md says to do. Returns what closed.
-fn give_up(edit stack: Stack, earlier: Outcome) -> List<Text> {
-  var closed = List<Text>()
-  for name in earlier.kept_open { closed += stack.discard(name).closed }
-  closed
-}
 
 test "work that becomes unsaved while the user is being asked isn't given up" {
   var stack = Stack.new()
@@ -26,5 +19,5 @@ test "work that becomes unsaved while the user is being asked isn't given up" {
   expect released.objectors == ["form"] and released.kept_open == ["upload", "form"]
 
   stack.set_unsaved_work("upload", true)
-  expect give_up(edit stack, released) == []
+  expect stack.give_up(released).closed == []
 }

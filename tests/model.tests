@@ -24,6 +24,8 @@ pub data Model {
   presses: Map<Int, Press> = Map(),
   canceled: List<Press> = [],
   used_keys: List<Keystroke> = [],
+  // Every outcome that has had an objection, in order.
+  questions: List<Outcome> = [],
   // Every place that the focus has ever been, in order.
   trail: List<Spot> = [Spot { target: :page, control: none }],
 }
@@ -118,17 +120,19 @@ fn Model.finish(
   edit self,
   wanted: [Pane],
   target: Target,
-  is_forced: Bool = false,
+  given_up: [Text] = [],
   arrival: Spot? = none,
 ) -> Outcome {
   asked = @panes.reversed().filter(pane => wanted.any(root => @line(pane.id).has(root.id)))
-  free = wanted.filter(root => is_forced or not @has_unsaved(root.id))
+  free = wanted.filter(
+    root => @family(root.id).all(pane => not pane.is_unsaved or given_up.has(pane.name))
+  )
   closed = asked.filter(pane => free.any(root => @line(pane.id).has(root.id)))
   kept = asked.filter(pane => not closed.has(pane))
   @panes.retain(pane => not closed.has(pane))
   if kept.is_empty() and arrival is some(spot) { @trail.push(spot) }
   @settle()
-  Outcome {
+  outcome = Outcome {
     closed: closed.map(pane => pane.name),
     objectors: kept.filter(pane => pane.is_unsaved).map(pane => pane.name),
     kept_open: kept.map(pane => pane.name),
@@ -137,10 +141,18 @@ fn Model.finish(
     scroll_locked: @targets().filter(each => @is_locked(each)).filter_map(each => @layer(each)),
     focus: @focus(),
   }
+
+  if not kept.is_empty() { @questions.push(outcome) }
+  outcome
 }
 
 pub fn Model.close(edit self, name: Str, is_forced: Bool) -> Outcome {
-  @finish(@panes.filter(pane => pane.name == name), :nobody, is_forced)
+  given_up: List<Text> = if is_forced { @panes.map(pane => pane.name) } else { [] }
+  @finish(@panes.filter(pane => pane.name == name), :nobody, given_up)
+}
+
+pub fn Model.give_up(edit self, earlier: Outcome) -> Outcome {
+  @finish(@panes.filter(pane => earlier.kept_open.has(pane.name)), :nobody, earlier.objectors)
 }
 
 fn Model.hides_on_key(self, pane: Pane) -> Bool {

@@ -108,12 +108,12 @@ fn move_once(edit stack: Stack, edit model: Model, edit rng: random.Rng) {
 
 test "a session with three pointers goes as the model says" (seed: u32) {
   var rng = random.new(seed), stack = Stack.new(), model = Model {}
-  for step in 0..390 {
+  for step in 0..405 {
     name = names[rng.below(names.size)]
     cell = rng.below(cell_count)
     point = Point(F64(cell) + 0.5, 0.5)
     pointer = rng.below(3)
-    match rng.below(26) {
+    match rng.below(27) {
       0..=7 => if edit model.panes.first_where(pane => pane.name == name) is some(pane) {
         change_one(edit stack, edit pane, edit rng)
         model.settle()
@@ -134,6 +134,9 @@ test "a session with three pointers goes as the model says" (seed: u32) {
       }
       19..=22 => move_once(edit stack, edit model, edit rng)
       23 | 24 => expect stack.tab_out() == model.tab_out()
+      25 => if rng.choice(model.questions.last_items(3)) is some(earlier) {
+        expect stack.give_up(earlier) == model.give_up(earlier)
+      }
       else => if rng.below(2) == 0 {
         expect stack.close(name) == model.close(name, is_forced: false)
       } else {
