@@ -15,7 +15,8 @@
    from dismissing it.
 4. Pressing an open popup's own trigger closes it once. A click on a trigger that I can see never
    reopens its popup, whichever layer opened first.
-5. I never lose unsaved work, unless the program discards it on purpose.
+5. I never lose unsaved work, unless the program discards it or gives it up on purpose. Giving up
+   work never loses work in an overlay that I wasn't asked about.
 6. Nothing behind a modal gets my input, or is dismissed by it.
 7. The focus is always in a layer that's open and isn't behind a modal.
 8. Moving the focus never loses unsaved work, or dismisses what I'm dragging from.

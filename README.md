@@ -43,6 +43,7 @@ is also inside all of its ancestors, wherever they're drawn.
 | `set_regions`, `set_triggers`, `set_policy`, `set_unsaved_work` | Change an overlay, by name. They fail if it isn't open. |
 | `close(name)` | Closes it and its descendants, unless one of them has unsaved work. |
 | `discard(name)` | Closes them regardless. |
+| `give_up(outcome)` | Gives up the [unsaved work](#unsaved-work) that objected in an earlier outcome. |
 | `overlays`, `is_open(name)`, `layer_at(point)`, `interactive()`, `scroll_locked()`, `focus()` | Read the stack. Read the last three again after `open` or `set_policy`. |
 
 A trigger is a `rect` and the `layer` that it's drawn in, which is `:page` or `:overlay(name)`, as
@@ -103,18 +104,36 @@ and what a canceled press began in until the next press. So does a move of the f
 release is lost, no scroll or move dismisses what that press began in until you `cancel` it and
 another press comes, or that pointer is pressed again.
 
-Coordinates have to be finite. All of these but `cancel` return an `Outcome`, as do `close` and
-`discard`:
+Coordinates have to be finite. All of these but `cancel` return an `Outcome`, as do `close`,
+`discard` and `give_up`:
 
 | Field | What to do with it |
 |-|-|
 | `closed` | Hide these, in this order. They're already off the stack. |
 | `objectors` | These have unsaved work, and refused to close. Ask the user. |
-| `kept_open` | If the user gives that work up, `discard` each of these. |
+| `kept_open` | These stay open for that work. If the user gives it up, pass this outcome to `give_up`. |
 | `receiver` | Dispatch the input to this layer, `:page` or `:overlay(name)`, or to nobody if it's none. For a key, that's the focus's layer. `reaches_page()` is short for `receiver == :page`. |
 | `interactive` | Make every other layer inert. |
 | `scroll_locked` | Stop these layers from scrolling. |
 | `focus` | Put your own focus here, if it's elsewhere. This is where it is after the closures. |
+
+## Unsaved work
+When an outcome has `objectors`, keep it and ask the user. **Ask after the release, in a dialog or a
+child of the objector.** A dialog that opens in mid-click keeps the release from closing what's
+behind it, and a click in any other overlay can raise the objection again. If several object, use a
+dialog, since a child of one may be outside another.
+
+If the user gives the work up, **call `give_up(outcome)`**. Don't `discard` what was kept open, which
+would also lose any work that became unsaved while you asked.
+
+`give_up` dismisses each overlay that the outcome kept open and that's still open, even behind a
+modal, and the work of that outcome's objectors no longer holds anything open. Other unsaved work
+keeps itself and its ancestors open, as ever. The new outcome lists all that stay in `kept_open`, and
+all of those with unsaved work in `objectors`. So if it has any, ask once more, and give up the new
+outcome. The call clears no mark, and reaches nobody.
+
+**It goes by name.** Later edits to an objector are given up too, and so is the work in an overlay
+that's opened again under an objector's name.
 
 ## The focus
 A `Focus` is a `layer` and, optionally, your name for a `control` in it. It starts in the page. Each
@@ -191,12 +210,14 @@ the work are listed in `objectors`, and all that stay open in `kept_open`.
   an overlay, raises an objection or reaches a layer.
 - **Order.** `closed` lists exactly the overlays that left the stack, once each, with children
   before their parents. Every open overlay's parent is open.
-- **Unsaved work.** Only `discard` closes an overlay that's marked as having it, and only
-  `set_unsaved_work` clears the mark. An input that raises an objection reaches nobody.
+- **Unsaved work.** Only `discard` and `give_up` close an overlay that's marked as having it, and
+  only `set_unsaved_work` clears the mark. `give_up` does just what [Unsaved work](#unsaved-work)
+  says, and never loses work in an overlay that the outcome doesn't name as an objector. An input
+  that raises an objection reaches nobody.
 - **Drags.** The overlay that a press lands in, and its ancestors, are still open after the release,
-  wherever that is, unless a key, `close`, `discard` or another pointer's press or release closed
-  them. Any calls may come between, except another press by the same pointer. If the press is
-  canceled instead, the same holds until any pointer's next press.
+  wherever that is, unless a key, `close`, `discard`, `give_up` or another pointer's press or
+  release closed them. Any calls may come between, except another press by the same pointer. If the
+  press is canceled instead, the same holds until any pointer's next press.
 - **Triggers.** A trigger counts just where [Overlays](#overlays) says. A press on one that counts
   dismisses its popup, and nobody gets that press or its release. Any calls may come between, except
   another press or a `cancel` by that pointer. Only `open` brings the popup back. A trigger that's
@@ -236,8 +257,8 @@ claims and the code share it, so it's only tested, on a grid and at the edges. T
 too:
 - The ready-made policies, which a test compares with the table above.
 - The order of each list but `closed`.
-- That one click raises all of its objections together, and that discarding its `kept_open` leaves
-  just what the click would have left with no unsaved work.
+- That one click raises all of its objections together, and that giving them up leaves just what
+  the click would have left with no unsaved work.
 - That `Point(…)`, `Rect(…)` and `Focus(…)` put their arguments in the right fields.
 - Which `Problem` a call fails with.
 

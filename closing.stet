@@ -8,8 +8,8 @@ pub data Outcome {
   closed: List<Text>,
   // These would have closed, but they have unsaved work.
   objectors: List<Text>,
-  // All that the objections kept open, children first. If the user gives the work up, discard
-  // these.
+  // All that the objections kept open, children first. If the user gives the work up, pass this
+  // outcome to `give_up`.
   kept_open: List<Text>,
   // Who gets the input. If it's none, the input has been used up, and nobody may act on it.
   receiver: Layer?,
@@ -76,8 +76,15 @@ pub fn Stack.give_up(edit self, earlier: Outcome) -> Outcome {
     }
   }
 
-  closed = @remove(with_descendants(@overlays, Set<Text>.of(earlier.kept_open)))
-  Outcome { ..@outcome(), closed }
+  given_up = Set<Text>.of(earlier.objectors)
+  other_work =
+    names_where(@overlays, overlay => overlay.has_unsaved_work and not given_up.has(overlay.name))
+  kept = with_ancestors(@overlays, other_work)
+  prove every root, overlay in @overlays {
+    kept.has(overlay.name) == has_other_work(@overlays, root, earlier.objectors)
+  }
+
+  @close_unless_kept(Set<Text>.of(earlier.kept_open), kept)
 }
 
 // Closes each of the wanted overlays with its descendants, unless one of those has unsaved work.
@@ -96,23 +103,42 @@ fn Stack.dismiss(edit self, wanted: Set<Text>) -> Outcome {
   claim result.receiver is none and identical(@drags, old @drags)
   claim follows(@overlays, old @visits, @visits)
 
-  kept = with_work_at_stake(@overlays)
-  free = wanted.difference(kept)
-  closing = with_descendants(@overlays, free)
+  @close_unless_kept(wanted, with_work_at_stake(@overlays))
+}
 
+// Closes each of the wanted overlays with its descendants, unless it's kept. What's left of those
+// families is kept open, and objects if it has unsaved work.
+fn Stack.close_unless_kept(edit self, wanted: Set<Text>, kept: Set<Text>) -> Outcome {
+  claim closes_in_order(old @overlays, @overlays, result.closed)
+  claim @is_described_by(result)
+  claim are_distinct_overlays(old @overlays, result.objectors)
+  claim are_distinct_overlays(old @overlays, result.kept_open)
+  claim every i, overlay in old @overlays {
+    is_asked = any root, ancestor in old @overlays {
+      wanted.has(ancestor.name) and belongs_to(old @overlays, i, root)
+    }
+
+    closes = any root, ancestor in old @overlays {
+      wanted.has(ancestor.name)
+        and not kept.has(ancestor.name)
+        and belongs_to(old @overlays, i, root)
+    }
+
+    result.closed.has(overlay.name) == closes
+      and result.kept_open.has(overlay.name) == (is_asked and not closes)
+      and result.objectors.has(overlay.name)
+        == (is_asked and not closes and overlay.has_unsaved_work)
+  }
+
+  claim result.receiver is none and identical(@drags, old @drags)
+  claim follows(@overlays, old @visits, @visits)
+
+  closing = with_descendants(@overlays, wanted.difference(kept))
+  staying = with_descendants(@overlays, wanted).difference(closing)
   unsaved = names_where(@overlays, overlay => overlay.has_unsaved_work)
-  at_stake = with_descendants(@overlays, wanted)
-  objectors = top_first(@overlays, at_stake.intersection(unsaved))
   prove every overlay in @overlays { unsaved.has(overlay.name) == overlay.has_unsaved_work }
-  prove every overlay in @overlays {
-    objectors.has(overlay.name) == (at_stake.has(overlay.name) and overlay.has_unsaved_work)
-  }
-
-  prove every root, overlay in @overlays {
-    if objectors.is_empty() and wanted.has(overlay.name) { not has_work_at_stake(@overlays, root) }
-  }
-
-  kept_open = top_first(@overlays, at_stake.difference(closing))
+  objectors = top_first(@overlays, staying.intersection(unsaved))
+  kept_open = top_first(@overlays, staying)
   closed = @remove(closing)
   Outcome { ..@outcome(), closed, objectors, kept_open }
 }

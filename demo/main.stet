@@ -55,7 +55,7 @@ fn main() {
   show("Press the backdrop", stack.press(backdrop))
   refused = stack.release(backdrop)
   show("Release it", refused)
-  for name in refused.kept_open { show("Choose to discard the work", stack.discard(name)) }
+  show("Choose to give the work up", stack.give_up(refused))
 
   show_layers(stack)
   show("Back", stack.key(:back))

@@ -19,7 +19,7 @@ test "the user backs out of each overlay in turn" {
     Press the backdrop
     Release it
       dialog has unsaved work
-    Choose to discard the work
+    Choose to give the work up
       close dialog
     Interactive: [the page]
     Scroll locked: []

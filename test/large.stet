@@ -76,10 +76,28 @@ fn check_hiding() {
   }
 }
 
+// Nested popovers that all object, and whose topmost only gets its work after the question.
+fn check_giving_up() {
+  var stack = Stack.new()
+  for n in 0..depth {
+    parent: Text? = if n == 0 { none } else { "{n - 1}" }
+    stack.open(Overlay { name: "{n}", parent, has_unsaved_work: n < depth - 1 })
+  }
+
+  refused = stack.close("0")
+  stack.set_unsaved_work("{depth - 1}", true)
+  for _ in 0..20 {
+    check(stack.give_up(refused).objectors.size == depth, "giving up some of the work")
+  }
+
+  check(stack.give_up(stack.close("0")).closed.size == depth, "giving up all of it")
+}
+
 fn main() {
   check_toasts()
   check_focus()
   check_hiding()
+  check_giving_up()
   var stack = Stack.new()
   for n in 0..depth {
     parent: Text? = if n == 0 { none } else { "{n - 1}" }

@@ -118,7 +118,7 @@ test "giving up a popup's work finishes the click on the backdrop that it object
   // The program asks at once, so its question is in the way of the release.
   stack.open(Overlay { name: "confirm", policy: dialog })
   expect stack.release(nowhere).closed == []
-  for name in pressed.kept_open { _ = stack.discard(name) }
+  _ = stack.give_up(pressed)
   expect stack.close("confirm").interactive == [:page]
 }
 

@@ -1,6 +1,6 @@
 // Giving up the work that objected in an earlier outcome.
 
-import overlays { Overlay, Point, Rect, Stack, dialog, toast }
+import overlays { Focus, Overlay, Point, Rect, Stack, dialog, toast }
 
 const corner: Point = Point(10.0, 10.0)
 
@@ -19,5 +19,49 @@ test "work that becomes unsaved while the user is being asked isn't given up" {
   expect released.objectors == ["form"] and released.kept_open == ["upload", "form"]
 
   stack.set_unsaved_work("upload", true)
-  expect stack.give_up(released).closed == []
+  refused = stack.give_up(released)
+  expect refused.closed == []
+  expect refused.objectors == ["upload", "form"] and refused.kept_open == ["upload", "form"]
+  expect stack.give_up(refused).closed == ["upload", "form"]
+  again = stack.give_up(refused)
+  expect again.closed == [] and again.objectors == []
+}
+
+test "giving up works behind the question, and a new child's work keeps its parent open" {
+  var stack = Stack.new()
+  for name in ["a", "b"] { stack.open(Overlay { name, has_unsaved_work: true }) }
+  pressed = stack.press(corner)
+  _ = stack.release(corner)
+  expect pressed.objectors == ["b", "a"]
+
+  stack.open(Overlay { name: "draft", parent: "a", policy: toast, has_unsaved_work: true })
+  stack.open(Overlay { name: "ask", policy: dialog })
+  outcome = stack.give_up(pressed)
+  expect outcome.closed == ["b"] and outcome.receiver is none
+  expect outcome.objectors == ["draft", "a"] and outcome.kept_open == ["draft", "a"]
+  expect outcome.focus == Focus(:overlay("ask"))
+  expect stack.overlays.filter(overlay => overlay.has_unsaved_work).size == 2
+}
+
+test "a question in a child of the objector can be clicked, and closes with it" {
+  var stack = Stack.new()
+  stack.open(Overlay { name: "note", has_unsaved_work: true })
+  pressed = stack.press(corner)
+  _ = stack.release(corner)
+  stack.open(Overlay { name: "ask", parent: "note", regions: [Rect(0.0, 0.0, 50.0, 50.0)] })
+  for half in [stack.press(corner), stack.release(corner)] {
+    expect half.objectors == [] and half.receiver == :overlay("ask")
+  }
+
+  expect stack.give_up(pressed).closed == ["ask", "note"]
+}
+
+test "giving up goes by name, so it closes an objector that has been opened again" {
+  var stack = Stack.new()
+  note = Overlay { name: "note", has_unsaved_work: true }
+  stack.open(note)
+  refused = stack.key(:escape)
+  _ = stack.discard("note")
+  stack.open(note)
+  expect stack.give_up(refused).closed == ["note"]
 }

@@ -154,7 +154,7 @@ fn insist(edit stack: Stack, point: Point) -> List<Text> {
   pressed = stack.press(point)
   released = stack.release(point)
   expect pressed.objectors.is_empty() or released.objectors.is_empty()
-  for name in pressed.kept_open + released.kept_open { _ = stack.discard(name) }
+  for outcome in [pressed, released] { expect stack.give_up(outcome).kept_open.is_empty() }
   pressed.objectors + released.objectors
 }
 
