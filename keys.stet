@@ -14,11 +14,19 @@ pub type Keystroke = escape | back | other
 // or if that doesn't close, the topmost of those that another key would close.
 //
 // Set `is_repeat` for the keystrokes that holding a key down sends. They close nothing.
-pub fn Stack.key(edit self, key: Keystroke, is_repeat: Bool = false) -> Outcome {
+//
+// Set `is_quiet` for a keystroke that the focused control needs. No overlay takes it and it
+// dismisses nothing, but if it repeats one that an overlay took, it still reaches nobody.
+pub fn Stack.key(
+  edit self,
+  key: Keystroke,
+  is_repeat: Bool = false,
+  is_quiet: Bool = false,
+) -> Outcome {
   claim closes_safely(old @overlays, @overlays, result.closed)
   claim @is_described_by(result)
   claim key is :other or result.closed.size <= 1
-  claim if is_repeat { result.closed.is_empty() and result.objectors.is_empty() }
+  claim if is_repeat or is_quiet { result.closed.is_empty() and result.objectors.is_empty() }
 
   // Hiding an overlay never costs the user a character, unless unsaved work objects.
   claim if key is :other and not is_repeat {
@@ -44,13 +52,15 @@ pub fn Stack.key(edit self, key: Keystroke, is_repeat: Bool = false) -> Outcome 
   claim dismisses(
     old @overlays,
     result,
-    root => not is_repeat and key_dismisses(old @overlays, root, key, (old self).focus().layer),
+    root => not is_repeat
+      and not is_quiet
+      and key_dismisses(old @overlays, root, key, (old self).focus().layer),
   )
 
   // A keystroke that an overlay takes reaches nobody, and nor do its repeats. Any other gets
   // through, unless something objects.
   spec is_taken = (is_repeat and (old @taken_keys).has(key))
-    or any i in 0..(old @overlays).size { takes_key(old @overlays, i, key) }
+    or (not is_quiet and any i in 0..(old @overlays).size { takes_key(old @overlays, i, key) })
   claim (result.receiver is none) == (is_taken or not result.objectors.is_empty())
   claim @taken_keys.has(key) == is_taken
   claim every other: Keystroke {
@@ -59,6 +69,8 @@ pub fn Stack.key(edit self, key: Keystroke, is_repeat: Bool = false) -> Outcome 
 
   claim if result.receiver is some(layer) { layer == (old self).focus().layer }
   claim identical(@drags, old @drags)
+
+  if is_quiet { return @key(:other, is_repeat) }
 
   spec before = @overlays
   spec focus = @focus().layer

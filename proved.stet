@@ -9,7 +9,7 @@ type Meanwhile =
   | release(Point, Pointer)
   | cancel(Pointer)
   | scroll(Point)
-  | key(Keystroke, Bool)
+  | key(Keystroke, Bool, Bool)
   | move_focus(Focus, Bool)
   | tab_out
   | open(Overlay)
@@ -23,6 +23,10 @@ type Meanwhile =
 
 spec fn Meanwhile.opens(self, name: Text) -> Bool {
   self is :open(overlay) and overlay.name == name
+}
+
+spec fn Meanwhile.strikes(self, key: Keystroke) -> Bool {
+  self is :key(struck, is_repeat, _) and struck == key and not is_repeat
 }
 
 // Makes the call, unless it would end the pointer's press. Returns what was closed on purpose, by a
@@ -45,13 +49,14 @@ fn happen(edit stack: Stack, event: Meanwhile, pointer: Pointer) -> List<Text> {
   }
 
   claim if (old stack).is_swallowing(pointer) { stack.is_swallowing(pointer) }
+  claim every key in (old stack).taken_keys { stack.taken_keys.has(key) or event.strikes(key) }
 
   match event {
     :press(point, other) => if other != pointer { return stack.press(point, other).closed }
     :release(point, other) => if other != pointer { return stack.release(point, other).closed }
     :cancel(other) => if other != pointer { stack.cancel(other) }
     :scroll(point) => _ = stack.scroll(point)
-    :key(key, is_repeat) => return stack.key(key, is_repeat).closed
+    :key(key, is_repeat, is_quiet) => return stack.key(key, is_repeat, is_quiet).closed
     :move_focus(to, is_quiet) => _ = stack.move_focus(to, is_quiet) catch _ {}
     :tab_out => _ = stack.tab_out()
     :open(overlay) => stack.open(overlay) catch _ {}
@@ -280,6 +285,29 @@ fn click_outside(
 spec fn is_answered(overlay: Overlay, may_stay: Bool, outcome: Outcome) -> Bool {
   (outcome.closed.has(overlay.name) or (may_stay and outcome.kept_open.has(overlay.name)))
     and if overlay.has_unsaved_work { outcome.objectors.has(overlay.name) }
+}
+
+// Once an overlay has taken a key, holding it down does nothing more, even if a repeat is quiet,
+// and whatever calls come between. Only a new stroke of that key ends this.
+fn hold_key(
+  edit stack: Stack,
+  key: Keystroke,
+  events: [Meanwhile],
+  is_quiet: Bool,
+  pointer: Pointer,
+) -> Outcome {
+  proved require any i in 0..stack.overlays.size { takes_key(stack.overlays, i, key) }
+  proved require every event in events { not event.strikes(key) }
+  claim result.receiver is none and result.closed.is_empty() and result.objectors.is_empty()
+
+  _ = stack.key(key)
+  for event in events {
+    invariant stack.taken_keys.has(key)
+
+    _ = happen(edit stack, event, pointer)
+  }
+
+  stack.key(key, is_repeat: true, is_quiet)
 }
 
 // A user who opens an overlay, goes to a control in it and closes it is back where they were.

@@ -163,8 +163,12 @@ fn Model.hides_on_key(self, pane: Pane) -> Bool {
     and not is_inside
 }
 
-pub fn Model.key(edit self, key: Keystroke, is_repeat: Bool) -> Outcome {
+pub fn Model.key(edit self, key: Keystroke, is_repeat: Bool, is_quiet: Bool) -> Outcome {
   if not is_repeat { @used_keys.retain(used => used != key) }
+  if is_quiet {
+    return @finish([], if @used_keys.has(key) { :nobody } else { @spot().target })
+  }
+
   live = @targets().filter(target => @is_live(target))
   taker = @panes.last_where(
     pane => live.has(:pane(pane.id))

@@ -130,7 +130,8 @@ test "a session with three pointers goes as the model says" (seed: u32) {
       17 | 18 => {
         key = Keystroke.all[rng.below(3)]
         is_repeat = rng.below(3) == 0
-        expect stack.key(key, is_repeat) == model.key(key, is_repeat)
+        is_quiet = rng.below(4) == 0
+        expect stack.key(key, is_repeat, is_quiet) == model.key(key, is_repeat, is_quiet)
       }
       19..=22 => move_once(edit stack, edit model, edit rng)
       23 | 24 => expect stack.tab_out() == model.tab_out()
