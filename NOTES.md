@@ -1,11 +1,7 @@
 # Notes
 
 ## Open questions about the spec
-- May one Escape or back hide several overlays? The ticket that added `closes_on_outside_key` has any
-  keystroke dismiss every such overlay that it's outside, but SPEC.md and rule 1 let an Escape close
-  only one. Rule 1 is kept. Where more than one would close, the key closes the one that it would
-  without the setting, or if there's none, the topmost of them. The objections and the receiver are
-  as the ticket says.
+None.
 
 ## Rules that must always hold
 1. One Escape or back closes at most one overlay, even if I hold the key down, and wherever the
@@ -22,6 +18,7 @@
 8. Moving the focus never loses unsaved work, or dismisses what I'm dragging from.
 9. Hiding a tooltip never costs me the character that I typed, unless unsaved work objects.
 10. Typing in an overlay never closes it, or what it belongs to.
+11. A quiet keystroke closes nothing, and never lets the repeats of a taken key through.
 
 ## Other rules that a user would notice
 - Escape and back go to the top overlay that closes on them, passing over any that don't, but never
@@ -37,7 +34,7 @@
 - A child that ignores outside presses closes with its parent. To keep the parent open, the child has
   to be modal or have unsaved work.
 - A canceled drag lasts until the next press, by any pointer. Until then, even a wheel or a move
-  of the focus doesn't dismiss what it began in. A keystroke may, even a Tab that's passed to `key`.
+  of the focus doesn't dismiss what it began in. A keystroke that isn't quiet may.
 - `:close_on_release` needs both the press and the release to be outside, and the overlay to have
   been open since the press.
 - A press on a trigger that counts is never outside its overlay's ancestors.

@@ -74,10 +74,11 @@ A modal blocks all input to what's below it, scrolling included. To vary a polic
 `Policy { ..overlays.drawer, is_modal: true }`.
 
 A keystroke is inside the focus's layer and that layer's ancestors, and outside every other overlay.
-One that isn't a repeat dismisses each interactive overlay with `closes_on_outside_key` that it's
-outside as it goes down, whatever the pointers are doing. A modal ignores the setting. This doesn't
-use the key up, though if anything objects, the key reaches nobody. **Leave the setting off for a
-list of suggestions under a field**, since the focus stays in the field, and typing would close it.
+One that's neither a repeat nor [quiet](#quiet-keystrokes) dismisses each interactive overlay with
+`closes_on_outside_key` that it's outside as it goes down, whatever the pointers are doing. A modal
+ignores the setting. This doesn't use the key up, though if anything objects, the key reaches nobody.
+**Leave the setting off for a list of suggestions under a field**, since the focus stays in the
+field, and typing would close it.
 
 One Escape or back still closes at most one overlay. Where the setting would make it more, the key
 closes the one that it would without the setting, or if there's none, the topmost of them.
@@ -91,7 +92,7 @@ that closed the last overlay may have to be swallowed.
 | `press(point, pointer = 0)`, `release(point, pointer = 0)` | A finger, a pen or a mouse button. Give each its own number. |
 | `cancel(pointer = 0)` | A press that will have no release. It closes nothing. |
 | `scroll(point)` | A wheel or a pan at that point. |
-| `key(:escape or :back or :other, is_repeat = false)` | A key or the back action. Pass an Escape that the focused control needs, as in a composition, as `:other`. |
+| `key(:escape or :back or :other, is_repeat = false, is_quiet = false)` | A key or the back action. Mark [some keystrokes](#quiet-keystrokes) as quiet. |
 | `move_focus(to, is_quiet = false)` | A move of [the focus](#the-focus). Fails if it names an overlay that isn't open. |
 | `tab_out()` | A Tab that runs off either end of the focus's layer. |
 
@@ -116,6 +117,17 @@ Coordinates have to be finite. All of these but `cancel` return an `Outcome`, as
 | `interactive` | Make every other layer inert. |
 | `scroll_locked` | Stop these layers from scrolling. |
 | `focus` | Put your own focus here, if it's elsewhere. This is where it is after the closures. |
+
+## Quiet keystrokes
+No overlay takes a keystroke that's passed with `is_quiet: true`. It closes nothing, raises no
+objection and reaches the focus's layer, unless it's a repeat of a keystroke that an overlay took.
+Then it reaches nobody.
+
+**Pass an Escape that the focused control needs as a quiet Escape**, as when it cancels a
+composition: `key(:escape, is_quiet: true)`. Pass its repeats that way too, and never as `:other`.
+
+**Mark a Tab, a copy or a modifier alone as quiet too.** The move that a Tab makes decides what
+closes, and Ctrl or Ctrl+C would hide the tooltip that the user is copying from.
 
 ## Unsaved work
 When an outcome has `objectors`, keep it and ask the user. **Ask after the release, in a dialog or a
@@ -199,15 +211,15 @@ These hold for any stack and any policy. An overlay's *family* is itself and its
 *dismiss* an overlay is to close its family, unless one of them has unsaved work. Then those with
 the work are listed in `objectors`, and all that stay open in `kept_open`.
 
-- **Escape and back.** One closes at most one overlay. The top overlay whose policy has that key
-  takes it, passing over others but never a modal. The key dismisses the topmost of that overlay's
-  family, whatever that one's policy. A key that an overlay takes reaches nobody, and nor do its
-  repeats.
+- **Escape and back.** One closes at most one overlay. Unless it's quiet, the top overlay whose
+  policy has that key takes it, passing over others but never a modal. The key dismisses the topmost
+  of that overlay's family, whatever that one's policy. A key that an overlay takes reaches nobody,
+  and nor do its repeats, quiet or not.
 - **Any key.** Beyond that, a key dismisses just what `closes_on_outside_key` calls for, as
   [Overlays](#overlays) says. A key passed as `:other` never closes the focus's layer or an ancestor
   of it. A key that no overlay takes reaches the focus's layer, unless unsaved work objects. A held
-  key's repeats close nothing and raise no objection. A keystroke that isn't a repeat always closes
-  an overlay, raises an objection or reaches a layer.
+  key's repeats close nothing and raise no objection, and nor does a quiet keystroke. A keystroke
+  that isn't a repeat always closes an overlay, raises an objection or reaches a layer.
 - **Order.** `closed` lists exactly the overlays that left the stack, once each, with children
   before their parents. Every open overlay's parent is open.
 - **Unsaved work.** Only `discard` and `give_up` close an overlay that's marked as having it, and

@@ -2,7 +2,6 @@
 
 part of overlays
 
-// Pass an Escape that the focused control needs, as when it cancels a composition, as `:other`.
 pub type Keystroke = escape | back | other
 
 // Gives Escape or back to the top overlay that closes on it. If that has descendants, the topmost
@@ -15,7 +14,8 @@ pub type Keystroke = escape | back | other
 //
 // Set `is_repeat` for the keystrokes that holding a key down sends. They close nothing.
 //
-// Set `is_quiet` for a keystroke that the focused control needs. No overlay takes it and it
+// Set `is_quiet` for a keystroke that's meant for the focused control, such as the Escape that
+// cancels a composition, and for a Tab, a copy or a modifier alone. No overlay takes it and it
 // dismisses nothing, but if it repeats one that an overlay took, it still reaches nobody.
 pub fn Stack.key(
   edit self,
@@ -70,19 +70,18 @@ pub fn Stack.key(
   claim if result.receiver is some(layer) { layer == (old self).focus().layer }
   claim identical(@drags, old @drags)
 
-  if is_quiet { return @key(:other, is_repeat) }
-
   spec before = @overlays
   spec focus = @focus().layer
   if not is_repeat { @taken_keys.swap_remove(key) }
-  taker = @key_taker(key)
+  taker = if is_quiet { none } else { @key_taker(key) }
   if taker is not none { @taken_keys.add(key) }
 
   // The rest of a keystroke that closed the last overlay mustn't leak to the page.
   receiver: Layer? = if @taken_keys.has(key) { none } else { @focus().layer }
-  wanted = if is_repeat { Set<Text>() } else { @wanted_by_key(key, taker) }
+  wanted = if is_repeat or is_quiet { Set<Text>() } else { @wanted_by_key(key, taker) }
   prove every i, overlay in before {
-    wanted.has(overlay.name) == (not is_repeat and key_dismisses(before, i, key, focus))
+    wanted.has(overlay.name)
+      == (not is_repeat and not is_quiet and key_dismisses(before, i, key, focus))
   }
 
   if wanted.is_empty() { return Outcome { ..@outcome(), receiver } }

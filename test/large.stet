@@ -67,6 +67,7 @@ fn check_hiding() {
     check(stack.key(:escape).closed == ["{depth - n}"], "an Escape that hides")
   }
 
+  check(stack.key(:escape, is_quiet: true).receiver == :overlay("{half - 1}"), "a quiet Escape")
   stack.set_unsaved_work("{depth - 21}", true)
   check(stack.key(:other).kept_open.size == half - 20, "an objection to a letter")
   stack.set_unsaved_work("{depth - 21}", false)
