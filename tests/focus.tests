@@ -67,3 +67,27 @@ test "an overlay that's opened again under an old name has never had the focus" 
   stack.open(Overlay { name: "hint", policy: tooltip })
   expect stack.close("help").focus == Focus(:page)
 }
+
+test "a popover that the page opens late doesn't take the typing from a dialog" {
+  var stack = Stack.new()
+  stack.open(Overlay { name: "login", policy: dialog })
+  password = Focus(:overlay("login"), "password")
+  _ = stack.move_focus(password)
+  stack.open(Overlay { name: "news" })
+  expect stack.interactive().has(:overlay("news")) and stack.focus() == password
+  expect stack.key(:other).receiver == :overlay("login")
+
+  stack.open(Overlay { name: "help", parent: "login" })
+  expect stack.focus() == Focus(:overlay("help"))
+  stack.open(Overlay { name: "alert", policy: dialog })
+  expect stack.focus() == Focus(:overlay("alert"))
+}
+
+test "a popover whose parent is behind a modal gets the focus only by a move" {
+  var stack = Stack.new()
+  stack.open(Overlay { name: "cart", policy: each(drawer, dialog) })
+  stack.open(Overlay { name: "login", parent: "cart", policy: dialog })
+  stack.open(Overlay { name: "offer", parent: "cart" })
+  expect stack.focus() == Focus(:overlay("login"))
+  expect stack.move_focus(Focus(:overlay("offer"))).focus == Focus(:overlay("offer"))
+}
