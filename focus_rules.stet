@@ -31,6 +31,12 @@ spec fn is_base(overlays: [Overlay], layer: Layer) -> Bool {
   }
 }
 
+// The overlay gets the focus as it opens on top of the others.
+spec fn gets_focus(overlays: [Overlay], overlay: Overlay) -> Bool {
+  parent = if overlay.parent is some(owner) { Layer.overlay(owner) } else { Layer.page }
+  overlay.policy.is_modal or (overlay.policy.takes_focus and takes_input(overlays, parent))
+}
+
 spec fn open_visits(overlays: [Overlay], visits: [Focus]) -> [Focus] {
   visits.filter(visit => is_layer(overlays, visit.layer))
 }

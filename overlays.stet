@@ -104,10 +104,19 @@ pub fn Stack.open(edit self, take overlay: Overlay) fails Problem {
   claim identical(@overlays, if succeeds { old @overlays + [old overlay] } else { old @overlays })
   claim if fails { identical(self, old self) }
 
-  claim if succeeds and (old overlay.policy.takes_focus or old overlay.policy.is_modal) {
+  claim if succeeds and gets_focus(old @overlays, old overlay) {
     identical(@visits, old @visits + [Focus { layer: :overlay(old overlay.name), control: none }])
   } else {
     identical(@visits, old @visits)
+  }
+
+  // What's behind a modal can't take the user's typing from it, except by opening another modal.
+  claim if @focus() != (old self).focus() and not old overlay.policy.is_modal {
+    every i, modal in old @overlays {
+      if modal.policy.is_modal {
+        any at, parent in old @overlays { at >= i and old overlay.parent == parent.name }
+      }
+    }
   }
 
   // The drags that are under way go on, and the new overlay has no part in them.

@@ -110,7 +110,8 @@ pub fn Model.settle(edit self) {
 
 pub fn Model.open(edit self, pane: Pane) {
   @panes.push(pane)
-  if pane.policy.takes_focus { @trail.push(@remembered(:pane(pane.id))) }
+  parent = if pane.parent is some(id) { Target.pane(id) } else { Target.page }
+  if pane.policy.takes_focus and @is_live(parent) { @trail.push(@remembered(:pane(pane.id))) }
   @settle()
 }
 
