@@ -19,6 +19,7 @@ None.
 9. Hiding a tooltip never costs me the character that I typed, unless unsaved work objects.
 10. Typing in an overlay never closes it, or what it belongs to.
 11. A quiet keystroke closes nothing, and never lets the repeats of a taken key through.
+12. Opening an overlay that isn't modal, and whose parent is behind a modal, never moves my focus.
 
 ## Other rules that a user would notice
 - Escape and back go to the top overlay that closes on them, passing over any that don't, but never
@@ -48,5 +49,7 @@ None.
   stops still closes the overlays that close on an outside scroll.
 - A rectangle covers its left and top edges, and not its right and bottom ones.
 - Giving an open overlay a policy that takes the focus doesn't take it.
+- Only an overlay's own parent decides whether it takes the focus. So the child of a popover that
+  opened above a modal takes it, even if that popover didn't.
 - A move that closes the focus's layer goes straight to where it's headed. No other layer counts as
   having had the focus on the way.

@@ -179,7 +179,9 @@ fn main() {
 ```
 
 **The package moves the focus** in two cases, and neither closes anything:
-- An overlay with `takes_focus` gets it as it opens.
+- A modal gets it as it opens. So does any other overlay with `takes_focus`, unless its parent is
+  behind a modal. With no parent, that means the page. Such an overlay is still interactive, and a
+  move can enter it. So **give a dialog's popups their `parent`**.
 - When the focus's layer closes or falls behind a modal, by any call, the focus goes to the open,
   interactive layer that had it most recently, or else to the top modal. It lands on the control
   that this layer remembers. That's the only way that a press or a release moves it.
@@ -244,11 +246,11 @@ the work are listed in `objectors`, and all that stay open in `kept_open`.
   dismisses it, unless it ignores presses, or the click is on a trigger of its family that counts.
   Only its backdrop is outside a modal, and no point is outside an overlay that's behind one.
 - **The focus.** It's always in a layer that's open and isn't behind a modal, and an outcome's
-  `focus` is what `focus()` then returns. `open` gives it to an overlay that takes it or is modal.
-  Otherwise only a move changes it, until its layer closes or falls behind a modal. Then it returns
-  just as [The focus](#the-focus) says. A layer's control is forgotten when it closes, and changed
-  only by a move into it. So opening an overlay, moving quietly into it and discarding it puts the
-  focus back where it was.
+  `focus` is what `focus()` then returns. `open` gives it to a modal, and to an overlay that takes
+  it and whose parent isn't behind a modal. Otherwise only a move changes it, until its layer closes
+  or falls behind a modal. Then it returns just as [The focus](#the-focus) says. A layer's control is
+  forgotten when it closes, and changed only by a move into it. So opening an overlay, moving quietly
+  into it and discarding it puts the focus back where it was.
 - **Moves.** `move_focus` and `tab_out` do just what [The focus](#the-focus) says. Neither closes an
   overlay that a pointer is down in, or that a canceled press began in since the latest press. A
   quiet move closes nothing. Tabbing out always reaches the layer that then has the focus, or raises

@@ -95,8 +95,8 @@ pub fn Stack.is_open(self, name: Str) -> Bool {
   @overlays.any(overlay => overlay.name == name)
 }
 
-// Puts an overlay on top, with the focus if it takes it. Fails if its name is in use, or if its
-// parent isn't open.
+// Puts an overlay on top. It gets the focus if it's modal, or if it takes it and its parent isn't
+// behind a modal. Fails if its name is in use, or if its parent isn't open.
 pub fn Stack.open(edit self, take overlay: Overlay) fails Problem {
   claim fails
     == ((old self).is_open(old overlay.name)
@@ -143,7 +143,8 @@ pub fn Stack.open(edit self, take overlay: Overlay) fails Problem {
   @pans.swap_remove(overlay.name)
 
   // A new modal is the only interactive layer, so it gets the focus whatever its policy says.
-  if overlay.policy.takes_focus or overlay.policy.is_modal {
+  if overlay.policy.is_modal
+      or (overlay.policy.takes_focus and is_interactive(@overlays, overlay.parent_layer())) {
     @visits.push(Focus(:overlay(overlay.name)))
   }
 

@@ -24,7 +24,8 @@ pub data Policy {
   // Whether a press that dismisses the overlay is kept from what it landed on.
   swallows_press: Bool = false,
   outside_scroll: OutsideScroll = :allow,
-  // Whether it gets the focus as it opens. A modal always does.
+  // Whether it gets the focus as it opens, unless its parent is behind a modal. A modal always
+  // does.
   takes_focus: Bool = true,
   // Whether a move of the focus to outside it and its descendants dismisses it. A modal ignores
   // this.

@@ -201,9 +201,8 @@ test "a press and its release go as if no other pointer were down or had been ca
       stack.set_unsaved_work(name, rng.below(6) == 0)
     }
 
-    _ = meddle(edit stack, edit rng)
-    var alone = Stack.new()
-    for overlay in stack.overlays { alone.open(overlay) }
+    var alone = copy stack
+    for name in meddle(edit stack, edit rng) { _ = alone.discard(name) }
 
     (from, to) = (any_point(edit rng), any_point(edit rng))
     expect stack.press(from) == alone.press(from)
