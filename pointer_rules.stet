@@ -68,7 +68,17 @@ spec fn swallows_press_at(overlays: [Overlay], point: Point) -> Bool {
     is_on_trigger(overlays, i, point)
       or (is_pressed_away(overlays, i, point)
         and overlay.policy.outside_press is not :ignore
-        and (overlay.policy.swallows_press or has_work_at_stake(overlays, i)))
+        and ((overlay.policy.swallows_press and not lands_in_swallower_of(overlays, i, point))
+          or has_work_at_stake(overlays, i)))
+  }
+}
+
+// The point lands in an overlay that swallows presses, and that the one at a position belongs to.
+spec fn lands_in_swallower_of(overlays: [Overlay], at: Int, point: Point) -> Bool {
+  any top, overlay in overlays {
+    lands_in(overlays, top, point)
+      and overlay.policy.swallows_press
+      and belongs_to(overlays, at, top)
   }
 }
 

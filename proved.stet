@@ -216,6 +216,22 @@ fn press_over_triggers(edit stack: Stack, at: Size, pointer: Pointer, point: Poi
   stack.press(point, pointer)
 }
 
+// A menu's own submenus never cost the user a press in it, however many are open. Only a trigger,
+// unsaved work or an unrelated menu can.
+fn press_in_menu(edit stack: Stack, at: Size, pointer: Pointer, point: Point) -> Outcome {
+  proved require lands_in(stack.overlays, at, point) and stack.overlays[at].policy.swallows_press
+  proved require every i, popup in stack.overlays {
+    is_related = belongs_to(stack.overlays, i, at) or belongs_to(stack.overlays, at, i)
+    (is_related or not popup.policy.swallows_press)
+      and not popup.has_unsaved_work
+      and not is_on_trigger(stack.overlays, i, point)
+  }
+
+  claim result.receiver is some(:overlay(name)) and name == (old stack).overlays[at].name
+
+  stack.press(point, pointer)
+}
+
 // A click outside an overlay is never lost on it, unless it ignores presses, wherever other
 // pointers are down. It closes, at the press or at the release, unless its family has unsaved work.
 // Then the caller is told that it was kept open, and it objects if it has such work itself.

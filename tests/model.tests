@@ -194,6 +194,14 @@ pub fn Model.key(edit self, key: Keystroke, is_repeat: Bool, is_quiet: Bool) -> 
   @finish(wanted.filter(root => @has_unsaved(root.id)) + [one], target)
 }
 
+fn Model.swallows(self, pane: Pane, under: Target) -> Bool {
+  ancestors = @panes.filter(other => other.id != pane.id and @line(pane.id).has(other.id))
+  pane.policy.swallows_press
+    and not ancestors.any(
+      ancestor => under == :pane(ancestor.id) and ancestor.policy.swallows_press
+    )
+}
+
 pub fn Model.press(edit self, cell: Int, pointer: Int) -> Outcome {
   @canceled.clear()
   under = @under(cell)
@@ -205,8 +213,8 @@ pub fn Model.press(edit self, cell: Int, pointer: Int) -> Outcome {
       and not toggled.any(popup => @line(popup.id).has(pane.id))
   )
 
-  is_swallowed = not toggled.is_empty()
-    or leaving.any(pane => pane.policy.swallows_press or @has_unsaved(pane.id))
+  is_swallowed =
+    not toggled.is_empty() or leaving.any(pane => @swallows(pane, under) or @has_unsaved(pane.id))
   target = if is_swallowed { Target.nobody } else { under }
   due = toggled + leaving.filter(pane => pane.policy.outside_press is :close_on_press)
   later = leaving.filter(pane => pane.policy.outside_press is :close_on_release)
