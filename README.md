@@ -73,6 +73,11 @@ that click. So don't give triggers to a tooltip, or to a dialog that has to be a
 A modal blocks all input to what's below it, scrolling included. To vary a policy, write
 `Policy { ..overlays.drawer, is_modal: true }`.
 
+An overlay with `swallows_press` keeps a click that dismisses it from anybody, unless the press lands
+in one of its ancestors that has the setting too. So a click in a menu closes its submenu and reaches
+the menu, if no trigger, objection or other overlay stops it. **Give a submenu its trigger**, or a
+click on its item will close it and then open it again.
+
 A keystroke is inside the focus's layer and that layer's ancestors, and outside every other overlay.
 One that's neither a repeat nor [quiet](#quiet-keystrokes) dismisses each interactive overlay with
 `closes_on_outside_key` that it's outside as it goes down, whatever the pointers are doing. A modal

@@ -130,7 +130,7 @@ fn Stack.plan_press(self, point: Point) -> PressPlan {
   later = @closing_on(:close_on_release, outside)
   prove triggered.is_empty()
     == not any i in 0..@overlays.size { is_on_trigger(@overlays, i, point) }
-  is_swallowed = not triggered.is_empty() or @swallows_press(at_once.union(later))
+  is_swallowed = not triggered.is_empty() or @swallows_press(at_once.union(later), point)
 
   due = at_once.union(triggered)
   prove every i, overlay in @overlays {
@@ -271,16 +271,33 @@ fn Stack.closing_on(self, timing: OutsidePress, outside: Set<Text>) -> Set<Text>
 
 // A press that meets unsaved work is swallowed whatever the policy, since it might follow a link
 // away from that work.
-fn Stack.swallows_press(self, wanted: Set<Text>) -> Bool {
+fn Stack.swallows_press(self, wanted: Set<Text>, point: Point) -> Bool {
   claim result == any i, overlay in @overlays {
-    wanted.has(overlay.name) and (overlay.policy.swallows_press or has_work_at_stake(@overlays, i))
+    wanted.has(overlay.name)
+      and ((overlay.policy.swallows_press and not lands_in_swallower_of(@overlays, i, point))
+        or has_work_at_stake(@overlays, i))
   }
 
+  yielding = @yielding_at(point)
   at_stake = with_descendants(@overlays, wanted)
   @overlays.any(
-    overlay => (wanted.has(overlay.name) and overlay.policy.swallows_press)
+    overlay => (wanted.has(overlay.name)
+        and overlay.policy.swallows_press
+        and not yielding.has(overlay.name))
       or (at_stake.has(overlay.name) and overlay.has_unsaved_work)
   )
+}
+
+// If a point lands in an overlay that swallows presses, such as a menu, its family lets the press
+// through.
+fn Stack.yielding_at(self, point: Point) -> Set<Text> {
+  claim every i, overlay in @overlays {
+    result.has(overlay.name) == lands_in_swallower_of(@overlays, i, point)
+  }
+
+  at = @hit(point) else return Set()
+  if not @overlays[at].policy.swallows_press { return Set() }
+  with_descendants(@overlays, Set<Text>.of([@overlays[at].name]))
 }
 
 // A scroll names no pointer, so this leaves alone any overlay that one is down in, or may be

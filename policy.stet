@@ -21,7 +21,8 @@ pub data Policy {
   closes_on_escape: Bool = true,
   closes_on_back: Bool = true,
   outside_press: OutsidePress = :close_on_press,
-  // Whether a press that dismisses the overlay is kept from what it landed on.
+  // Whether a press that dismisses the overlay is kept from what it landed on. It isn't kept from
+  // an ancestor that has this setting too, as a submenu's menu does.
   swallows_press: Bool = false,
   outside_scroll: OutsideScroll = :allow,
   // Whether it gets the focus as it opens, unless its parent is behind a modal. A modal always

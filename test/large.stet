@@ -94,11 +94,24 @@ fn check_giving_up() {
   check(stack.give_up(stack.close("0")).closed.size == depth, "giving up all of it")
 }
 
+// Nested menus, with a click in the lowest.
+fn check_submenus() {
+  var stack = Stack.new()
+  stack.open(Overlay { name: "0", regions: [Rect(0.0, 0.0, 1.0, 1.0)], policy: overlays.menu })
+  for n in 1..depth {
+    stack.open(Overlay { name: "{n}", parent: "{n - 1}", policy: overlays.menu })
+  }
+
+  pressed = stack.press(Point(0.0, 0.0))
+  check(pressed.closed.size == depth - 1 and pressed.receiver == :overlay("0"), "a press in a menu")
+}
+
 fn main() {
   check_toasts()
   check_focus()
   check_hiding()
   check_giving_up()
+  check_submenus()
   var stack = Stack.new()
   for n in 0..depth {
     parent: Text? = if n == 0 { none } else { "{n - 1}" }
