@@ -67,6 +67,16 @@ pub fn Stack.tab_out(edit self) -> Outcome {
     is_tab_stop(old @overlays, old @visits, to) and @has_moved(old self, to, false, result)
   }
 
+  // With no pointer down, a Tab never leaves a menu open behind it, unless unsaved work objects.
+  claim every i, overlay in old @overlays {
+    if (old self).focus().layer == :overlay(overlay.name)
+        and overlay.policy.closes_on_outside_focus
+        and not overlay.policy.is_modal
+        and @drags.is_empty() {
+      result.closed.has(overlay.name) or not result.objectors.is_empty()
+    }
+  }
+
   // A Tab is never lost. It reaches the layer that then has the focus, or raises an objection.
   claim result.receiver == result.focus.layer or not result.objectors.is_empty()
 

@@ -82,7 +82,6 @@ spec fn Stack.is_left_behind(self, at: Int, layer: Layer) -> Bool {
     and not is_behind_modal(@overlays, at)
     and not is_in_family(@overlays, layer, at)
     and not (any _, drag in @drags { drag.inside.has(overlay.name) })
-    and not @pans.has(overlay.name)
 }
 
 spec fn is_in_family(overlays: [Overlay], layer: Layer, root: Int) -> Bool {

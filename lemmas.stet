@@ -125,7 +125,7 @@ proof fn lists_nothing(overlays: [Overlay], names: [Text]) {
   claim names.is_empty()
 }
 
-// The families that a move dismisses have in them no modal, nothing that's held, and not its layer.
+// The families that a move dismisses have in them no modal, no drag, and not its layer.
 proof fn leaves_alone(stack: Stack, layer: Layer, wanted: Set<Text>) {
   require every i, overlay in stack.overlays {
     if wanted.has(overlay.name) { stack.is_left_behind(i, layer) }
@@ -134,8 +134,7 @@ proof fn leaves_alone(stack: Stack, layer: Layer, wanted: Set<Text>) {
   claim every i, overlay in stack.overlays {
     every root, ancestor in stack.overlays {
       if wanted.has(ancestor.name) and belongs_to(stack.overlays, i, root) {
-        not stack.pans.has(overlay.name)
-          and (every _, drag in stack.drags { not drag.inside.has(overlay.name) })
+        (every _, drag in stack.drags { not drag.inside.has(overlay.name) })
           and not is_behind_modal(stack.overlays, i)
           and not overlay.policy.is_modal
           and layer != :overlay(overlay.name)

@@ -101,8 +101,12 @@ spec fn takes_input(overlays: [Overlay], layer: Layer) -> Bool {
 
 spec fn Stack.spares_drags(self, closed: [Text]) -> Bool {
   every name in closed {
-    not @pans.has(name) and every _, drag in @drags { not drag.inside.has(name) }
+    every _, drag in @drags { not drag.inside.has(name) }
   }
+}
+
+spec fn Stack.spares_pans(self, closed: [Text]) -> Bool {
+  every name in closed { not @pans.has(name) }
 }
 
 spec fn Stack.continues_other_drags(self, before: Stack, pointer: Pointer) -> Bool {

@@ -216,7 +216,9 @@ pub fn Stack.scroll(edit self, point: Point) -> Outcome {
   claim @is_described_by(result)
   claim respects_modals(old @overlays, result)
   claim @can_dispatch(result)
-  claim identical(@drags, old @drags) and @spares_drags(result.closed)
+  claim identical(@drags, old @drags)
+    and @spares_drags(result.closed)
+    and @spares_pans(result.closed)
   claim dismisses(old @overlays, result, root => (old self).scroll_dismisses(root, point))
   claim if result.receiver is some(layer) { not (old self).scroll_locked().has(layer) }
   claim if is_locked_at(old @overlays, point) or not result.objectors.is_empty() {
@@ -310,7 +312,9 @@ fn Stack.dismiss_by_scroll(edit self, wanted: Set<Text>) -> Outcome {
   claim closes_safely(old @overlays, @overlays, result.closed)
   claim @is_described_by(result)
   claim respects_modals(old @overlays, result)
-  claim identical(@drags, old @drags) and @spares_drags(result.closed)
+  claim identical(@drags, old @drags)
+    and @spares_drags(result.closed)
+    and @spares_pans(result.closed)
   claim dismisses(
     old @overlays,
     result,

@@ -25,6 +25,9 @@ spec fn Meanwhile.opens(self, name: Text) -> Bool {
   self is :open(overlay) and overlay.name == name
 }
 
+// A move of the focus that isn't quiet.
+fn Meanwhile.is_loud_move(self) -> Bool { self is :tab_out or self is :move_focus(_, false) }
+
 spec fn Meanwhile.strikes(self, key: Keystroke) -> Bool {
   self is :key(struck, is_repeat, _) and struck == key and not is_repeat
 }
@@ -40,7 +43,7 @@ fn happen(edit stack: Stack, event: Meanwhile, pointer: Pointer) -> List<Text> {
 
   claim every name: Text {
     if (old stack).is_open(name) and (old stack).pans.has(name) and event is not :press(_, _) {
-      stack.pans.has(name) and (stack.is_open(name) or result.has(name))
+      stack.pans.has(name) and (stack.is_open(name) or result.has(name) or event.is_loud_move())
     }
   }
 
@@ -100,7 +103,8 @@ fn drag(
 }
 
 // The same holds if the press is canceled and the drag goes on, as a touch does when it turns into
-// a pan. Only the next press shows that it's over.
+// a pan, except that a move of the focus may then close it too. Only the next press shows that the
+// drag is over.
 fn canceled_drag(
   edit stack: Stack,
   at: Size,
@@ -127,6 +131,7 @@ fn canceled_drag(
     invariant stack.is_open(name) and stack.pans.has(name)
 
     if happen(edit stack, event, pointer).has(name) { return true }
+    if event.is_loud_move() and not stack.is_open(name) { return true }
   }
 
   false

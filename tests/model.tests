@@ -81,8 +81,7 @@ fn Model.is_outside(self, pane: Pane, cell: Int) -> Bool {
   @is_live(:pane(pane.id)) and not is_inside
 }
 
-fn Model.not_held(self, panes: [Pane]) -> List<Pane> {
-  holding = @presses.values() + @canceled
+fn not_held(panes: [Pane], holding: [Press]) -> List<Pane> {
   panes.filter(pane => not holding.any(press => press.began_in.has(pane.id)))
 }
 
@@ -240,7 +239,8 @@ pub fn Model.cancel(edit self, pointer: Int) {
 
 pub fn Model.scroll(edit self, cell: Int) -> Outcome {
   leaving = @panes.filter(pane => @is_outside(pane, cell) and pane.policy.outside_scroll is :close)
-  @finish(@not_held(leaving), if @is_locked(@under(cell)) { :nobody } else { @under(cell) })
+  wanted = not_held(leaving, @presses.values() + @canceled)
+  @finish(wanted, if @is_locked(@under(cell)) { :nobody } else { @under(cell) })
 }
 
 // Returns none if the layer isn't open.
@@ -265,5 +265,5 @@ fn Model.move(edit self, to: Spot, is_quiet: Bool) -> Outcome {
       and not pane.policy.is_modal
       and not @family(pane.id).any(member => to.target == :pane(member.id))
   )
-  @finish(@not_held(leaving), to.target, arrival: to)
+  @finish(not_held(leaving, @presses.values()), to.target, arrival: to)
 }

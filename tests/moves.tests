@@ -1,7 +1,7 @@
 // The moves of the focus that the caller passes in.
 
 import overlays { Focus, Overlay, Point, Policy, Rect, Stack, dialog, drawer, menu, popover, toast }
-import ./scene { in_menu, nested, nowhere }
+import ./scene { in_dialog, in_menu, nested }
 
 test "each Escape closes one overlay, and returns to the control that opened it" {
   var stack = Stack.new()
@@ -62,17 +62,18 @@ test "a move spares what a pointer is down in, until the release" {
   expect stack.move_focus(Focus(:page, "title")).closed == ["colors"]
 }
 
-test "a move spares what a canceled press began in, until the next press" {
+test "a move ignores a canceled press, but not another pointer that's still down" {
   var stack = nested(popover)
   for name in ["dialog", "menu", "color"] {
     stack.set_policy(name, Policy { ..popover, outside_press: :ignore })
   }
 
   _ = stack.press(in_menu, 1)
+  _ = stack.press(in_dialog, 2)
   stack.cancel(1)
-  expect stack.move_focus(Focus(:page, "canvas")).closed == ["color"]
-  _ = stack.press(nowhere, 2)
-  expect stack.move_focus(Focus(:page, "title")).closed == ["menu", "dialog"]
+  expect stack.move_focus(Focus(:page, "canvas")).closed == ["color", "menu"]
+  stack.cancel(2)
+  expect stack.move_focus(Focus(:page, "title")).closed == ["dialog"]
 }
 
 test "a toast that turns modal takes the focus, and keeps it until it closes" {
