@@ -15,7 +15,7 @@ None.
    work never loses work in an overlay that I wasn't asked about.
 6. Nothing behind a modal gets my input, or is dismissed by it.
 7. The focus is always in a layer that's open and isn't behind a modal.
-8. Moving the focus never loses unsaved work, or dismisses what I'm dragging from.
+8. Moving the focus never loses unsaved work, or dismisses what my pointer is down in.
 9. Hiding a tooltip never costs me the character that I typed, unless unsaved work objects.
 10. Typing in an overlay never closes it, or what it belongs to.
 11. A quiet keystroke closes nothing, and never lets the repeats of a taken key through.
@@ -34,8 +34,8 @@ None.
 - One click on a backdrop dismisses the modal as well as the popups above it.
 - A child that ignores outside presses closes with its parent. To keep the parent open, the child has
   to be modal or have unsaved work.
-- A canceled drag lasts until the next press, by any pointer. Until then, even a wheel or a move
-  of the focus doesn't dismiss what it began in. A keystroke that isn't quiet may.
+- A canceled drag lasts until the next press, by any pointer. Until then, even a wheel doesn't
+  dismiss what it began in. A move of the focus or a keystroke may, unless it's quiet.
 - `:close_on_release` needs both the press and the release to be outside, and the overlay to have
   been open since the press.
 - A press on a trigger that counts is never outside its overlay's ancestors.

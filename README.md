@@ -106,9 +106,11 @@ pointer were down or had been canceled. So a second finger can dismiss what the 
 first one's release then reaches nobody.
 
 A scroll names no pointer, so it can't be told from a drag. It spares what any pointer is down in,
-and what a canceled press began in until the next press. So does a move of the focus. So if a
-release is lost, no scroll or move dismisses what that press began in until you `cancel` it and
-another press comes, or that pointer is pressed again.
+and what a canceled press began in until the next press. A move of the focus, or tabbing out, spares
+only what a pointer is down in.
+
+So **`cancel` a press whose release won't come**, as after a right click. Otherwise that pointer
+counts as down until it's pressed again, and no scroll or move dismisses what it's in.
 
 Coordinates have to be finite. All of these but `cancel` return an `Outcome`, as do `close`,
 `discard` and `give_up`:
@@ -194,7 +196,7 @@ fn main() {
 **You pass in each move** with `move_focus`. One to a layer behind a modal is refused: nothing
 changes, and it reaches nobody. Any other dismisses each interactive overlay with
 `closes_on_outside_focus`, whether or not that had the focus, unless the move is into it or a
-descendant, it's modal, or it's spared for a drag. If nothing objects, the focus moves, the layer
+descendant, it's modal, or a pointer is down in it. If nothing objects, the focus moves, the layer
 remembers the control or that there's none, and the move reaches that layer. If anything objects,
 the other overlays still close, but the move isn't made and reaches nobody, so put your own focus
 back at the outcome's `focus`.
@@ -236,7 +238,8 @@ the work are listed in `objectors`, and all that stay open in `kept_open`.
 - **Drags.** The overlay that a press lands in, and its ancestors, are still open after the release,
   wherever that is, unless a key, `close`, `discard`, `give_up` or another pointer's press or
   release closed them. Any calls may come between, except another press by the same pointer. If the
-  press is canceled instead, the same holds until any pointer's next press.
+  press is canceled instead, the same holds until any pointer's next press, except that a move of
+  the focus that isn't quiet, or tabbing out, may close them too.
 - **Triggers.** A trigger counts just where [Overlays](#overlays) says. A press on one that counts
   dismisses its popup, and nobody gets that press or its release. Any calls may come between, except
   another press or a `cancel` by that pointer. Only `open` brings the popup back. A trigger that's
@@ -257,9 +260,8 @@ the work are listed in `objectors`, and all that stay open in `kept_open`.
   forgotten when it closes, and changed only by a move into it. So opening an overlay, moving quietly
   into it and discarding it puts the focus back where it was.
 - **Moves.** `move_focus` and `tab_out` do just what [The focus](#the-focus) says. Neither closes an
-  overlay that a pointer is down in, or that a canceled press began in since the latest press. A
-  quiet move closes nothing. Tabbing out always reaches the layer that then has the focus, or raises
-  an objection.
+  overlay that a pointer is down in, and neither spares one for a canceled press. A quiet move closes
+  nothing. Tabbing out always reaches the layer that then has the focus, or raises an objection.
 - **Modals.** A layer that's behind a modal gets no input, and no input closes it.
 - **Layers.** `interactive()` lists just the layers with no modal above them, and `scroll_locked()`
   just those with a modal or a lock above them. So do an outcome's fields, for the stack as it is

@@ -68,7 +68,7 @@ pub fn Stack.tab_out(edit self) -> Outcome {
   }
 
   // With no pointer down, a Tab never leaves a menu open behind it, unless unsaved work objects.
-  claim every i, overlay in old @overlays {
+  claim every overlay in old @overlays {
     if (old self).focus().layer == :overlay(overlay.name)
         and overlay.policy.closes_on_outside_focus
         and not overlay.policy.is_modal
@@ -143,7 +143,7 @@ fn Stack.left_behind(self, layer: Layer) -> Set<Text> {
     overlay => overlay.policy.closes_on_outside_focus
       and not overlay.policy.is_modal
       and not inside.has(overlay.name)
-      and not @is_held(overlay.name),
+      and not @has_pointer_in(overlay.name),
   )
 }
 

@@ -195,9 +195,9 @@ pub fn Stack.release(edit self, point: Point, pointer: Pointer = 0) -> Outcome {
   Outcome { ..outcome, receiver }
 }
 
-// Ends a press that will have no release, as when a touch turns into a scroll or the window loses
-// the pointer. It closes nothing. The drag may be going on, so until the next press, no scroll
-// or move of the focus dismisses what it began in.
+// Ends a press that will have no release, as after a right click, or when a touch turns into a
+// scroll or the window loses the pointer. It closes nothing. The drag may be going on, so until the
+// next press, no scroll dismisses what it began in. A move of the focus may.
 pub fn Stack.cancel(edit self, pointer: Pointer = 0) {
   claim identical(@overlays, old @overlays)
   claim @continues_other_drags(old self, pointer) and not @drags.has(pointer)
@@ -331,9 +331,9 @@ fn Stack.dismiss_by_scroll(edit self, wanted: Set<Text>) -> Outcome {
   outcome
 }
 
-fn Stack.is_held(self, name: Str) -> Bool {
-  @pans.has(name) or @drags.any((_, drag) => drag.inside.has(name))
-}
+fn Stack.is_held(self, name: Str) -> Bool { @pans.has(name) or @has_pointer_in(name) }
+
+fn Stack.has_pointer_in(self, name: Str) -> Bool { @drags.any((_, drag) => drag.inside.has(name)) }
 
 // A new overlay has no part in a drag that's under way, even if it has the name of one that did.
 fn Drag.forget(edit self, name: Str) {
