@@ -73,17 +73,17 @@ that click. So don't give triggers to a tooltip, or to a dialog that has to be a
 A modal blocks all input to what's below it, scrolling included. To vary a policy, write
 `Policy { ..overlays.drawer, is_modal: true }`.
 
-An overlay with `swallows_press` keeps a click that dismisses it from anybody, unless the press lands
-in one of its ancestors that has the setting too. So a click in a menu closes its submenu and reaches
-the menu, if no trigger, objection or other overlay stops it. **Give a submenu its trigger**, or a
-click on its item will close it and then open it again.
+An overlay with `swallows_press` keeps a click that dismisses it from anybody, unless the press
+lands in one of its ancestors that has the setting too. So a click in a menu closes its submenu and
+reaches the menu, if no trigger, objection or other overlay stops it. **Give a submenu its
+trigger**, or a click on its item will close it and then open it again.
 
 A keystroke is inside the focus's layer and that layer's ancestors, and outside every other overlay.
 One that's neither a repeat nor [quiet](#quiet-keystrokes) dismisses each interactive overlay with
 `closes_on_outside_key` that it's outside as it goes down, whatever the pointers are doing. A modal
-ignores the setting. This doesn't use the key up, though if anything objects, the key reaches nobody.
-**Leave the setting off for a list of suggestions under a field**, since the focus stays in the
-field, and typing would close it.
+ignores the setting. This doesn't use the key up, though if anything objects, the key reaches
+nobody. **Leave the setting off for a list of suggestions under a field**, since the focus stays in
+the field, and typing would close it.
 
 One Escape or back still closes at most one overlay. Where the setting would make it more, the key
 closes the one that it would without the setting, or if there's none, the topmost of them.
@@ -142,14 +142,14 @@ child of the objector.** A dialog that opens in mid-click keeps the release from
 behind it, and a click in any other overlay can raise the objection again. If several object, use a
 dialog, since a child of one may be outside another.
 
-If the user gives the work up, **call `give_up(outcome)`**. Don't `discard` what was kept open, which
-would also lose any work that became unsaved while you asked.
+If the user gives the work up, **call `give_up(outcome)`**. Don't `discard` what was kept open,
+which would also lose any work that became unsaved while you asked.
 
 `give_up` dismisses each overlay that the outcome kept open and that's still open, even behind a
 modal, and the work of that outcome's objectors no longer holds anything open. Other unsaved work
-keeps itself and its ancestors open, as ever. The new outcome lists all that stay in `kept_open`, and
-all of those with unsaved work in `objectors`. So if it has any, ask once more, and give up the new
-outcome. The call clears no mark, and reaches nobody.
+keeps itself and its ancestors open, as ever. The new outcome lists all that stay in `kept_open`,
+and all of those with unsaved work in `objectors`. So if it has any, ask once more, and give up the
+new outcome. The call clears no mark, and reaches nobody.
 
 **It goes by name.** Later edits to an objector are given up too, and so is the work in an overlay
 that's opened again under an objector's name.
@@ -187,8 +187,8 @@ fn main() {
 
 **The package moves the focus** in two cases, and neither closes anything:
 - A modal gets it as it opens. So does any other overlay with `takes_focus`, unless its parent is
-  behind a modal. With no parent, that means the page. Such an overlay is still interactive, and a
-  move can enter it. So **give a dialog's popups their `parent`**.
+  behind a modal. With no parent, that means the page. One that's denied the focus is still
+  interactive, and a move can enter it. So **give a dialog's popups their `parent`**.
 - When the focus's layer closes or falls behind a modal, by any call, the focus goes to the open,
   interactive layer that had it most recently, or else to the top modal. It lands on the control
   that this layer remembers. That's the only way that a press or a release moves it.
@@ -256,12 +256,13 @@ the work are listed in `objectors`, and all that stay open in `kept_open`.
 - **The focus.** It's always in a layer that's open and isn't behind a modal, and an outcome's
   `focus` is what `focus()` then returns. `open` gives it to a modal, and to an overlay that takes
   it and whose parent isn't behind a modal. Otherwise only a move changes it, until its layer closes
-  or falls behind a modal. Then it returns just as [The focus](#the-focus) says. A layer's control is
-  forgotten when it closes, and changed only by a move into it. So opening an overlay, moving quietly
-  into it and discarding it puts the focus back where it was.
+  or falls behind a modal. Then it returns just as [The focus](#the-focus) says. A layer's control
+  is forgotten when it closes, and changed only by a move into it. So opening an overlay, moving
+  quietly into it and discarding it puts the focus back where it was.
 - **Moves.** `move_focus` and `tab_out` do just what [The focus](#the-focus) says. Neither closes an
-  overlay that a pointer is down in, and neither spares one for a canceled press. A quiet move closes
-  nothing. Tabbing out always reaches the layer that then has the focus, or raises an objection.
+  overlay that a pointer is down in, and neither spares one for a canceled press. A quiet move
+  closes nothing. Tabbing out always reaches the layer that then has the focus, or raises an
+  objection.
 - **Modals.** A layer that's behind a modal gets no input, and no input closes it.
 - **Layers.** `interactive()` lists just the layers with no modal above them, and `scroll_locked()`
   just those with a modal or a lock above them. So do an outcome's fields, for the stack as it is
@@ -280,6 +281,7 @@ too:
 - The order of each list but `closed`.
 - That one click raises all of its objections together, and that giving them up leaves just what
   the click would have left with no unsaved work.
+- That one more question settles it: giving up `give_up`'s own outcome closes all that it kept open.
 - That `Point(…)`, `Rect(…)` and `Focus(…)` put their arguments in the right fields.
 - Which `Problem` a call fails with.
 

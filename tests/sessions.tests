@@ -136,7 +136,12 @@ test "a session with three pointers goes as the model says" (seed: u32) {
       19..=22 => move_once(edit stack, edit model, edit rng)
       23 | 24 => expect stack.tab_out() == model.tab_out()
       25 => if rng.choice(model.questions.last_items(3)) is some(earlier) {
-        expect stack.give_up(earlier) == model.give_up(earlier)
+        outcome = stack.give_up(earlier)
+        expect outcome == model.give_up(earlier)
+
+        // One more question settles it.
+        var asked_again = copy stack
+        expect asked_again.give_up(outcome).closed == outcome.kept_open
       }
       else => if rng.below(2) == 0 {
         expect stack.close(name) == model.close(name, is_forced: false)
