@@ -191,3 +191,45 @@ test "a touch that's canceled in a drawer doesn't spare it from another pointer'
   released = stack.release(corner)
   expect released.closed == ["shelf"] and released.reaches_page()
 }
+
+test "a release with no press closes nothing, and reaches the layer under it" {
+  var stack = Stack.new()
+  stack.open(Overlay { name: "form", regions: [Rect(100.0, 100.0, 400.0, 300.0)], policy: dialog })
+  stack.open(Overlay { name: "pick", parent: "form", regions: [Rect(200.0, 200.0, 100.0, 100.0)] })
+  in_form = stack.release(Point(110.0, 110.0))
+  expect in_form.closed == [] and in_form.receiver == :overlay("form")
+  on_backdrop = stack.release(Point(10.0, 10.0))
+  expect on_backdrop.closed == [] and on_backdrop.receiver is none
+}
+
+test "a release closes only what had a policy of waiting for it at the press, and still has" {
+  var stack = Stack.new()
+  stack.open(Overlay { name: "cart", policy: drawer })
+  stack.open(Overlay { name: "mail", policy: overlays.toast })
+  _ = stack.press(Point(10.0, 10.0))
+  stack.set_policy("cart", overlays.toast)
+  stack.set_policy("mail", drawer)
+  first = stack.release(Point(10.0, 10.0))
+  expect first.closed == [] and first.reaches_page()
+
+  pressed = stack.press(Point(10.0, 10.0))
+  released = stack.release(Point(10.0, 10.0))
+  expect pressed.closed == [] and released.closed == ["mail"]
+  expect pressed.reaches_page() and released.reaches_page()
+}
+
+test "an overlay that's opened again during a press doesn't get that press's release" {
+  var stack = Stack.new()
+  pick = Overlay { name: "pick", regions: [Rect(100.0, 100.0, 200.0, 200.0)] }
+  in_pick = Point(150.0, 150.0)
+  stack.open(pick)
+  _ = stack.press(in_pick)
+  _ = stack.close("pick")
+  stack.open(pick)
+  first = stack.release(in_pick)
+  expect first.closed == [] and first.receiver is none
+
+  pressed = stack.press(in_pick)
+  released = stack.release(in_pick)
+  expect pressed.receiver == :overlay("pick") and released.receiver == :overlay("pick")
+}

@@ -65,3 +65,17 @@ test "giving up goes by name, so it closes an objector that has been opened agai
   stack.open(note)
   expect stack.give_up(refused).closed == ["note"]
 }
+
+test "saving the work doesn't finish the move that it stopped, and giving up only closes" {
+  var stack = Stack.new()
+  _ = stack.move_focus(Focus(:page, "add"))
+  stack.open(Overlay { name: "note", has_unsaved_work: true })
+  moved = stack.move_focus(Focus(:page, "title"))
+  expect moved.receiver is none and moved.objectors == ["note"]
+
+  stack.set_unsaved_work("note", false)
+  expect stack.is_open("note")
+  outcome = stack.give_up(moved)
+  expect outcome.closed == ["note"] and outcome.objectors == [] and outcome.receiver is none
+  expect outcome.focus == Focus(:page, "add") and stack.focus() == outcome.focus
+}

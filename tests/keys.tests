@@ -155,3 +155,14 @@ test "a toast's unsaved work objects to its dialog's Escape, unless a modal shie
     and shielded.objectors == []
     and shielded.receiver == :overlay("busy")
 }
+
+test "a letter that's typed while Escape is held gets through, and Escape's repeats still don't" {
+  var stack = Stack.new()
+  stack.open(Overlay { name: "form", policy: overlays.dialog })
+  stack.open(Overlay { name: "pick", parent: "form" })
+  expect stack.key(:escape).closed == ["pick"]
+  expect stack.key(:other).receiver == :overlay("form")
+  held = stack.key(:escape, is_repeat: true)
+  expect held.closed == [] and held.receiver is none
+  expect stack.key(:other, is_repeat: true).receiver == :overlay("form")
+}

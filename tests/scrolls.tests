@@ -1,4 +1,4 @@
-import overlays { Overlay, Policy, dialog, menu, popover, tooltip }
+import overlays { Overlay, Point, Policy, Rect, Stack, dialog, menu, popover, tooltip }
 import ./scene { in_color, in_dialog, in_menu, nested, nowhere }
 
 test "a scroll closes only the overlays that ask for that, and only from outside" {
@@ -59,4 +59,14 @@ test "a canceled touch spares only what it began in, and not a later overlay of 
   }
 
   expect stack.scroll(nowhere).closed == ["tip", "color"]
+}
+
+test "a scroll that a menu's lock stops still closes the menu's tooltip" {
+  var stack = Stack.new()
+  stack.open(Overlay { name: "list", regions: [Rect(100.0, 100.0, 200.0, 200.0)], policy: menu })
+  stack.open(Overlay { name: "tip", parent: "list", policy: tooltip })
+  outside = stack.scroll(Point(10.0, 10.0))
+  expect outside.closed == ["tip"] and outside.receiver is none and outside.scroll_locked == [:page]
+  inside = stack.scroll(Point(150.0, 150.0))
+  expect inside.closed == [] and inside.receiver == :overlay("list")
 }
