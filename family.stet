@@ -148,6 +148,26 @@ fn with_work_at_stake(overlays: [Overlay]) -> Set<Text> {
   with_ancestors(overlays, names_where(overlays, overlay => overlay.has_unsaved_work))
 }
 
+// Those of the wanted overlays that unsaved work will keep open.
+fn opposed_among(overlays: [Overlay], wanted: Set<Text>) -> Set<Text> {
+  proved require is_well_formed(overlays)
+  claim every i, overlay in overlays {
+    result.has(overlay.name) == (wanted.has(overlay.name) and has_work_at_stake(overlays, i))
+  }
+
+  claim result.is_empty() == not any i, overlay in overlays {
+    wanted.has(overlay.name) and has_work_at_stake(overlays, i)
+  }
+
+  claim every name in result {
+    any overlay in overlays { overlay.name == name }
+  }
+
+  // Most inputs want nothing closed, and needn't look for unsaved work.
+  if wanted.is_empty() { return Set() }
+  with_work_at_stake(overlays).intersection(wanted)
+}
+
 fn names_where(overlays: [Overlay], matches: pure fn(Overlay) -> Bool) -> Set<Text> {
   claim every overlay in overlays {
     if matches(overlay) { result.has(overlay.name) }

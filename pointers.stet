@@ -24,7 +24,6 @@ pub fn Stack.press(edit self, point: Point, pointer: Pointer = 0) -> Outcome {
   claim @can_dispatch(result)
   claim @continues_other_drags(old self, pointer)
   claim @drags.get(pointer) is some(drag) and drag.receiver == result.receiver
-  claim every name in (old self).inside(point) { @is_dragging(pointer, name) }
   claim @pans.is_empty()
 
   // A press never closes what it lands in.
@@ -55,101 +54,83 @@ pub fn Stack.press(edit self, point: Point, pointer: Pointer = 0) -> Outcome {
     is_under(old @overlays, point, result.receiver)
   }
 
-  spec before = self
   plan = @plan_press(point)
-  inside = @inside(point)
-
-  // Nothing that the press is inside waits for the release.
-  prove every overlay in @overlays {
-    not (inside.has(overlay.name) and plan.later.has(overlay.name))
-  }
-
-  outcome = @dismiss(plan.now)
-  proof includes_ancestors(before.overlays, inside, before.overlays.size)
-
-  // The drag was worked out before the closures, and suits the overlays that are left too.
-  proof {
-    keeps_parents(before.overlays, @overlays, outcome.closed, inside)
-    prove every overlay in @overlays {
-      not (inside.has(overlay.name) and plan.later.has(overlay.name))
-    }
-  }
-
-  // The plan has nothing that's behind a modal, and descendants are higher still.
-  prove every i, overlay in before.overlays {
-    if is_behind_modal(before.overlays, i) { not outcome.closed.has(overlay.name) }
-  }
-
-  // Only unsaved work saves an overlay that's in the plan, such as one whose trigger was pressed.
-  prove every i, overlay in before.overlays {
-    if plan.now.has(overlay.name) {
-      outcome.closed.has(overlay.name) or has_work_at_stake(before.overlays, i)
-    }
-  }
-
-  prove if outcome.objectors.size > 0 {
-    any overlay in before.overlays { overlay.name == outcome.objectors[0] }
-  }
-
+  receiver = plan.drag.receiver
   @pans.clear()
-  @drags[pointer] = Drag { inside, pending: plan.later, receiver: plan.receiver }
-  Outcome { ..outcome, receiver: plan.receiver }
+  @drags[pointer] = plan.drag
+  outcome = @dismiss(plan.wanted)
+  proof press_spares(old @overlays, point, outcome)
+  proof only_closes(old @overlays, @overlays, outcome.closed)
+  Outcome { ..outcome, receiver }
 }
 
-// The overlays that a press wants closed now and at its release, and who gets it.
-type PressPlan { now: Set<Text>, later: Set<Text>, receiver: Layer? }
+// The overlays that a press wants closed at once, and the drag that it begins.
+type PressPlan { wanted: Set<Text>, drag: Drag }
 
 fn Stack.plan_press(self, point: Point) -> PressPlan {
+  claim includes_parents(@overlays, result.drag.inside)
   claim every i, overlay in @overlays {
-    result.now.has(overlay.name) == press_dismisses(@overlays, i, point)
-      and result.later.has(overlay.name)
+    result.wanted.has(overlay.name) == press_dismisses(@overlays, i, point)
+      and result.drag.inside.has(overlay.name) == is_inside(@overlays, i, point)
+      and result.drag.pending.has(overlay.name)
         == (is_due_at_release(@overlays, i, point) and not objects_early(@overlays, i, point))
   }
 
+  claim every overlay in @overlays {
+    not (result.drag.inside.has(overlay.name) and result.drag.pending.has(overlay.name))
+  }
+
   claim every i, overlay in @overlays {
-    if result.now.has(overlay.name) {
+    if result.wanted.has(overlay.name) {
       not is_inside(@overlays, i, point)
-        and (result.receiver is none or not has_work_at_stake(@overlays, i))
+        and (result.drag.receiver is none or not has_work_at_stake(@overlays, i))
     }
   }
 
   claim if swallows_press_at(@overlays, point) {
-    result.receiver is none
+    result.drag.receiver is none
   } else {
-    is_under(@overlays, point, result.receiver)
+    is_under(@overlays, point, result.drag.receiver)
   }
 
-  claim if result.receiver is some(:overlay(name)) {
-    any i, overlay in @overlays { overlay.name == name and is_inside(@overlays, i, point) }
+  claim if result.drag.receiver is some(:overlay(name)) {
+    result.drag.inside.has(name)
+      and any i, overlay in @overlays { overlay.name == name and is_inside(@overlays, i, point) }
   }
 
   // A trigger is part of its popup's parent, even if it's drawn outside that parent's regions.
   triggered = @triggered(point)
   outside = @outside(point).difference(with_ancestors(@overlays, triggered))
-  at_once = @closing_on(:close_on_press, outside)
+  due = @closing_on(:close_on_press, outside).union(triggered)
   later = @closing_on(:close_on_release, outside)
-  prove triggered.is_empty()
-    == not any i in 0..@overlays.size { is_on_trigger(@overlays, i, point) }
-  is_swallowed = not triggered.is_empty() or @swallows_press(at_once.union(later), point)
-
-  due = at_once.union(triggered)
   prove every i, overlay in @overlays {
     due.has(overlay.name) == is_due_at_press(@overlays, i, point)
+      and later.has(overlay.name) == is_due_at_release(@overlays, i, point)
   }
 
   // If anything objects to the press, what would object to the release does so now, so that the
   // user is asked once, about all of it.
-  kept = with_work_at_stake(@overlays)
-  is_opposed = @overlays.any(overlay => due.has(overlay.name) and kept.has(overlay.name))
-  early = if is_opposed { later.intersection(kept) } else { Set<Text>() }
+  leaving = due.union(later)
+  opposed = opposed_among(@overlays, leaving)
+  early = if opposed.has_any(due) { later.intersection(opposed) } else { Set<Text>() }
   prove every i, overlay in @overlays {
     early.has(overlay.name) == objects_early(@overlays, i, point)
   }
 
+  // A press that meets unsaved work is swallowed whatever the policy, since it might follow a link
+  // away from that work.
+  prove triggered.is_empty()
+    == not any i in 0..@overlays.size { is_on_trigger(@overlays, i, point) }
+  is_swallowed =
+    not triggered.is_empty() or not opposed.is_empty() or @is_swallowed_by_policy(leaving, point)
+
   PressPlan {
-    now: due.union(early),
-    later: later.difference(early),
-    receiver: if is_swallowed { none } else { @layer_at(point) },
+    wanted: due.union(early),
+    drag: Drag {
+      inside: @inside(point),
+      pending: later.difference(early),
+      receiver: if is_swallowed { none } else { @layer_at(point) },
+    },
   }
 }
 
@@ -271,35 +252,30 @@ fn Stack.closing_on(self, timing: OutsidePress, outside: Set<Text>) -> Set<Text>
   )
 }
 
-// A press that meets unsaved work is swallowed whatever the policy, since it might follow a link
-// away from that work.
-fn Stack.swallows_press(self, wanted: Set<Text>, point: Point) -> Bool {
+// Whether one of the overlays that are leaving has `swallows_press`. If the press lands in an
+// overlay that has it too, as a menu does, then that one's family lets the press through.
+fn Stack.is_swallowed_by_policy(self, leaving: Set<Text>, point: Point) -> Bool {
   claim result == any i, overlay in @overlays {
-    wanted.has(overlay.name)
-      and ((overlay.policy.swallows_press and not lands_in_swallower_of(@overlays, i, point))
-        or has_work_at_stake(@overlays, i))
+    leaving.has(overlay.name)
+      and overlay.policy.swallows_press
+      and not lands_in_swallower_of(@overlays, i, point)
   }
 
-  yielding = @yielding_at(point)
-  at_stake = with_descendants(@overlays, wanted)
+  excused = if @hit(point) is some(at) and @overlays[at].policy.swallows_press {
+    with_descendants(@overlays, Set<Text>.of([@overlays[at].name]))
+  } else {
+    Set<Text>()
+  }
+
+  prove every i, overlay in @overlays {
+    excused.has(overlay.name) == lands_in_swallower_of(@overlays, i, point)
+  }
+
   @overlays.any(
-    overlay => (wanted.has(overlay.name)
-        and overlay.policy.swallows_press
-        and not yielding.has(overlay.name))
-      or (at_stake.has(overlay.name) and overlay.has_unsaved_work)
+    overlay => overlay.policy.swallows_press
+      and leaving.has(overlay.name)
+      and not excused.has(overlay.name)
   )
-}
-
-// If a point lands in an overlay that swallows presses, such as a menu, its family lets the press
-// through.
-fn Stack.yielding_at(self, point: Point) -> Set<Text> {
-  claim every i, overlay in @overlays {
-    result.has(overlay.name) == lands_in_swallower_of(@overlays, i, point)
-  }
-
-  at = @hit(point) else return Set()
-  if not @overlays[at].policy.swallows_press { return Set() }
-  with_descendants(@overlays, Set<Text>.of([@overlays[at].name]))
 }
 
 // A scroll names no pointer, so this leaves alone any overlay that one is down in, or may be

@@ -267,6 +267,14 @@ fn click_outside(
   prove hit is some(top) and lands_in(before, top, point) or not is_covered(before, at, point)
   prove belongs_to(before, at, at)
   pressed = stack.press(point, pointer)
+
+  // What the press landed in is still open, so the point is still in it.
+  prove if hit is some(top) {
+    belongs_to(before, top, top)
+      and is_inside(before, top, point)
+      and not pressed.closed.has(before[top].name)
+  }
+
   prove if is_asked and not is_at_press {
     stack.is_waiting(pointer, overlay.name) and overlay.policy.outside_press is :close_on_release
   }
@@ -278,7 +286,9 @@ fn click_outside(
         and (has_work_at_stake(before, at) or not has_work_at_stake(stack.overlays, k))
     }
   } by {
-    stays_outside(before, stack.overlays, pressed.closed, at, k, point)
+    if still.name == overlay.name {
+      stays_outside(before, stack.overlays, pressed.closed, at, k, point)
+    }
   }
 
   prove every k, still in stack.overlays {
