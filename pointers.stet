@@ -208,36 +208,35 @@ pub fn Stack.scroll(edit self, point: Point) -> Outcome {
     is_under(old @overlays, point, result.receiver)
   }
 
-  outside = @outside(point)
-  wanted = names_where(
-    @overlays,
-    overlay => outside.has(overlay.name) and overlay.policy.outside_scroll is :close,
-  )
-  prove every i, overlay in @overlays {
-    (wanted.has(overlay.name) and not @is_held(overlay.name)) == @scroll_dismisses(i, point)
-  }
-
+  wanted = @scrolled_away(point)
   under = @layer_at(point)
   is_locked = under is some(layer) and @scroll_locked().has(layer)
-
   prove every i in 0..@overlays.size {
     if lands_in(@overlays, i, point) {
       is_below_lock(@overlays, i) == is_locked_at(@overlays, point)
     }
   }
 
-  // Nothing that the scroll is in closes, so its receiver is still open afterward.
-  prove every i in 0..@overlays.size {
-    every root in 0..@overlays.size {
-      if lands_in(@overlays, i, point) and belongs_to(@overlays, i, root) {
-        not is_outside(@overlays, root, point)
-      }
-    }
-  }
-
-  outcome = @dismiss_by_scroll(wanted)
+  outcome = @dismiss(wanted)
+  proof scroll_spares(old self, point, outcome)
+  proof only_closes(old @overlays, @overlays, outcome.closed)
   receiver = if is_locked or not outcome.objectors.is_empty() { none } else { under }
   Outcome { ..outcome, receiver }
+}
+
+// The overlays that a scroll wants closed. A scroll names no pointer, so this leaves out any that a
+// pointer is down in, or that a canceled press may be panning from.
+fn Stack.scrolled_away(self, point: Point) -> Set<Text> {
+  claim every i, overlay in @overlays { result.has(overlay.name) == @scroll_dismisses(i, point) }
+
+  outside = @outside(point)
+  names_where(
+    @overlays,
+    overlay => overlay.policy.outside_scroll is :close
+      and outside.has(overlay.name)
+      and not @has_pointer_in(overlay.name)
+      and not @pans.has(overlay.name),
+  )
 }
 
 fn Stack.closing_on(self, timing: OutsidePress, outside: Set<Text>) -> Set<Text> {
@@ -277,37 +276,6 @@ fn Stack.is_swallowed_by_policy(self, leaving: Set<Text>, point: Point) -> Bool 
       and not excused.has(overlay.name)
   )
 }
-
-// A scroll names no pointer, so this leaves alone any overlay that one is down in, or may be
-// panning from.
-fn Stack.dismiss_by_scroll(edit self, wanted: Set<Text>) -> Outcome {
-  proved require every i, overlay in @overlays {
-    if is_behind_modal(@overlays, i) { not wanted.has(overlay.name) }
-  }
-
-  claim closes_safely(old @overlays, @overlays, result.closed)
-  claim @is_described_by(result)
-  claim respects_modals(old @overlays, result)
-  claim identical(@drags, old @drags)
-    and @spares_drags(result.closed)
-    and @spares_pans(result.closed)
-  claim dismisses(
-    old @overlays,
-    result,
-    root => wanted.has((old @overlays)[root].name)
-      and not (old self).is_held((old @overlays)[root].name),
-  )
-
-  held = names_where(@overlays, overlay => @is_held(overlay.name))
-  free = wanted.difference(held)
-  spec before = @overlays
-  prove includes_parents(before, held)
-  outcome = @dismiss(free)
-  proof includes_ancestors(before, held, before.size)
-  outcome
-}
-
-fn Stack.is_held(self, name: Str) -> Bool { @pans.has(name) or @has_pointer_in(name) }
 
 fn Stack.has_pointer_in(self, name: Str) -> Bool { @drags.any((_, drag) => drag.inside.has(name)) }
 
