@@ -3,7 +3,7 @@
 
 pub module
 
-part geometry, policy, family, layers, hits, closing, keys, key_rules, pointers
+part geometry, policy, family, layers, hits, closing, keys, key_rules, drags, presses, scrolls
 part pointer_rules, focus, focus_rules, proved, lemmas
 
 must only panic explicitly

@@ -1,5 +1,5 @@
-// The terms that the claims in pointers.stet use. They call none of the package's code but
-// `covers`, so that a slip in that code can't change the claims too.
+// The terms that the claims about drags, presses and scrolls use. They call none of the package's
+// code but `covers`, so that a slip in that code can't change the claims too.
 
 part of overlays
 

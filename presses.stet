@@ -1,18 +1,6 @@
-// Input that has a position.
+// What a press and its release close, and who gets them.
 
 part of overlays
-
-// The caller's number for a finger, a pen or a mouse button.
-pub type Pointer = Int
-
-// What's remembered from a press until its release.
-type Drag {
-  // The overlay that the press landed in, and its ancestors.
-  inside: Set<Text>,
-  // The overlays that the press fell outside, which wait for the release.
-  pending: Set<Text>,
-  receiver: Layer?,
-}
 
 // Closes the overlays that the press falls outside, as their policies say, and those whose trigger
 // it's on, wherever other pointers are down. If this one was already down, its release is taken to
@@ -134,6 +122,32 @@ fn Stack.plan_press(self, point: Point) -> PressPlan {
   }
 }
 
+// Whether one of the overlays that are leaving has `swallows_press`. If the press lands in an
+// overlay that has it too, as a menu does, then that one's family lets the press through.
+fn Stack.is_swallowed_by_policy(self, leaving: Set<Text>, point: Point) -> Bool {
+  claim result == any i, overlay in @overlays {
+    leaving.has(overlay.name)
+      and overlay.policy.swallows_press
+      and not lands_in_swallower_of(@overlays, i, point)
+  }
+
+  excused = if @hit(point) is some(at) and @overlays[at].policy.swallows_press {
+    with_descendants(@overlays, Set<Text>.of([@overlays[at].name]))
+  } else {
+    Set<Text>()
+  }
+
+  prove every i, overlay in @overlays {
+    excused.has(overlay.name) == lands_in_swallower_of(@overlays, i, point)
+  }
+
+  @overlays.any(
+    overlay => overlay.policy.swallows_press
+      and leaving.has(overlay.name)
+      and not excused.has(overlay.name)
+  )
+}
+
 // Closes the overlays that wait for a release, if both it and its press were outside them.
 //
 // The release goes to whoever got the press. If that layer has since closed or been blocked, or if
@@ -176,69 +190,6 @@ pub fn Stack.release(edit self, point: Point, pointer: Pointer = 0) -> Outcome {
   Outcome { ..outcome, receiver }
 }
 
-// Ends a press that will have no release, as after a right click, or when a touch turns into a
-// scroll or the window loses the pointer. It closes nothing. The drag may be going on, so until the
-// next press, no scroll dismisses what it began in. A move of the focus may.
-pub fn Stack.cancel(edit self, pointer: Pointer = 0) {
-  claim identical(@overlays, old @overlays)
-  claim @continues_other_drags(old self, pointer) and not @drags.has(pointer)
-  claim every name: Text {
-    @pans.has(name) == ((old @pans).has(name) or (old self).is_dragging(pointer, name))
-  }
-
-  drag = @drags.swap_remove(pointer) else return
-  @pans.add_all(drag.inside)
-}
-
-// Closes the overlays that a scroll falls outside, as their policies say. Nobody gets the scroll if
-// the layer under it is locked, or if an overlay objects.
-pub fn Stack.scroll(edit self, point: Point) -> Outcome {
-  claim closes_safely(old @overlays, @overlays, result.closed)
-  claim @is_described_by(result)
-  claim respects_modals(old @overlays, result)
-  claim @can_dispatch(result)
-  claim identical(@drags, old @drags)
-    and @spares_drags(result.closed)
-    and @spares_pans(result.closed)
-  claim dismisses(old @overlays, result, root => (old self).scroll_dismisses(root, point))
-  claim if result.receiver is some(layer) { not (old self).scroll_locked().has(layer) }
-  claim if is_locked_at(old @overlays, point) or not result.objectors.is_empty() {
-    result.receiver is none
-  } else {
-    is_under(old @overlays, point, result.receiver)
-  }
-
-  wanted = @scrolled_away(point)
-  under = @layer_at(point)
-  is_locked = under is some(layer) and @scroll_locked().has(layer)
-  prove every i in 0..@overlays.size {
-    if lands_in(@overlays, i, point) {
-      is_below_lock(@overlays, i) == is_locked_at(@overlays, point)
-    }
-  }
-
-  outcome = @dismiss(wanted)
-  proof scroll_spares(old self, point, outcome)
-  proof only_closes(old @overlays, @overlays, outcome.closed)
-  receiver = if is_locked or not outcome.objectors.is_empty() { none } else { under }
-  Outcome { ..outcome, receiver }
-}
-
-// The overlays that a scroll wants closed. A scroll names no pointer, so this leaves out any that a
-// pointer is down in, or that a canceled press may be panning from.
-fn Stack.scrolled_away(self, point: Point) -> Set<Text> {
-  claim every i, overlay in @overlays { result.has(overlay.name) == @scroll_dismisses(i, point) }
-
-  outside = @outside(point)
-  names_where(
-    @overlays,
-    overlay => overlay.policy.outside_scroll is :close
-      and outside.has(overlay.name)
-      and not @has_pointer_in(overlay.name)
-      and not @pans.has(overlay.name),
-  )
-}
-
 fn Stack.closing_on(self, timing: OutsidePress, outside: Set<Text>) -> Set<Text> {
   claim every overlay in @overlays {
     result.has(overlay.name)
@@ -249,39 +200,4 @@ fn Stack.closing_on(self, timing: OutsidePress, outside: Set<Text>) -> Set<Text>
     @overlays,
     overlay => outside.has(overlay.name) and overlay.policy.outside_press == timing,
   )
-}
-
-// Whether one of the overlays that are leaving has `swallows_press`. If the press lands in an
-// overlay that has it too, as a menu does, then that one's family lets the press through.
-fn Stack.is_swallowed_by_policy(self, leaving: Set<Text>, point: Point) -> Bool {
-  claim result == any i, overlay in @overlays {
-    leaving.has(overlay.name)
-      and overlay.policy.swallows_press
-      and not lands_in_swallower_of(@overlays, i, point)
-  }
-
-  excused = if @hit(point) is some(at) and @overlays[at].policy.swallows_press {
-    with_descendants(@overlays, Set<Text>.of([@overlays[at].name]))
-  } else {
-    Set<Text>()
-  }
-
-  prove every i, overlay in @overlays {
-    excused.has(overlay.name) == lands_in_swallower_of(@overlays, i, point)
-  }
-
-  @overlays.any(
-    overlay => overlay.policy.swallows_press
-      and leaving.has(overlay.name)
-      and not excused.has(overlay.name)
-  )
-}
-
-fn Stack.has_pointer_in(self, name: Str) -> Bool { @drags.any((_, drag) => drag.inside.has(name)) }
-
-// A new overlay has no part in a drag that's under way, even if it has the name of one that did.
-fn Drag.forget(edit self, name: Str) {
-  @inside.swap_remove(name)
-  @pending.swap_remove(name)
-  if @receiver is some(:overlay(receiver)) and receiver == name { @receiver = none }
 }
