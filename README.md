@@ -249,7 +249,7 @@ the work are listed in `objectors`, and all that stay open in `kept_open`.
   that sticks out of its layer's `regions`, or that's given the wrong layer.** A click there can
   close the popup and then reach the control, which opens it again.
 - **Outside input.** A press, a release or a scroll dismisses just the overlays that it should, and
-  goes to the right layer, which is still open. [pointer_rules.stet](pointer_rules.stet) has the
+  goes to the right layer, which is still open. [rules/](rules/) has the
   exact rules. Only a scroll depends on other pointers, down or canceled. A click outside an overlay
   dismisses it, unless it ignores presses, or the click is on a trigger of its family that counts.
   Only its backdrop is outside a modal, and no point is outside an overlay that's behind one.

@@ -3,40 +3,8 @@
 
 part of overlays
 
-// Names are unique, and each overlay's parent is open and below it.
-spec fn is_well_formed(overlays: [Overlay]) -> Bool {
-  overlays.all_distinct(overlay => overlay.name) and every i, overlay in overlays {
-    if overlay.parent is some(parent) {
-      any j in 0..i { overlays[j].name == parent }
-    }
-  }
-}
-
-// Whether the overlay at a position is the one at `root`, or a descendant of it.
-spec fn belongs_to(overlays: [Overlay], at: Int, root: Int) -> Bool {
-  claim if result { 0 <= root <= at < overlays.size }
-  decreases max(at, 0)
-
-  0 <= at < overlays.size
-    and (at == root or any up in 0..at {
-      overlays[at].parent == overlays[up].name and belongs_to(overlays, up, root)
-    })
-}
-
-// Whether the overlay at `root`, or a descendant of it, has unsaved work.
-spec fn has_work_at_stake(overlays: [Overlay], root: Int) -> Bool {
-  any i, overlay in overlays { overlay.has_unsaved_work and belongs_to(overlays, i, root) }
-}
-
 fn Overlay.has_parent_in(self, names: Set<Text>) -> Bool {
   @parent is some(parent) and names.has(parent)
-}
-
-// The overlay at a position is the topmost of the one at `root` and its descendants.
-spec fn is_top_of_family(overlays: [Overlay], at: Int, root: Int) -> Bool {
-  belongs_to(overlays, at, root) and every i in 0..overlays.size {
-    if i > at { not belongs_to(overlays, i, root) }
-  }
 }
 
 fn top_of_family(overlays: [Overlay], root: Int) -> Int {
@@ -72,12 +40,6 @@ fn top_of_families(overlays: [Overlay], names: Set<Text>) -> Int? {
   overlays.find_last_where(overlay => families.has(overlay.name))
 }
 
-spec fn includes_children(overlays: [Overlay], names: Set<Text>) -> Bool {
-  every overlay in overlays {
-    if overlay.has_parent_in(names) { names.has(overlay.name) }
-  }
-}
-
 fn with_descendants(overlays: [Overlay], names: Set<Text>) -> Set<Text> {
   proved require is_well_formed(overlays)
   claim includes_children(overlays, result)
@@ -108,12 +70,6 @@ fn with_descendants(overlays: [Overlay], names: Set<Text>) -> Set<Text> {
   family
 }
 
-spec fn includes_parents(overlays: [Overlay], names: Set<Text>) -> Bool {
-  every overlay in overlays {
-    if names.has(overlay.name) and overlay.parent is some(parent) { names.has(parent) }
-  }
-}
-
 fn with_ancestors(overlays: [Overlay], names: Set<Text>) -> Set<Text> {
   proved require is_well_formed(overlays)
   claim every name in names { result.has(name) }
@@ -135,6 +91,12 @@ fn with_ancestors(overlays: [Overlay], names: Set<Text>) -> Set<Text> {
   proof finds_only_ancestors(overlays, names, family, 0)
   proof includes_ancestors(overlays, family, overlays.size)
   family
+}
+
+// A layer's own overlay and its ancestors. The page has none.
+fn Stack.around(self, layer: Layer) -> Set<Text> {
+  :overlay(name) = layer else return Set()
+  with_ancestors(@overlays, Set<Text>.of([name]))
 }
 
 // The overlays that have unsaved work, and their ancestors.

@@ -147,12 +147,6 @@ fn Stack.left_behind(self, layer: Layer) -> Set<Text> {
   )
 }
 
-// A layer's own overlay and its ancestors. The page has none.
-fn Stack.around(self, layer: Layer) -> Set<Text> {
-  :overlay(name) = layer else return Set()
-  with_ancestors(@overlays, Set<Text>.of([name]))
-}
-
 // Gives the focus to the interactive layer that had it most recently, or else to the top modal.
 fn recover_focus(edit visits: List<Focus>, overlays: [Overlay]) {
   proved require is_well_formed(overlays) and are_open_visits(overlays, visits)

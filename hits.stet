@@ -78,10 +78,6 @@ fn Overlay.has_trigger_at(self, point: Point, layer: Layer) -> Bool {
   )
 }
 
-fn Overlay.parent_layer(self) -> Layer {
-  if @parent is some(parent) { :overlay(parent) } else { :page }
-}
-
 // The overlay at a position is the top one at the point, and no modal is above it.
 spec fn lands_in(overlays: [Overlay], at: Int, point: Point) -> Bool {
   is_on_top(overlays, at, point) and not is_behind_modal(overlays, at)

@@ -3,8 +3,13 @@
 
 pub module
 
-part geometry, policy, family, layers, hits, closing, keys, key_rules, drags, presses, scrolls
-part pointer_rules, focus, focus_rules, proved, lemmas
+part geometry, policy, family, layers, hits, closing, drags, presses, scrolls, keys, focus
+
+// The terms that each file's claims use are in the file of the same name in rules/. They call none
+// of the package's code but `covers`, so that a slip in that code can't change the claims too.
+part rules/family, rules/layers, rules/drags, rules/presses, rules/scrolls, rules/keys, rules/focus
+
+part proved, lemmas
 
 must only panic explicitly
 

@@ -7,6 +7,7 @@ set -euo pipefail
 
 work=$(mktemp -d)
 trap 'rm -rf "$work"' EXIT
-cp "$(dirname "$0")"/../*.stet "$work"
+cd "$(dirname "$0")/.."
+cp -r ./*.stet rules "$work"
 cd "$work"
 stet prove --fresh

@@ -1,5 +1,4 @@
-// The terms that the claims about keys use. They call none of the package's code, so that a slip in
-// that code can't change the claims too. `focus` is the focus's layer as the key goes down.
+// The terms for the claims in keys.stet. `focus` is the focus's layer as the key goes down.
 
 part of overlays
 

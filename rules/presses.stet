@@ -1,21 +1,6 @@
-// The terms that the claims about drags, presses and scrolls use. They call none of the package's
-// code but `covers`, so that a slip in that code can't change the claims too.
+// The terms for the claims in presses.stet.
 
 part of overlays
-
-spec fn Stack.is_dragging(self, pointer: Pointer, name: Text) -> Bool {
-  @drags.get(pointer) is some(drag) and drag.inside.has(name)
-}
-
-// The pointer's press fell outside the overlay, which is waiting for the release.
-spec fn Stack.is_waiting(self, pointer: Pointer, name: Text) -> Bool {
-  @drags.get(pointer) is some(drag) and drag.pending.has(name)
-}
-
-// Nobody got the pointer's press.
-spec fn Stack.is_swallowing(self, pointer: Pointer) -> Bool {
-  @drags.get(pointer) is some(drag) and drag.receiver is none
-}
 
 // The point is outside the overlay at a position, and isn't on a trigger of anything in its family.
 spec fn is_pressed_away(overlays: [Overlay], at: Int, point: Point) -> Bool {
@@ -55,14 +40,6 @@ spec fn Stack.release_dismisses(self, at: Int, point: Point, pointer: Pointer) -
     and overlay.policy.outside_press is :close_on_release
 }
 
-spec fn Stack.scroll_dismisses(self, at: Int, point: Point) -> Bool {
-  @overlays.get(at) is some(overlay)
-    and not (any _, drag in @drags { drag.inside.has(overlay.name) })
-    and not @pans.has(overlay.name)
-    and is_outside(@overlays, at, point)
-    and overlay.policy.outside_scroll is :close
-}
-
 spec fn swallows_press_at(overlays: [Overlay], point: Point) -> Bool {
   any i, overlay in overlays {
     is_on_trigger(overlays, i, point)
@@ -79,38 +56,5 @@ spec fn lands_in_swallower_of(overlays: [Overlay], at: Int, point: Point) -> Boo
     lands_in(overlays, top, point)
       and overlay.policy.swallows_press
       and belongs_to(overlays, at, top)
-  }
-}
-
-// Some overlay locks scrolling, and the point is in neither it nor one above it.
-spec fn is_locked_at(overlays: [Overlay], point: Point) -> Bool {
-  any i, overlay in overlays {
-    (overlay.policy.is_modal or overlay.policy.outside_scroll is :lock)
-      and not is_covered(overlays, i, point)
-  }
-}
-
-spec fn takes_input(overlays: [Overlay], layer: Layer) -> Bool {
-  match layer {
-    :page => not has_modal(overlays)
-    :overlay(name) => any i, overlay in overlays {
-      overlay.name == name and not is_behind_modal(overlays, i)
-    }
-  }
-}
-
-spec fn Stack.spares_drags(self, closed: [Text]) -> Bool {
-  every name in closed {
-    every _, drag in @drags { not drag.inside.has(name) }
-  }
-}
-
-spec fn Stack.spares_pans(self, closed: [Text]) -> Bool {
-  every name in closed { not @pans.has(name) }
-}
-
-spec fn Stack.continues_other_drags(self, before: Stack, pointer: Pointer) -> Bool {
-  every other: Pointer {
-    other == pointer or identical(@drags.get(other), before.drags.get(other))
   }
 }

@@ -1,5 +1,4 @@
-// The terms that the claims about the focus use. They call none of the package's code, so that a
-// slip in that code can't change the claims too.
+// The terms for the claims in focus.stet.
 
 part of overlays
 
@@ -12,23 +11,6 @@ spec fn has_usable_focus(overlays: [Overlay], visits: [Focus]) -> Bool {
 spec fn are_open_visits(overlays: [Overlay], visits: [Focus]) -> Bool {
   visits.all_distinct(visit => visit.layer)
     and every visit in visits { is_layer(overlays, visit.layer) }
-}
-
-spec fn is_layer(overlays: [Overlay], layer: Layer) -> Bool {
-  match layer {
-    :page => true
-    :overlay(name) => any overlay in overlays { overlay.name == name }
-  }
-}
-
-// The layer is the top modal, or the page if there's none.
-spec fn is_base(overlays: [Overlay], layer: Layer) -> Bool {
-  match layer {
-    :page => not has_modal(overlays)
-    :overlay(name) => any i, overlay in overlays {
-      overlay.name == name and overlay.policy.is_modal and not is_behind_modal(overlays, i)
-    }
-  }
 }
 
 // The overlay gets the focus as it opens on top of the others.
@@ -82,11 +64,6 @@ spec fn Stack.is_left_behind(self, at: Int, layer: Layer) -> Bool {
     and not is_behind_modal(@overlays, at)
     and not is_in_family(@overlays, layer, at)
     and not (any _, drag in @drags { drag.inside.has(overlay.name) })
-}
-
-spec fn is_in_family(overlays: [Overlay], layer: Layer, root: Int) -> Bool {
-  layer is :overlay(name)
-    and any i, overlay in overlays { overlay.name == name and belongs_to(overlays, i, root) }
 }
 
 // This is what a move to an interactive layer does.
