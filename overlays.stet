@@ -10,7 +10,10 @@ part geometry, policy, family, layers, hits, closing, drags, presses, scrolls, k
 part rules/overlays, rules/family, rules/layers, rules/hits, rules/closing, rules/drags
 part rules/presses, rules/scrolls, rules/keys, rules/focus
 
-part proved, lemmas
+// The lemmas are filed in the same way.
+part lemmas/family, lemmas/closing, lemmas/presses, lemmas/scrolls, lemmas/keys, lemmas/focus
+
+part proved
 
 must only panic explicitly
 

@@ -8,6 +8,6 @@ set -euo pipefail
 work=$(mktemp -d)
 trap 'rm -rf "$work"' EXIT
 cd "$(dirname "$0")/.."
-cp -r ./*.stet rules "$work"
+cp -r ./*.stet rules lemmas "$work"
 cd "$work"
 stet prove --fresh
