@@ -67,7 +67,12 @@ pub fn Stack.give_up(edit self, earlier: Outcome) -> Outcome {
   claim @is_described_by(result)
   claim identical(@drags, old @drags)
   claim result.receiver is none
-  claim gives_up(old @overlays, earlier, result)
+  claim dismisses_giving_up(
+    old @overlays,
+    result,
+    earlier.objectors,
+    root => earlier.kept_open.has((old @overlays)[root].name),
+  )
 
   // The user never loses work in an overlay that they weren't asked about.
   claim every was in old @overlays {
@@ -76,22 +81,22 @@ pub fn Stack.give_up(edit self, earlier: Outcome) -> Outcome {
     }
   }
 
-  given_up = Set<Text>.of(earlier.objectors)
-  other_work =
-    names_where(@overlays, overlay => overlay.has_unsaved_work and not given_up.has(overlay.name))
-  kept = with_ancestors(@overlays, other_work)
-  prove every root, overlay in @overlays {
-    kept.has(overlay.name) == has_other_work(@overlays, root, earlier.objectors)
-  }
-
-  @close_unless_kept(Set<Text>.of(earlier.kept_open), kept)
+  @dismiss(Set<Text>.of(earlier.kept_open), given_up: earlier.objectors)
 }
 
-// Closes each of the wanted overlays with its descendants, unless one of those has unsaved work.
-fn Stack.dismiss(edit self, wanted: Set<Text>) -> Outcome {
-  claim closes_safely(old @overlays, @overlays, result.closed)
+// Closes each of the wanted overlays with its descendants, unless one of those has unsaved work
+// that isn't given up. What's left of those families is kept open, and objects if it has unsaved
+// work.
+fn Stack.dismiss(edit self, wanted: Set<Text>, given_up: [Text] = []) -> Outcome {
+  claim closes_in_order(old @overlays, @overlays, result.closed)
+  claim if given_up.is_empty() { closes_safely(old @overlays, @overlays, result.closed) }
   claim @is_described_by(result)
-  claim dismisses(old @overlays, result, root => wanted.has((old @overlays)[root].name))
+  claim dismisses_giving_up(
+    old @overlays,
+    result,
+    given_up,
+    root => wanted.has((old @overlays)[root].name),
+  )
   claim every overlay in old @overlays {
     if wanted.has(overlay.name) and result.objectors.is_empty() { result.closed.has(overlay.name) }
   }
@@ -103,42 +108,19 @@ fn Stack.dismiss(edit self, wanted: Set<Text>) -> Outcome {
   claim result.receiver is none and identical(@drags, old @drags)
   claim follows(@overlays, old @visits, @visits)
 
-  @close_unless_kept(wanted, with_work_at_stake(@overlays))
-}
-
-// Closes each of the wanted overlays with its descendants, unless it's kept. What's left of those
-// families is kept open, and objects if it has unsaved work.
-fn Stack.close_unless_kept(edit self, wanted: Set<Text>, kept: Set<Text>) -> Outcome {
-  claim closes_in_order(old @overlays, @overlays, result.closed)
-  claim @is_described_by(result)
-  claim are_distinct_overlays(old @overlays, result.objectors)
-  claim are_distinct_overlays(old @overlays, result.kept_open)
-  claim every i, overlay in old @overlays {
-    is_asked = any root, ancestor in old @overlays {
-      wanted.has(ancestor.name) and belongs_to(old @overlays, i, root)
-    }
-
-    closes = any root, ancestor in old @overlays {
-      wanted.has(ancestor.name)
-        and not kept.has(ancestor.name)
-        and belongs_to(old @overlays, i, root)
-    }
-
-    result.closed.has(overlay.name) == closes
-      and result.kept_open.has(overlay.name) == (is_asked and not closes)
-      and result.objectors.has(overlay.name)
-        == (is_asked and not closes and overlay.has_unsaved_work)
-  }
-
-  claim result.receiver is none and identical(@drags, old @drags)
-  claim follows(@overlays, old @visits, @visits)
-
-  closing = with_descendants(@overlays, wanted.difference(kept))
+  at_stake = with_work_at_stake(@overlays, given_up)
+  closing = with_descendants(@overlays, wanted.difference(at_stake))
   staying = with_descendants(@overlays, wanted).difference(closing)
   unsaved = names_where(@overlays, overlay => overlay.has_unsaved_work)
   prove every overlay in @overlays { unsaved.has(overlay.name) == overlay.has_unsaved_work }
   objectors = top_first(@overlays, staying.intersection(unsaved))
   kept_open = top_first(@overlays, staying)
+
+  // Work that isn't given up is at stake for each of its ancestors, so none of them closes it.
+  prove every overlay in @overlays {
+    if overlay.has_unsaved_work and not given_up.has(overlay.name) { not closing.has(overlay.name) }
+  }
+
   closed = @remove(closing)
   Outcome { ..@outcome(), closed, objectors, kept_open }
 }

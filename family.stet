@@ -99,15 +99,18 @@ fn Stack.around(self, layer: Layer) -> Set<Text> {
   with_ancestors(@overlays, Set<Text>.of([name]))
 }
 
-// The overlays that have unsaved work, and their ancestors.
-fn with_work_at_stake(overlays: [Overlay]) -> Set<Text> {
+// The overlays that have unsaved work that isn't given up, and their ancestors.
+fn with_work_at_stake(overlays: [Overlay], given_up: [Text] = []) -> Set<Text> {
   proved require is_well_formed(overlays)
   claim includes_parents(overlays, result)
   claim every root, overlay in overlays {
-    result.has(overlay.name) == has_work_at_stake(overlays, root)
+    result.has(overlay.name) == has_work_besides(overlays, root, given_up)
   }
 
-  with_ancestors(overlays, names_where(overlays, overlay => overlay.has_unsaved_work))
+  waived = Set<Text>.of(given_up)
+  unsaved =
+    names_where(overlays, overlay => overlay.has_unsaved_work and not waived.has(overlay.name))
+  with_ancestors(overlays, unsaved)
 }
 
 // Those of the wanted overlays that unsaved work will keep open.

@@ -82,6 +82,14 @@ pub fn Stack.tab_out(edit self) -> Outcome {
 
   layer = @tab_target()
   to = @visits.last_where(visit => visit.layer == layer) else Focus(layer)
+
+  // A parent is below its child, so the move is out of the family of the layer that it leaves.
+  prove every i, overlay in @overlays {
+    if @focus().layer == :overlay(overlay.name) and not overlay.policy.is_modal {
+      belongs_to(@overlays, i, i) and not is_in_family(@overlays, to.layer, i) and to != @focus()
+    }
+  }
+
   @move_to(to, is_quiet: false)
 }
 

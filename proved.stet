@@ -198,7 +198,14 @@ fn click_visible_trigger(
 
   proof keeps_parents(before, stack.overlays, pressed.closed, shielded)
   proof includes_ancestors(stack.overlays, shielded, stack.overlays.size)
+  spec between = stack
   released = stack.release(point, pointer)
+
+  // The release closes only the families of what waited for it.
+  prove every still in between.overlays {
+    if shielded.has(still.name) { not released.closed.has(still.name) }
+  }
+
   prove if shielded.has(name) { not released.closed.has(name) }
   prove if is_inside(before, at, point) { not released.closed.has(name) }
   (pressed, released)

@@ -17,51 +17,38 @@ spec fn Stack.can_dispatch(self, outcome: Outcome) -> Bool {
     }
 }
 
-// Each wanted overlay closes with its descendants, unless one of them has unsaved work. Then those
-// that have it object. Nothing else closes or objects.
-spec fn dismisses(overlays: [Overlay], outcome: Outcome, is_wanted: pure fn(Int) -> Bool) -> Bool {
+// Each wanted overlay closes with its descendants, unless one of them has unsaved work that isn't
+// given up. What's left of those families is kept open, and objects if it has any unsaved work.
+// Nothing else closes or objects.
+spec fn dismisses_giving_up(
+  overlays: [Overlay],
+  outcome: Outcome,
+  given_up: [Text],
+  is_wanted: pure fn(Int) -> Bool,
+) -> Bool {
   are_distinct_overlays(overlays, outcome.objectors)
     and are_distinct_overlays(overlays, outcome.kept_open)
     and every i, overlay in overlays {
-      is_asked = any root in 0..overlays.size { is_wanted(root) and belongs_to(overlays, i, root) }
+      is_affected = any root in 0..overlays.size {
+        is_wanted(root) and belongs_to(overlays, i, root)
+      }
+
       closes = any root in 0..overlays.size {
-        is_wanted(root) and belongs_to(overlays, i, root) and not has_work_at_stake(overlays, root)
-      }
-
-      outcome.closed.has(overlay.name) == closes
-        and outcome.objectors.has(overlay.name) == (is_asked and overlay.has_unsaved_work)
-        and outcome.kept_open.has(overlay.name) == (is_asked and not closes)
-    }
-}
-
-// Each overlay that was kept open closes with its descendants, unless one of them has unsaved work
-// and didn't object then. Those that stay are kept open again, and object if they have any work.
-spec fn gives_up(overlays: [Overlay], earlier: Outcome, outcome: Outcome) -> Bool {
-  are_distinct_overlays(overlays, outcome.objectors)
-    and are_distinct_overlays(overlays, outcome.kept_open)
-    and every i, overlay in overlays {
-      is_asked = any root, ancestor in overlays {
-        earlier.kept_open.has(ancestor.name) and belongs_to(overlays, i, root)
-      }
-
-      closes = any root, ancestor in overlays {
-        earlier.kept_open.has(ancestor.name)
+        is_wanted(root)
           and belongs_to(overlays, i, root)
-          and not has_other_work(overlays, root, earlier.objectors)
+          and not has_work_besides(overlays, root, given_up)
       }
 
-      stays = is_asked and not closes
+      stays = is_affected and not closes
       outcome.closed.has(overlay.name) == closes
-        and outcome.objectors.has(overlay.name) == (stays and overlay.has_unsaved_work)
         and outcome.kept_open.has(overlay.name) == stays
+        and outcome.objectors.has(overlay.name) == (stays and overlay.has_unsaved_work)
     }
 }
 
-// Whether the overlay at `root`, or a descendant of it, has unsaved work that isn't given up.
-spec fn has_other_work(overlays: [Overlay], root: Int, given_up: [Text]) -> Bool {
-  any i, overlay in overlays {
-    overlay.has_unsaved_work and not given_up.has(overlay.name) and belongs_to(overlays, i, root)
-  }
+// The same with no work given up, as for every call but `give_up`.
+spec fn dismisses(overlays: [Overlay], outcome: Outcome, is_wanted: pure fn(Int) -> Bool) -> Bool {
+  dismisses_giving_up(overlays, outcome, [], is_wanted)
 }
 
 spec fn closes_safely(before: [Overlay], after: [Overlay], closed: [Text]) -> Bool {

@@ -28,9 +28,16 @@ spec fn is_in_family(overlays: [Overlay], layer: Layer, root: Int) -> Bool {
     and any i, overlay in overlays { overlay.name == name and belongs_to(overlays, i, root) }
 }
 
-// Whether the overlay at `root`, or a descendant of it, has unsaved work.
+// Whether the overlay at `root`, or a descendant of it, has unsaved work that isn't given up.
+spec fn has_work_besides(overlays: [Overlay], root: Int, given_up: [Text]) -> Bool {
+  any i, overlay in overlays {
+    overlay.has_unsaved_work and not given_up.has(overlay.name) and belongs_to(overlays, i, root)
+  }
+}
+
+// The same with no work given up.
 spec fn has_work_at_stake(overlays: [Overlay], root: Int) -> Bool {
-  any i, overlay in overlays { overlay.has_unsaved_work and belongs_to(overlays, i, root) }
+  has_work_besides(overlays, root, [])
 }
 
 // The overlay at a position is the topmost of the one at `root` and its descendants.
