@@ -7,17 +7,6 @@ fn Overlay.has_parent_in(self, names: Set<Text>) -> Bool {
   @parent is some(parent) and names.has(parent)
 }
 
-fn top_of_family(overlays: [Overlay], root: Int) -> Int {
-  require 0 <= root < overlays.size
-  proved require is_well_formed(overlays)
-  claim is_top_of_family(overlays, result, root)
-  claim every overlay in overlays { overlay.parent != overlays[result].name }
-
-  family = with_descendants(overlays, Set<Text>.of([overlays[root].name]))
-  prove every i, overlay in overlays { family.has(overlay.name) == belongs_to(overlays, i, root) }
-  overlays.find_last_where(overlay => overlay.has_parent_in(family)) else root
-}
-
 // The position of the topmost of the named overlays and their descendants.
 fn top_of_families(overlays: [Overlay], names: Set<Text>) -> Int? {
   proved require is_well_formed(overlays)
@@ -95,6 +84,11 @@ fn with_ancestors(overlays: [Overlay], names: Set<Text>) -> Set<Text> {
 
 // A layer's own overlay and its ancestors. The page has none.
 fn Stack.around(self, layer: Layer) -> Set<Text> {
+  claim includes_parents(@overlays, result)
+  claim every i, overlay in @overlays {
+    result.has(overlay.name) == is_in_family(@overlays, layer, i)
+  }
+
   :overlay(name) = layer else return Set()
   with_ancestors(@overlays, Set<Text>.of([name]))
 }

@@ -27,8 +27,8 @@ fn Stack.inside(self, point: Point) -> Set<Text> {
     if not is_covered(@overlays, i, point) { not result.has(overlay.name) }
   }
 
-  at = @hit(point) else return Set()
-  with_ancestors(@overlays, Set<Text>.of([@overlays[at].name]))
+  layer = @layer_at(point) else return Set()
+  @around(layer)
 }
 
 // The interactive overlays that a point falls outside. Only its backdrop is outside a modal, so a

@@ -124,9 +124,9 @@ fn Stack.wanted_by_key(self, key: Keystroke, taker: Int?) -> Set<Text> {
   kept = if outside.is_empty() { Set<Text>() } else { with_work_at_stake(@overlays) }
   var wanted = outside.intersection(kept)
 
-  if taker is some(root) {
+  if taker is some(root)
+      and top_of_families(@overlays, Set<Text>.of([@overlays[root].name])) is some(at) {
     // This has no children, so it closes alone.
-    at = top_of_family(@overlays, root)
     prove every i in 0..@overlays.size { is_asked_by(@overlays, i, key) == (i == at) }
     wanted.add(@overlays[at].name)
     if not @overlays[at].has_unsaved_work { return wanted }

@@ -15,7 +15,7 @@ spec fn are_open_visits(overlays: [Overlay], visits: [Focus]) -> Bool {
 
 // The overlay gets the focus as it opens on top of the others.
 spec fn gets_focus(overlays: [Overlay], overlay: Overlay) -> Bool {
-  parent = if overlay.parent is some(owner) { Layer.overlay(owner) } else { Layer.page }
+  parent = layer_of_parent(overlay)
   overlay.policy.is_modal or (overlay.policy.takes_focus and takes_input(overlays, parent))
 }
 
@@ -90,7 +90,7 @@ spec fn is_tab_stop(overlays: [Overlay], visits: [Focus], to: Focus) -> Bool {
 spec fn is_tab_target(overlays: [Overlay], from: Layer, to: Layer) -> Bool {
   :overlay(name) = from else return to is :page
   any overlay in overlays {
-    parent = if overlay.parent is some(owner) { Layer.overlay(owner) } else { Layer.page }
+    parent = layer_of_parent(overlay)
     overlay.name == name
       and if overlay.policy.is_modal {
         to == from

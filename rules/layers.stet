@@ -2,11 +2,17 @@
 
 part of overlays
 
+// The layer is the page or an open overlay.
 spec fn is_layer(overlays: [Overlay], layer: Layer) -> Bool {
   match layer {
     :page => true
     :overlay(name) => any overlay in overlays { overlay.name == name }
   }
+}
+
+// This is kept apart from `Overlay.parent_layer`, so that a slip there can't change the claims too.
+spec fn layer_of_parent(overlay: Overlay) -> Layer {
+  if overlay.parent is some(parent) { :overlay(parent) } else { :page }
 }
 
 spec fn has_modal(overlays: [Overlay]) -> Bool {
@@ -60,11 +66,7 @@ spec fn lists_scroll_locked(overlays: [Overlay], layers: [Layer]) -> Bool {
 }
 
 spec fn are_open(overlays: [Overlay], layers: [Layer]) -> Bool {
-  every layer in layers {
-    if layer is :overlay(name) {
-      any overlay in overlays { overlay.name == name }
-    }
-  }
+  every layer in layers { is_layer(overlays, layer) }
 }
 
 // Nothing that's behind a modal gets the input, or is closed by it.
