@@ -28,7 +28,7 @@ pub fn Stack.key(
   claim key is :other or result.closed.size <= 1
   claim if is_repeat or is_quiet { result.closed.is_empty() and result.objectors.is_empty() }
 
-  // Hiding an overlay never costs the user a character, unless unsaved work objects.
+  // Closing an overlay never costs the user a character, unless unsaved work objects.
   claim if key is :other and not is_repeat {
     result.receiver == (old self).focus().layer or any overlay in old @overlays {
       overlay.has_unsaved_work and result.objectors.has(overlay.name)
@@ -120,33 +120,36 @@ fn Stack.wanted_by_key(self, key: Keystroke, taker: Int?) -> Set<Text> {
   outside = @outside_keystroke()
   if key is :other { return outside }
 
-  // Escape and back close at most one overlay, but ask all of those that will object.
-  kept = if outside.is_empty() { Set<Text>() } else { with_work_at_stake(@overlays) }
-  var wanted = outside.intersection(kept)
+  // Escape and back close at most one overlay, but dismiss all of those that will object.
+  at_stake = if outside.is_empty() { Set<Text>() } else { with_work_at_stake(@overlays) }
+  var wanted = outside.intersection(at_stake)
 
   if taker is some(root)
       and top_of_families(@overlays, Set<Text>.of([@overlays[root].name])) is some(at) {
     // This has no children, so it closes alone.
-    prove every i in 0..@overlays.size { is_asked_by(@overlays, i, key) == (i == at) }
+    prove every i in 0..@overlays.size { is_picked_by(@overlays, i, key) == (i == at) }
     wanted.add(@overlays[at].name)
     if not @overlays[at].has_unsaved_work { return wanted }
   }
 
   prove every i, overlay in @overlays {
     wanted.has(overlay.name)
-      == (is_asked_by(@overlays, i, key)
+      == (is_picked_by(@overlays, i, key)
         or (is_typed_away(@overlays, i, @focus().layer) and has_work_at_stake(@overlays, i)))
   }
 
   // Nothing has closed, so the topmost of those that a letter would close can. It has no children.
-  free = outside.difference(kept)
+  free = outside.difference(at_stake)
   prove every i, overlay in @overlays {
     free.has(overlay.name)
       == (is_typed_away(@overlays, i, @focus().layer) and not has_work_at_stake(@overlays, i))
   }
 
   top = top_of_families(@overlays, free)
-  prove every i in 0..@overlays.size { is_top_hidden(@overlays, i, @focus().layer) == (top == i) }
+  prove every i in 0..@overlays.size {
+    is_top_closed_by_letter(@overlays, i, @focus().layer) == (top == i)
+  }
+
   if top is some(at) { wanted.add(@overlays[at].name) }
   wanted
 }
@@ -162,7 +165,7 @@ fn Stack.outside_keystroke(self) -> Set<Text> {
     overlay => overlay.policy.closes_on_outside_key and not overlay.policy.is_modal,
   )
 
-  // Most keystrokes have nothing to hide, and needn't look for the focus's ancestors.
+  // Most keystrokes have nothing to close, and needn't look for the focus's ancestors.
   if willing.is_empty() { willing } else { willing.difference(@around(@focus().layer)) }
 }
 

@@ -9,14 +9,14 @@ type Meanwhile =
   | release(Point, Pointer)
   | cancel(Pointer)
   | scroll(Point)
-  | key(Keystroke, Bool, Bool)
-  | move_focus(Focus, Bool)
+  | key(key: Keystroke, is_repeat: Bool, is_quiet: Bool)
+  | move_focus(to: Focus, is_quiet: Bool)
   | tab_out
   | open(Overlay)
   | set_regions(Text, List<Rect>)
   | set_triggers(Text, List<Trigger>)
   | set_policy(Text, Policy)
-  | set_unsaved_work(Text, Bool)
+  | set_unsaved_work(name: Text, has_unsaved_work: Bool)
   | close(Text)
   | discard(Text)
   | give_up(Outcome)
@@ -26,7 +26,9 @@ spec fn Meanwhile.opens(self, name: Text) -> Bool {
 }
 
 // A move of the focus that isn't quiet.
-fn Meanwhile.is_loud_move(self) -> Bool { self is :tab_out or self is :move_focus(_, false) }
+fn Meanwhile.is_loud_move(self) -> Bool {
+  self is :tab_out or self is :move_focus(_, is_quiet: false)
+}
 
 spec fn Meanwhile.strikes(self, key: Keystroke) -> Bool {
   self is :key(struck, is_repeat, _) and struck == key and not is_repeat
@@ -255,16 +257,16 @@ fn click_outside(
 ) -> (Outcome, Outcome) {
   proved require is_pressed_away(stack.overlays, at, point)
   spec overlay = (old stack).overlays[at]
-  spec is_asked = overlay.policy.outside_press is not :ignore
-  claim if is_asked and not has_work_at_stake((old stack).overlays, at) {
+  spec heeds_presses = overlay.policy.outside_press is not :ignore
+  claim if heeds_presses and not has_work_at_stake((old stack).overlays, at) {
     not stack.is_open(overlay.name)
   }
 
-  claim if is_asked and stack.is_open(overlay.name) {
+  claim if heeds_presses and stack.is_open(overlay.name) {
     result.0.kept_open.has(overlay.name) or result.1.kept_open.has(overlay.name)
   }
 
-  claim if is_asked and overlay.has_unsaved_work {
+  claim if heeds_presses and overlay.has_unsaved_work {
     result.0.objectors.has(overlay.name) or result.1.objectors.has(overlay.name)
   }
 
@@ -282,7 +284,7 @@ fn click_outside(
       and not pressed.closed.has(before[top].name)
   }
 
-  prove if is_asked and not is_at_press {
+  prove if heeds_presses and not is_at_press {
     stack.is_waiting(pointer, overlay.name) and overlay.policy.outside_press is :close_on_release
   }
 
@@ -299,7 +301,7 @@ fn click_outside(
   }
 
   prove every k, still in stack.overlays {
-    if still.name == overlay.name and is_asked and not is_at_press {
+    if still.name == overlay.name and heeds_presses and not is_at_press {
       stack.release_dismisses(k, point, pointer) and belongs_to(stack.overlays, k, k)
     }
   }
@@ -307,7 +309,7 @@ fn click_outside(
   spec between = stack.overlays
   released = stack.release(point, pointer)
   prove every still in between {
-    if still.name == overlay.name and is_asked and not is_at_press {
+    if still.name == overlay.name and heeds_presses and not is_at_press {
       is_answered(overlay, has_work_at_stake(before, at), released)
     }
   }
@@ -327,6 +329,9 @@ spec fn is_answered(overlay: Overlay, may_stay: Bool, outcome: Outcome) -> Bool 
 
 // Once an overlay has taken a key, holding it down does nothing more, even if a repeat is quiet,
 // and whatever calls come between. Only a new stroke of that key ends this.
+//
+// `pointer` is only here for `happen`, which skips one pointer's calls. That leaves nothing out,
+// since the law holds for any pointer, including one that no event names.
 fn hold_key(
   edit stack: Stack,
   key: Keystroke,

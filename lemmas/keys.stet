@@ -32,7 +32,8 @@ proof fn escape_closes_one(overlays: [Overlay], key: Keystroke, focus: Layer, ou
   prove every root in 0..overlays.size {
     every i in 0..overlays.size {
       if belongs_to(overlays, i, root)
-          and (is_asked_by(overlays, root, key) or is_top_hidden(overlays, root, focus)) {
+          and (is_picked_by(overlays, root, key)
+            or is_top_closed_by_letter(overlays, root, focus)) {
         i == root
       }
     }

@@ -9,10 +9,10 @@ spec fn key_dismisses(overlays: [Overlay], at: Int, key: Keystroke, focus: Layer
 
   if key is :other { return is_typed_away(overlays, at, focus) }
 
-  is_asked_by(overlays, at, key)
+  is_picked_by(overlays, at, key)
     or (is_typed_away(overlays, at, focus) and has_work_at_stake(overlays, at))
-    or (is_top_hidden(overlays, at, focus) and every i, overlay in overlays {
-      if is_asked_by(overlays, i, key) { overlay.has_unsaved_work }
+    or (is_top_closed_by_letter(overlays, at, focus) and every i, overlay in overlays {
+      if is_picked_by(overlays, i, key) { overlay.has_unsaved_work }
     })
 }
 
@@ -26,7 +26,7 @@ spec fn is_typed_away(overlays: [Overlay], at: Int, focus: Layer) -> Bool {
 }
 
 // A letter would close the overlay at a position.
-spec fn is_hidden(overlays: [Overlay], at: Int, focus: Layer) -> Bool {
+spec fn is_closed_by_letter(overlays: [Overlay], at: Int, focus: Layer) -> Bool {
   any root in 0..overlays.size {
     is_typed_away(overlays, root, focus)
       and belongs_to(overlays, at, root)
@@ -34,14 +34,14 @@ spec fn is_hidden(overlays: [Overlay], at: Int, focus: Layer) -> Bool {
   }
 }
 
-spec fn is_top_hidden(overlays: [Overlay], at: Int, focus: Layer) -> Bool {
-  is_hidden(overlays, at, focus) and every i in 0..overlays.size {
-    if i > at { not is_hidden(overlays, i, focus) }
+spec fn is_top_closed_by_letter(overlays: [Overlay], at: Int, focus: Layer) -> Bool {
+  is_closed_by_letter(overlays, at, focus) and every i in 0..overlays.size {
+    if i > at { not is_closed_by_letter(overlays, i, focus) }
   }
 }
 
 // The overlay at a position is the topmost in the family of the one that takes the key.
-spec fn is_asked_by(overlays: [Overlay], at: Int, key: Keystroke) -> Bool {
+spec fn is_picked_by(overlays: [Overlay], at: Int, key: Keystroke) -> Bool {
   any root in 0..overlays.size {
     takes_key(overlays, root, key) and is_top_of_family(overlays, at, root)
   }

@@ -123,26 +123,26 @@ fn Model.finish(
   given_up: [Text] = [],
   arrival: Spot? = none,
 ) -> Outcome {
-  asked = @panes.reversed().filter(pane => wanted.any(root => @line(pane.id).has(root.id)))
+  affected = @panes.reversed().filter(pane => wanted.any(root => @line(pane.id).has(root.id)))
   free = wanted.filter(
     root => @family(root.id).all(pane => not pane.is_unsaved or given_up.has(pane.name))
   )
-  closed = asked.filter(pane => free.any(root => @line(pane.id).has(root.id)))
-  kept = asked.filter(pane => not closed.has(pane))
+  closed = affected.filter(pane => free.any(root => @line(pane.id).has(root.id)))
+  kept_open = affected.filter(pane => not closed.has(pane))
   @panes.retain(pane => not closed.has(pane))
-  if kept.is_empty() and arrival is some(spot) { @trail.push(spot) }
+  if kept_open.is_empty() and arrival is some(spot) { @trail.push(spot) }
   @settle()
   outcome = Outcome {
     closed: closed.map(pane => pane.name),
-    objectors: kept.filter(pane => pane.is_unsaved).map(pane => pane.name),
-    kept_open: kept.map(pane => pane.name),
-    receiver: if kept.is_empty() { @layer(target) } else { none },
+    objectors: kept_open.filter(pane => pane.is_unsaved).map(pane => pane.name),
+    kept_open: kept_open.map(pane => pane.name),
+    receiver: if kept_open.is_empty() { @layer(target) } else { none },
     interactive: @targets().filter(each => @is_live(each)).filter_map(each => @layer(each)),
     scroll_locked: @targets().filter(each => @is_locked(each)).filter_map(each => @layer(each)),
     focus: @focus(),
   }
 
-  if not kept.is_empty() { @questions.push(outcome) }
+  if not kept_open.is_empty() { @questions.push(outcome) }
   outcome
 }
 
@@ -155,7 +155,7 @@ pub fn Model.give_up(edit self, earlier: Outcome) -> Outcome {
   @finish(@panes.filter(pane => earlier.kept_open.has(pane.name)), :nobody, earlier.objectors)
 }
 
-fn Model.hides_on_key(self, pane: Pane) -> Bool {
+fn Model.is_typed_away(self, pane: Pane) -> Bool {
   is_inside = @spot().target is :pane(id) and @line(id).has(pane.id)
   pane.policy.closes_on_outside_key
     and not pane.policy.is_modal
@@ -180,8 +180,8 @@ pub fn Model.key(edit self, key: Keystroke, is_repeat: Bool, is_quiet: Bool) -> 
   target = if @used_keys.has(key) { Target.nobody } else { @spot().target }
   if is_repeat { return @finish([], target) }
 
-  asked: List<Pane> = if taker is some(pane) { @family(pane.id).last_items(1) } else { [] }
-  wanted = asked + @panes.filter(pane => @hides_on_key(pane))
+  picked: List<Pane> = if taker is some(pane) { @family(pane.id).last_items(1) } else { [] }
+  wanted = picked + @panes.filter(pane => @is_typed_away(pane))
   closing = @panes.filter(
     pane => wanted.any(root => @line(pane.id).has(root.id) and not @has_unsaved(root.id))
   )
@@ -189,7 +189,7 @@ pub fn Model.key(edit self, key: Keystroke, is_repeat: Bool, is_quiet: Bool) -> 
   if key is :other or closing.size <= 1 { return @finish(wanted, target) }
 
   // One Escape or back closes at most one overlay.
-  one = asked.first_where(pane => closing.has(pane)) else closing[closing.size - 1]
+  one = picked.first_where(pane => closing.has(pane)) else closing[closing.size - 1]
   @finish(wanted.filter(root => @has_unsaved(root.id)) + [one], target)
 }
 
