@@ -70,8 +70,6 @@ pub fn Stack.key(
   claim if result.receiver is some(layer) { layer == (old self).focus().layer }
   claim identical(@drags, old @drags)
 
-  spec before = @overlays
-  spec focus = @focus().layer
   if not is_repeat { @taken_keys.swap_remove(key) }
   taker = if is_quiet { none } else { @key_taker(key) }
   if taker is not none { @taken_keys.add(key) }
@@ -79,30 +77,35 @@ pub fn Stack.key(
   // The rest of a keystroke that closed the last overlay mustn't leak to the page.
   receiver: Layer? = if @taken_keys.has(key) { none } else { @focus().layer }
   wanted = if is_repeat or is_quiet { Set<Text>() } else { @wanted_by_key(key, taker) }
-  prove every i, overlay in before {
+  prove every i, overlay in @overlays {
     wanted.has(overlay.name)
-      == (not is_repeat and not is_quiet and key_dismisses(before, i, key, focus))
+      == (not is_repeat and not is_quiet and key_dismisses(@overlays, i, key, @focus().layer))
   }
 
   if wanted.is_empty() { return Outcome { ..@outcome(), receiver } }
 
   outcome = @dismiss(wanted)
-  prove opens_nothing(before, @overlays) by { only_closes(before, @overlays, outcome.closed) }
-  prove dismisses(before, outcome, root => key_dismisses(before, root, key, focus))
-  proof key_spares(before, key, focus, outcome)
   proof {
+    (before, focus) = (old @overlays, (old self).focus().layer)
+    only_closes(before, @overlays, outcome.closed)
+    prove dismisses(before, outcome, root => key_dismisses(before, root, key, focus))
+    key_spares(before, key, focus, outcome)
     if key is not :other { escape_closes_one(before, key, focus, outcome) }
-  }
-
-  prove if outcome.objectors.size > 0 {
-    any overlay in before {
-      overlay.has_unsaved_work and outcome.objectors.has(overlay.name)
-    }
-  } by {
-    objects_for_work(before, outcome.objectors)
+    if outcome.objectors.size > 0 { objects_for_work(before, outcome.objectors) }
   }
 
   Outcome { ..outcome, receiver: if outcome.objectors.is_empty() { receiver } else { none } }
+}
+
+// The position of the overlay that takes the key, which is the top one that closes on it, unless a
+// modal is above that.
+fn Stack.key_taker(self, key: Keystroke) -> Int? {
+  claim every i in 0..@overlays.size { takes_key(@overlays, i, key) == (result == i) }
+
+  at = try @overlays.find_last_where(
+    overlay => overlay.policy.closes_on(key) or overlay.policy.is_modal
+  )
+  if @overlays[at].policy.closes_on(key) { at } else { none }
 }
 
 // The overlays that a new keystroke wants closed.
@@ -120,38 +123,60 @@ fn Stack.wanted_by_key(self, key: Keystroke, taker: Int?) -> Set<Text> {
   outside = @outside_keystroke()
   if key is :other { return outside }
 
-  // Escape and back close at most one overlay, but dismiss all of those that will object.
-  at_stake = if outside.is_empty() { Set<Text>() } else { with_work_at_stake(@overlays) }
-  var wanted = outside.intersection(at_stake)
-
-  if taker is some(root)
-      and top_of_families(@overlays, Set<Text>.of([@overlays[root].name])) is some(at) {
-    // This has no children, so it closes alone.
-    prove every i in 0..@overlays.size { is_picked_by(@overlays, i, key) == (i == at) }
-    wanted.add(@overlays[at].name)
-    if not @overlays[at].has_unsaved_work { return wanted }
-  }
-
-  prove every i, overlay in @overlays {
-    wanted.has(overlay.name)
-      == (is_picked_by(@overlays, i, key)
-        or (is_typed_away(@overlays, i, @focus().layer) and has_work_at_stake(@overlays, i)))
-  }
-
-  // Nothing has closed, so the topmost of those that a letter would close can. It has no children.
-  free = outside.difference(at_stake)
-  prove every i, overlay in @overlays {
-    free.has(overlay.name)
-      == (is_typed_away(@overlays, i, @focus().layer) and not has_work_at_stake(@overlays, i))
-  }
-
-  top = top_of_families(@overlays, free)
-  prove every i in 0..@overlays.size {
-    is_top_closed_by_letter(@overlays, i, @focus().layer) == (top == i)
-  }
-
-  if top is some(at) { wanted.add(@overlays[at].name) }
+  // Escape and back close at most one overlay, but raise every objection.
+  picked = @picked_from(taker)
+  prove every i in 0..@overlays.size { is_picked_by(@overlays, i, key) == (picked == i) }
+  var wanted = @opposing_escape(picked, outside)
+  closing = @closed_by_escape(picked, outside.difference(wanted))
+  if closing is some(at) { wanted.add(@overlays[at].name) }
   wanted
+}
+
+// Escape and back pick the topmost of the taker's family. That has no children, so it closes alone.
+fn Stack.picked_from(self, taker: Int?) -> Int? {
+  proved require if taker is some(root) { 0 <= root < @overlays.size }
+  claim (result is none) == (taker is none)
+  claim if taker is some(root) and result is some(at) { is_top_of_family(@overlays, at, root) }
+
+  root = try taker
+  top_of_families(@overlays, Set<Text>.of([@overlays[root].name]))
+}
+
+// Of the picked overlay and those that the keystroke is outside, the ones that unsaved work keeps
+// open.
+fn Stack.opposing_escape(self, picked: Int?, outside: Set<Text>) -> Set<Text> {
+  proved require if picked is some(at) { 0 <= at < @overlays.size }
+  claim every i, overlay in @overlays {
+    result.has(overlay.name)
+      == ((picked == i and overlay.has_unsaved_work)
+        or (outside.has(overlay.name) and has_work_at_stake(@overlays, i)))
+  }
+
+  var opposed = opposed_among(@overlays, outside)
+  if picked is some(at) and @overlays[at].has_unsaved_work { opposed.add(@overlays[at].name) }
+  opposed
+}
+
+// The one overlay that Escape or back closes. That's the picked one if it can close, and otherwise
+// the topmost of those that a letter would close.
+fn Stack.closed_by_escape(self, picked: Int?, unopposed: Set<Text>) -> Int? {
+  spec focus = @focus().layer
+  proved require if picked is some(at) { 0 <= at < @overlays.size }
+  proved require every i, overlay in @overlays {
+    unopposed.has(overlay.name)
+      == (is_typed_away(@overlays, i, focus) and not has_work_at_stake(@overlays, i))
+  }
+
+  claim if picked is some(at) and not @overlays[at].has_unsaved_work {
+    result == at
+  } else {
+    every i in 0..@overlays.size {
+      is_top_closed_by_letter(@overlays, i, focus) == (result == i)
+    }
+  }
+
+  if picked is some(at) and not @overlays[at].has_unsaved_work { return at }
+  top_of_families(@overlays, unopposed)
 }
 
 // The overlays that close on an outside key, and that a keystroke would now be outside.
@@ -167,15 +192,6 @@ fn Stack.outside_keystroke(self) -> Set<Text> {
 
   // Most keystrokes have nothing to close, and needn't look for the focus's ancestors.
   if willing.is_empty() { willing } else { willing.difference(@around(@focus().layer)) }
-}
-
-fn Stack.key_taker(self, key: Keystroke) -> Int? {
-  claim every i in 0..@overlays.size { takes_key(@overlays, i, key) == (result == i) }
-
-  at = try @overlays.find_last_where(
-    overlay => overlay.policy.closes_on(key) or overlay.policy.is_modal
-  )
-  if @overlays[at].policy.closes_on(key) { at } else { none }
 }
 
 fn Policy.closes_on(self, key: Keystroke) -> Bool {

@@ -2,15 +2,27 @@
 
 part of overlays
 
-// A new keystroke dismisses the overlay at a position. Of those that would close, Escape and back
-// pick one.
+// A new keystroke dismisses the overlay at a position.
 spec fn key_dismisses(overlays: [Overlay], at: Int, key: Keystroke, focus: Layer) -> Bool {
   opaque
 
-  if key is :other { return is_typed_away(overlays, at, focus) }
+  if key is :other {
+    is_typed_away(overlays, at, focus)
+  } else {
+    opposes_escape(overlays, at, key, focus) or is_closed_by_escape(overlays, at, key, focus)
+  }
+}
 
-  is_picked_by(overlays, at, key)
+// Escape or back dismisses the overlay at a position, and unsaved work keeps it open.
+spec fn opposes_escape(overlays: [Overlay], at: Int, key: Keystroke, focus: Layer) -> Bool {
+  (is_picked_by(overlays, at, key) and overlays[at].has_unsaved_work)
     or (is_typed_away(overlays, at, focus) and has_work_at_stake(overlays, at))
+}
+
+// The overlay at a position is the one that Escape or back closes. That's the one that the key
+// picks, or if that doesn't close, the topmost of those that a letter would close.
+spec fn is_closed_by_escape(overlays: [Overlay], at: Int, key: Keystroke, focus: Layer) -> Bool {
+  (is_picked_by(overlays, at, key) and not overlays[at].has_unsaved_work)
     or (is_top_closed_by_letter(overlays, at, focus) and every i, overlay in overlays {
       if is_picked_by(overlays, i, key) { overlay.has_unsaved_work }
     })
