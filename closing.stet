@@ -111,9 +111,9 @@ fn Stack.dismiss(edit self, wanted: Set<Text>, given_up: [Text] = []) -> Outcome
   at_stake = with_work_at_stake(@overlays, given_up)
   closing = with_descendants(@overlays, wanted.difference(at_stake))
   staying = with_descendants(@overlays, wanted).difference(closing)
-  unsaved = names_where(@overlays, overlay => overlay.has_unsaved_work)
-  prove every overlay in @overlays { unsaved.has(overlay.name) == overlay.has_unsaved_work }
-  objectors = top_first(@overlays, staying.intersection(unsaved))
+  objecting =
+    names_where(@overlays, overlay => overlay.has_unsaved_work and staying.has(overlay.name))
+  objectors = top_first(@overlays, objecting)
   kept_open = top_first(@overlays, staying)
 
   // Work that isn't given up is at stake for each of its ancestors, so none of them closes it.

@@ -104,7 +104,7 @@ fn with_work_at_stake(overlays: [Overlay], given_up: [Text] = []) -> Set<Text> {
   waived = Set<Text>.of(given_up)
   unsaved =
     names_where(overlays, overlay => overlay.has_unsaved_work and not waived.has(overlay.name))
-  with_ancestors(overlays, unsaved)
+  if unsaved.is_empty() { unsaved } else { with_ancestors(overlays, unsaved) }
 }
 
 // Those of the wanted overlays that unsaved work will keep open.

@@ -119,7 +119,9 @@ fn Stack.move_to(edit self, to: Focus, is_quiet: Bool) -> Outcome {
       == (not is_quiet and @visits.last() != to and @is_left_behind(i, to.layer))
   }
 
-  is_opposed = not opposed_among(@overlays, wanted).is_empty()
+  is_opposed = wanted.has_any(with_work_at_stake(@overlays))
+  prove is_opposed
+    == any i, overlay in @overlays { wanted.has(overlay.name) and has_work_at_stake(@overlays, i) }
   proof leaves_alone(self, to.layer, wanted)
 
   // This comes first, or closing the focus's layer would send it to a third layer on the way.

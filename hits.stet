@@ -59,11 +59,10 @@ fn Stack.triggered(self, point: Point) -> Set<Text> {
   }
 
   top = @top_layer(point)
-  inside = @inside(point)
-  names_where(
-    @overlays[@floor()..],
-    overlay => overlay.has_trigger_at(point, top) and not inside.has(overlay.name),
-  )
+  shown = names_where(@overlays[@floor()..], overlay => overlay.has_trigger_at(point, top))
+
+  // Most presses are on no trigger, and needn't look for the ancestors of what they land in.
+  if shown.is_empty() { shown } else { shown.difference(@inside(point)) }
 }
 
 // Unlike `layer_at`, this sees through a modal's backdrop.

@@ -127,7 +127,7 @@ fn Stack.wanted_by_key(self, key: Keystroke, taker: Int?) -> Set<Text> {
   picked = @picked_from(taker)
   prove every i in 0..@overlays.size { is_picked_by(@overlays, i, key) == (picked == i) }
   var wanted = @opposing_escape(picked, outside)
-  closing = @closed_by_escape(picked, outside.difference(wanted))
+  closing = @closed_by_escape(picked, outside, opposed: wanted)
   if closing is some(at) { wanted.add(@overlays[at].name) }
   wanted
 }
@@ -159,11 +159,11 @@ fn Stack.opposing_escape(self, picked: Int?, outside: Set<Text>) -> Set<Text> {
 
 // The one overlay that Escape or back closes. That's the picked one if it can close, and otherwise
 // the topmost of those that a letter would close.
-fn Stack.closed_by_escape(self, picked: Int?, unopposed: Set<Text>) -> Int? {
+fn Stack.closed_by_escape(self, picked: Int?, outside: Set<Text>, opposed: Set<Text>) -> Int? {
   spec focus = @focus().layer
   proved require if picked is some(at) { 0 <= at < @overlays.size }
   proved require every i, overlay in @overlays {
-    unopposed.has(overlay.name)
+    (outside.has(overlay.name) and not opposed.has(overlay.name))
       == (is_typed_away(@overlays, i, focus) and not has_work_at_stake(@overlays, i))
   }
 
@@ -176,7 +176,7 @@ fn Stack.closed_by_escape(self, picked: Int?, unopposed: Set<Text>) -> Int? {
   }
 
   if picked is some(at) and not @overlays[at].has_unsaved_work { return at }
-  top_of_families(@overlays, unopposed)
+  top_of_families(@overlays, outside.difference(opposed))
 }
 
 // The overlays that close on an outside key, and that a keystroke would now be outside.
