@@ -1,14 +1,7 @@
-// A color popup, opened from a menu inside a dialog.
-fn nested() -> Stack {
-  var stack = Stack.new()
-  stack.open(Overlay { name: "dialog", policy: dialog })
-  stack.open(Overlay { name: "menu", parent: "dialog" })
-  stack.open(Overlay { name: "color", parent: "menu" })
-  stack
-}
+import ./tests/scene { nested }
 
 test "a name can't be open twice, and a parent has to be open" {
-  var stack = nested()
+  var stack = nested(dialog)
   expect stack.open(Overlay { name: "menu" }) fails :already_open("menu")
   expect stack.open(Overlay { name: "tip", parent: "help" }) fails :not_open("help")
   expect stack.open(Overlay { name: "tip", parent: "tip" }) fails :not_open("tip")
@@ -19,7 +12,7 @@ expect "{Problem.already_open("menu")}" == `the overlay "menu" is already open`
 expect "{Problem.not_open("menu")}" == `the overlay "menu" isn't open`
 
 test "children close before their parents, and other overlays stay" {
-  var stack = nested()
+  var stack = nested(dialog)
   stack.open(Overlay { name: "toast" })
   stack.open(Overlay { name: "tip", parent: "dialog" })
   expect stack.discard("dialog").closed == ["tip", "color", "menu", "dialog"]
@@ -27,7 +20,7 @@ test "children close before their parents, and other overlays stay" {
 }
 
 test "an overlay closes only once, and its name can be used again" {
-  var stack = nested()
+  var stack = nested(dialog)
   expect stack.discard("color").closed == ["color"]
   expect stack.discard("color").closed == []
   stack.open(Overlay { name: "color" })
@@ -35,7 +28,7 @@ test "an overlay closes only once, and its name can be used again" {
 }
 
 test "unsaved work keeps an overlay and its ancestors open, until it's saved" {
-  var stack = nested()
+  var stack = nested(dialog)
   stack.set_unsaved_work("menu", true)
   refused = stack.close("dialog")
   expect refused.closed == [] and refused.objectors == ["menu"]
@@ -47,7 +40,7 @@ test "unsaved work keeps an overlay and its ancestors open, until it's saved" {
 }
 
 test "changing an overlay leaves its unsaved work marked" {
-  var stack = nested()
+  var stack = nested(dialog)
   stack.set_unsaved_work("menu", true)
   stack.set_regions("menu", [Rect(0.0, 0.0, 1.0, 1.0)])
   stack.set_triggers("menu", [Trigger { rect: Rect(1.0, 0.0, 1.0, 1.0) }])
@@ -56,28 +49,28 @@ test "changing an overlay leaves its unsaved work marked" {
 }
 
 test "an overlay that isn't open can't be changed" {
-  var stack = nested()
+  var stack = nested(dialog)
   expect stack.set_regions("tip", []) fails :not_open("tip")
   expect stack.set_triggers("tip", []) fails :not_open("tip")
   expect stack.set_policy("tip", toast) fails :not_open("tip")
-  expect stack.overlays == nested().overlays
+  expect stack.overlays == nested(dialog).overlays
 }
 
 test "a parent's unsaved work doesn't keep its children open" {
-  var stack = nested()
+  var stack = nested(dialog)
   stack.set_unsaved_work("dialog", true)
   outcome = stack.close("menu")
   expect outcome.closed == ["color", "menu"] and outcome.objectors == []
 }
 
 test "discarding overrules an objection" {
-  var stack = nested()
+  var stack = nested(dialog)
   stack.set_unsaved_work("color", true)
   expect stack.discard("menu").closed == ["color", "menu"]
 }
 
 test "only the top modal and what's above it are interactive" {
-  var stack = nested()
+  var stack = nested(dialog)
   expect stack.interactive() == [:overlay("dialog"), :overlay("menu"), :overlay("color")]
   stack.open(Overlay { name: "confirm", parent: "menu", policy: dialog })
   expect stack.interactive() == [:overlay("confirm")]
@@ -86,7 +79,7 @@ test "only the top modal and what's above it are interactive" {
 }
 
 test "the page stays locked until the last overlay that locks it has closed" {
-  var stack = nested()
+  var stack = nested(dialog)
   expect stack.scroll_locked() == [:page]
   stack.set_policy("menu", menu)
   expect stack.scroll_locked() == [:page, :overlay("dialog")]

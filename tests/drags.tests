@@ -1,19 +1,18 @@
 import overlays { Overlay, Point, Policy, Rect, Stack, dialog, drawer, popover, tooltip }
-import ./scene { around, in_color, in_dialog, in_menu, nested, nowhere }
+import ./scene { Click, around, click, in_color, in_dialog, in_menu, nested, nowhere }
 
 test "a click on the backdrop closes the popups at its press, and the dialog at its release" {
   var stack = nested(dialog)
-  pressed = stack.press(nowhere)
+  Click { pressed, released } = click(edit stack, nowhere)
   expect pressed.closed == ["color", "menu"] and pressed.receiver is none
-  released = stack.release(nowhere)
   expect released.closed == ["dialog"] and released.receiver is none
   expect released.interactive == [:page] and released.scroll_locked == []
 }
 
 test "a click outside a drawer closes it, and the page gets both halves" {
   var stack = nested(drawer)
-  expect stack.press(nowhere).reaches_page()
-  released = stack.release(nowhere)
+  Click { pressed, released } = click(edit stack, nowhere)
+  expect pressed.reaches_page()
   expect released.closed == ["dialog"] and released.reaches_page()
 }
 
@@ -63,8 +62,8 @@ test "a press that's dragged back in, or canceled, doesn't close a dialog" {
 test "a second finger dismisses what the first is dragging in, whose release then reaches nobody" {
   var stack = nested(dialog)
   _ = stack.press(in_menu, 1)
-  expect stack.press(nowhere, 2).closed == ["menu"]
-  expect stack.release(nowhere, 2).closed == ["dialog"]
+  second = click(edit stack, nowhere, 2)
+  expect second.pressed.closed == ["menu"] and second.released.closed == ["dialog"]
   released = stack.release(nowhere, 1)
   expect released.closed == [] and released.receiver is none
 }
@@ -95,8 +94,7 @@ test "one click raises an objection only once, and none of it reaches the page" 
   var stack = nested(drawer)
   unsaved = each("dialog", "color")
   stack.set_unsaved_work(unsaved, true)
-  pressed = stack.press(nowhere)
-  released = stack.release(nowhere)
+  Click { pressed, released } = click(edit stack, nowhere)
   expect pressed.objectors + released.objectors == [unsaved]
   expect pressed.receiver is none and released.receiver is none and stack.is_open(unsaved)
 }
@@ -104,8 +102,7 @@ test "one click raises an objection only once, and none of it reaches the page" 
 test "a dialog's unsaved work objects to a click on the backdrop, even if its popup's does too" {
   var stack = nested(each(popover, drawer, dialog))
   for name in ["dialog", "color"] { stack.set_unsaved_work(name, true) }
-  pressed = stack.press(nowhere)
-  released = stack.release(nowhere)
+  Click { pressed, released } = click(edit stack, nowhere)
   expect pressed.objectors + released.objectors == ["color", "dialog"]
 }
 
@@ -127,9 +124,8 @@ test "one click's objections all come together, and a drawer with no work waits 
   stack.open(Overlay { name: "notes", policy: drawer, has_unsaved_work: true })
   stack.open(Overlay { name: "help", policy: drawer })
   stack.open(Overlay { name: "rename", has_unsaved_work: true })
-  pressed = stack.press(nowhere)
+  Click { pressed, released } = click(edit stack, nowhere)
   expect pressed.closed == [] and pressed.objectors == ["rename", "notes"]
-  released = stack.release(nowhere)
   expect released.closed == ["help"] and released.objectors == []
 }
 
@@ -149,26 +145,24 @@ fn right_clicked(policy: Policy) -> Stack {
   stack
 }
 
-const corner: Point = Point(20.0, 20.0)
-
 test "a click on the backdrop closes a dialog after a right click in it" {
   var stack = right_clicked(dialog)
-  expect stack.press(corner).closed == []
-  expect stack.release(corner).closed == ["form"]
+  Click { pressed, released } = click(edit stack, nowhere)
+  expect pressed.closed == [] and released.closed == ["form"]
   expect stack.release(Point(150.0, 150.0), 2).receiver is none
 }
 
 test "a dialog's unsaved work objects to a click on the backdrop after a right click in it" {
   var stack = right_clicked(dialog)
   stack.set_unsaved_work("form", true)
-  expect stack.press(corner).objectors == []
-  released = stack.release(corner)
+  Click { pressed, released } = click(edit stack, nowhere)
+  expect pressed.objectors == []
   expect released.closed == [] and released.objectors == ["form"] and released.kept_open == ["form"]
 }
 
 test "the first outside click closes a menu after a right click in it" {
   var stack = right_clicked(overlays.menu)
-  pressed = stack.press(corner)
+  pressed = stack.press(nowhere)
   expect pressed.closed == ["form"] and pressed.receiver is none and pressed.scroll_locked == []
 }
 
@@ -176,9 +170,9 @@ test "a pointer that's down in a tooltip spares it from a scroll, but not from a
   var stack = Stack.new()
   stack.open(Overlay { name: "tip", regions: [Rect(100.0, 100.0, 200.0, 200.0)], policy: tooltip })
   _ = stack.press(Point(150.0, 150.0), 1)
-  scrolled = stack.scroll(corner)
+  scrolled = stack.scroll(nowhere)
   expect scrolled.closed == [] and scrolled.reaches_page()
-  pressed = stack.press(corner)
+  pressed = stack.press(nowhere)
   expect pressed.closed == ["tip"] and pressed.reaches_page()
 }
 
@@ -186,9 +180,9 @@ test "a touch that's canceled in a drawer doesn't spare it from another pointer'
   var stack = Stack.new()
   stack.open(Overlay { name: "shelf", regions: [Rect(100.0, 100.0, 200.0, 200.0)], policy: drawer })
   _ = stack.press(Point(150.0, 150.0), 1)
-  _ = stack.press(corner)
+  _ = stack.press(nowhere)
   stack.cancel(1)
-  released = stack.release(corner)
+  released = stack.release(nowhere)
   expect released.closed == ["shelf"] and released.reaches_page()
 }
 
@@ -198,7 +192,7 @@ test "a release with no press closes nothing, and reaches the layer under it" {
   stack.open(Overlay { name: "pick", parent: "form", regions: [Rect(200.0, 200.0, 100.0, 100.0)] })
   in_form = stack.release(Point(110.0, 110.0))
   expect in_form.closed == [] and in_form.receiver == :overlay("form")
-  on_backdrop = stack.release(Point(10.0, 10.0))
+  on_backdrop = stack.release(nowhere)
   expect on_backdrop.closed == [] and on_backdrop.receiver is none
 }
 
@@ -206,14 +200,13 @@ test "a release closes only what had a policy of waiting for it at the press, an
   var stack = Stack.new()
   stack.open(Overlay { name: "cart", policy: drawer })
   stack.open(Overlay { name: "mail", policy: overlays.toast })
-  _ = stack.press(Point(10.0, 10.0))
+  _ = stack.press(nowhere)
   stack.set_policy("cart", overlays.toast)
   stack.set_policy("mail", drawer)
-  first = stack.release(Point(10.0, 10.0))
+  first = stack.release(nowhere)
   expect first.closed == [] and first.reaches_page()
 
-  pressed = stack.press(Point(10.0, 10.0))
-  released = stack.release(Point(10.0, 10.0))
+  Click { pressed, released } = click(edit stack, nowhere)
   expect pressed.closed == [] and released.closed == ["mail"]
   expect pressed.reaches_page() and released.reaches_page()
 }
@@ -229,7 +222,6 @@ test "an overlay that's opened again during a press doesn't get that press's rel
   first = stack.release(in_pick)
   expect first.closed == [] and first.receiver is none
 
-  pressed = stack.press(in_pick)
-  released = stack.release(in_pick)
+  Click { pressed, released } = click(edit stack, in_pick)
   expect pressed.receiver == :overlay("pick") and released.receiver == :overlay("pick")
 }

@@ -1,7 +1,7 @@
 // The moves that the package makes by itself.
 
 import overlays { Focus, Overlay, Policy, Stack, dialog, drawer, popover, toast, tooltip }
-import ./scene { in_dialog, in_menu, nested, nowhere }
+import ./scene { click, in_dialog, in_menu, nested, nowhere }
 
 const modal_toast: Policy = Policy { ..toast, is_modal: true }
 
@@ -32,10 +32,7 @@ test "the focus goes back whichever call closes its layer" {
     1 => stack.close("color")
     2 => stack.discard("color")
     3 => stack.scroll(in_menu)
-    else => {
-      _ = stack.press(in_menu)
-      stack.release(in_menu)
-    }
+    else => click(edit stack, in_menu).released
   }
 
   expect outcome.focus == Focus(:overlay("menu")) and stack.focus() == outcome.focus

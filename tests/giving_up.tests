@@ -1,8 +1,7 @@
 // Giving up the work that objected in an earlier outcome.
 
-import overlays { Focus, Overlay, Point, Rect, Stack, dialog, toast }
-
-const corner: Point = Point(10.0, 10.0)
+import overlays { Focus, Overlay, Rect, Stack, dialog, toast }
+import ./scene { around, click, in_dialog, nowhere }
 
 test "work that becomes unsaved while the user is being asked isn't given up" {
   var stack = Stack.new()
@@ -14,8 +13,7 @@ test "work that becomes unsaved while the user is being asked isn't given up" {
   })
 
   stack.open(Overlay { name: "upload", parent: "form", policy: toast })
-  _ = stack.press(corner)
-  released = stack.release(corner)
+  released = click(edit stack, nowhere).released
   expect released.objectors == ["form"] and released.kept_open == ["upload", "form"]
 
   stack.set_unsaved_work("upload", true)
@@ -30,8 +28,7 @@ test "work that becomes unsaved while the user is being asked isn't given up" {
 test "giving up works behind the question, and a new child's work keeps its parent open" {
   var stack = Stack.new()
   for name in ["a", "b"] { stack.open(Overlay { name, has_unsaved_work: true }) }
-  pressed = stack.press(corner)
-  _ = stack.release(corner)
+  pressed = click(edit stack, nowhere).pressed
   expect pressed.objectors == ["b", "a"]
 
   stack.open(Overlay { name: "draft", parent: "a", policy: toast, has_unsaved_work: true })
@@ -46,10 +43,10 @@ test "giving up works behind the question, and a new child's work keeps its pare
 test "a question in a child of the objector can be clicked, and closes with it" {
   var stack = Stack.new()
   stack.open(Overlay { name: "note", has_unsaved_work: true })
-  pressed = stack.press(corner)
-  _ = stack.release(corner)
-  stack.open(Overlay { name: "ask", parent: "note", regions: [Rect(0.0, 0.0, 50.0, 50.0)] })
-  for half in [stack.press(corner), stack.release(corner)] {
+  pressed = click(edit stack, nowhere).pressed
+  stack.open(Overlay { name: "ask", parent: "note", regions: around(in_dialog) })
+  answer = click(edit stack, in_dialog)
+  for half in [answer.pressed, answer.released] {
     expect half.objectors == [] and half.receiver == :overlay("ask")
   }
 

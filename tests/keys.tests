@@ -1,11 +1,5 @@
 import overlays { Overlay, Policy, Stack }
-
-fn dialog_with_menu() -> Stack {
-  var stack = Stack.new()
-  stack.open(Overlay { name: "dialog", policy: overlays.dialog })
-  stack.open(Overlay { name: "menu", parent: "dialog" })
-  stack
-}
+import ./scene { dialog_with_menu }
 
 test "each Escape or back closes one overlay, and only then reaches the page" {
   key = each(overlays.Keystroke.escape, overlays.Keystroke.back)

@@ -1,7 +1,7 @@
 // The moves of the focus that the caller passes in.
 
 import overlays { Focus, Overlay, Point, Policy, Rect, Stack, dialog, drawer, menu, popover, toast }
-import ./scene { in_dialog, in_menu, nested }
+import ./scene { in_dialog, in_menu, nested, nowhere }
 
 test "each Escape closes one overlay, and returns to the control that opened it" {
   var stack = Stack.new()
@@ -56,7 +56,7 @@ test "a move spares what a pointer is down in, until the release" {
   _ = stack.press(Point(150.0, 150.0))
   moved = stack.move_focus(Focus(:page, "canvas"))
   expect moved.closed == [] and moved.reaches_page()
-  released = stack.release(Point(20.0, 20.0))
+  released = stack.release(nowhere)
   expect released.closed == [] and released.receiver == :overlay("colors")
   expect released.focus == Focus(:page, "canvas")
   expect stack.move_focus(Focus(:page, "title")).closed == ["colors"]

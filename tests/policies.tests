@@ -1,7 +1,7 @@
 // Holds the ready-made policies to the table in README.md.
 
-import overlays { Keystroke, Overlay, Policy, Stack }
-import ./scene { around, in_menu, nowhere }
+import overlays { Overlay, Policy, Stack }
+import ./scene { around, click, in_menu, nowhere }
 
 const readme: [u8] = embed "../README.md"
 
@@ -47,10 +47,7 @@ fn respond(policy: Policy, input: Input) -> (Bool, Bool) {
     :back => stack.key(:back)
     :letter => stack.key(:other)
     :press => stack.press(nowhere)
-    :click => {
-      _ = stack.press(nowhere)
-      stack.release(nowhere)
-    }
+    :click => click(edit stack, nowhere).released
     :scroll => stack.scroll(nowhere)
   }
 

@@ -1,4 +1,4 @@
-import overlays { Overlay, Point, Rect, Stack, dialog, popover }
+import overlays { Overlay, Point, Rect, dialog, popover }
 import ./scene { around, in_color, in_dialog, in_menu, in_toast, nested, nowhere }
 
 test "a press in a popup is inside everything that the popup belongs to" {
@@ -37,7 +37,7 @@ test "a press doesn't reach or dismiss what's behind a modal" {
 
 test "a press on a toast closes popups, but not the modal below" {
   var stack = nested(overlays.Policy { is_modal: true })
-  stack.open(scene.toast())
+  stack.open(Overlay { name: "toast", regions: around(in_toast), policy: overlays.toast })
   outcome = stack.press(in_toast)
   expect outcome.closed == ["color", "menu"] and outcome.receiver == :overlay("toast")
 }

@@ -65,7 +65,7 @@ test "a scroll that a menu's lock stops still closes the menu's tooltip" {
   var stack = Stack.new()
   stack.open(Overlay { name: "list", regions: [Rect(100.0, 100.0, 200.0, 200.0)], policy: menu })
   stack.open(Overlay { name: "tip", parent: "list", policy: tooltip })
-  outside = stack.scroll(Point(10.0, 10.0))
+  outside = stack.scroll(nowhere)
   expect outside.closed == ["tip"] and outside.receiver is none and outside.scroll_locked == [:page]
   inside = stack.scroll(Point(150.0, 150.0))
   expect inside.closed == [] and inside.receiver == :overlay("list")

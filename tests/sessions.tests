@@ -6,6 +6,7 @@ import overlays {
 }
 import random
 import ./model { Button, Model, Pane }
+import ./scene { Click, click }
 
 const names: List<Text> = ["a", "b", "c", "d", "e", "f"]
 const cell_count = 6
@@ -157,8 +158,7 @@ test "a session with three pointers goes as the model says" (seed: u32) {
 
 // Clicks, and gives up any work that objects. Returns who objected.
 fn insist(edit stack: Stack, point: Point) -> List<Text> {
-  pressed = stack.press(point)
-  released = stack.release(point)
+  Click { pressed, released } = click(edit stack, point)
   expect pressed.objectors.is_empty() or released.objectors.is_empty()
   for outcome in [pressed, released] { expect stack.give_up(outcome).kept_open.is_empty() }
   pressed.objectors + released.objectors

@@ -1,8 +1,7 @@
 // The presses that a popup swallows, when they land in what it belongs to.
 
-import overlays {
-  Layer, Overlay, Point, Policy, Rect, Stack, Trigger, dialog, menu, popover, toast,
-}
+import overlays { Overlay, Point, Policy, Rect, Stack, Trigger, dialog, menu, popover, toast }
+import ./scene { click, nowhere }
 
 const in_file: Point = Point(150.0, 250.0)
 
@@ -23,21 +22,13 @@ fn file_with_recent() -> Stack {
   stack
 }
 
-// Returns what closed, and who got the click, which has to be the same for both halves.
-fn click(edit stack: Stack, point: Point) -> (List<Text>, Layer?) {
-  pressed = stack.press(point)
-  released = stack.release(point)
-  expect pressed.receiver == released.receiver
-  (pressed.closed + released.closed, pressed.receiver)
-}
-
 test "a click in a menu closes its submenu and reaches the menu, unless it's on the trigger" {
   var stack = file_with_recent()
-  expect click(edit stack, in_file) == (["recent"], :overlay("file"))
+  expect click(edit stack, in_file).effect() == (["recent"], :overlay("file"))
   stack.open(recent())
-  expect click(edit stack, Point(150.0, 110.0)) == (["recent"], none)
+  expect click(edit stack, Point(150.0, 110.0)).effect() == (["recent"], none)
   stack.open(recent())
-  expect click(edit stack, Point(10.0, 10.0)) == (["recent", "file"], none)
+  expect click(edit stack, nowhere).effect() == (["recent", "file"], none)
 }
 
 test "a click reaches a menu from any depth, even if its submenus wait for the release" {
@@ -45,7 +36,7 @@ test "a click reaches a menu from any depth, even if its submenus wait for the r
   stack.set_policy("recent", each(menu, popover))
   policy = Policy { ..menu, outside_press: each(:close_on_press, :close_on_release) }
   stack.open(Overlay { name: "older", parent: "recent", policy })
-  expect click(edit stack, in_file) == (["older", "recent"], :overlay("file"))
+  expect click(edit stack, in_file).effect() == (["older", "recent"], :overlay("file"))
 }
 
 test "a menu still swallows a click in its dialog, or in another menu of that dialog" {
@@ -59,19 +50,19 @@ test "a menu still swallows a click in its dialog, or in another menu of that di
   }
 
   stack.open(styles)
-  expect click(edit stack, Point(110.0, 110.0)) == (["styles"], none)
+  expect click(edit stack, Point(110.0, 110.0)).effect() == (["styles"], none)
   stack.open(styles)
   stack.open(Overlay { name: "other", parent: "form", policy: menu })
-  expect click(edit stack, Point(250.0, 250.0)) == (["other"], none)
+  expect click(edit stack, Point(250.0, 250.0)).effect() == (["other"], none)
 }
 
 test "an objection or an unrelated menu still keeps a click from a submenu's parent" {
   var stack = file_with_recent()
   stack.set_unsaved_work("recent", true)
-  expect click(edit stack, in_file) == ([], none)
+  expect click(edit stack, in_file).effect() == ([], none)
   stack.set_unsaved_work("recent", false)
   stack.open(Overlay { name: "edit", policy: menu })
-  expect click(edit stack, in_file) == (["edit", "recent"], none)
+  expect click(edit stack, in_file).effect() == (["edit", "recent"], none)
 }
 
 test "a submenu still swallows a click in another child of its parent" {
@@ -83,5 +74,5 @@ test "a submenu still swallows a click in another child of its parent" {
     policy: each(menu, toast),
   })
 
-  expect click(edit stack, in_file) == (["recent"], none)
+  expect click(edit stack, in_file).effect() == (["recent"], none)
 }

@@ -1,4 +1,5 @@
 import overlays { Focus, Overlay, Point, Policy, Rect, Stack, dialog, drawer, menu, toast, tooltip }
+import ./scene { nowhere }
 
 test "a modal keeps the focus in, and never closes by its moves" {
   var stack = Stack.new()
@@ -63,7 +64,7 @@ test "tabbing out goes to the parent, even if that has never had the focus" {
 
 test "a canceled press spares an overlay from a scroll, but not from tabbing out or a move" {
   regions: List<Rect> = [Rect(100.0, 100.0, 200.0, 200.0)]
-  (inside, corner) = (Point(150.0, 150.0), Point(10.0, 10.0))
+  inside = Point(150.0, 150.0)
   var stack = Stack.new()
   _ = stack.move_focus(Focus(:page, "edit"))
   stack.open(Overlay { name: "list", regions, policy: menu })
@@ -71,12 +72,12 @@ test "a canceled press spares an overlay from a scroll, but not from tabbing out
   stack.cancel()
   tabbed = stack.tab_out()
   expect tabbed.closed == ["list"] and tabbed.focus == Focus(:page, "edit")
-  expect stack.scroll(corner).reaches_page()
+  expect stack.scroll(nowhere).reaches_page()
 
   stack.open(Overlay { name: "card", regions, policy: tooltip })
   _ = stack.press(inside)
   expect stack.move_focus(Focus(:page, "next")).closed == []
   stack.cancel()
-  expect stack.scroll(corner).closed == []
+  expect stack.scroll(nowhere).closed == []
   expect stack.move_focus(Focus(:page, "last")).closed == ["card"]
 }

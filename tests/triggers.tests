@@ -1,5 +1,5 @@
 import overlays { Layer, Overlay, Point, Rect, Stack, Trigger, dialog, drawer, popover, toast }
-import ./scene { around, in_color, in_dialog, in_menu, nested, nowhere }
+import ./scene { Click, around, click, in_color, in_dialog, in_menu, nested, nowhere }
 
 const on_button: Point = Point(150.0, 450.0)
 
@@ -39,9 +39,8 @@ test "a submenu's trigger closes only the submenu, even if it's drawn outside it
   var stack = nested(dialog)
   point = each(in_menu, on_button)
   stack.set_triggers("color", triggers_at(in_menu) + triggers_at(on_button, :page))
-  pressed = stack.press(point)
+  Click { pressed, released } = click(edit stack, point)
   expect pressed.closed == ["color"] and pressed.receiver is none
-  released = stack.release(point)
   expect released.closed == [] and released.receiver is none
 }
 
@@ -78,9 +77,9 @@ test "a trigger closes its popup even if an unrelated overlay objects to the sam
   var stack = nested(popover)
   stack.set_unsaved_work("color", true)
   stack.open(Overlay { name: "popup", triggers: triggers_at(on_button) })
-  pressed = stack.press(on_button)
+  Click { pressed, released } = click(edit stack, on_button)
   expect pressed.closed == ["popup"] and pressed.objectors == ["color"]
-  expect pressed.receiver is none and stack.release(on_button).receiver is none
+  expect pressed.receiver is none and released.receiver is none
 }
 
 test "a second finger's click on a trigger closes the popup, wherever the first is down" {
@@ -89,8 +88,7 @@ test "a second finger's click on a trigger closes the popup, wherever the first 
   for name in ["menu", "color"] { stack.set_policy(name, toast) }
   stack.set_triggers("menu", triggers_at(on_button, :page))
   _ = stack.press(first, 1)
-  pressed = stack.press(on_button, 2)
-  released = stack.release(on_button, 2)
+  Click { pressed, released } = click(edit stack, on_button, 2)
   expect pressed.closed == ["color", "menu"]
   expect pressed.receiver is none and released.receiver is none and released.closed == []
 
@@ -122,8 +120,7 @@ test "a trigger in a toolbar that opened after its popup doesn't reopen the popu
   trigger = Trigger { rect: button, layer: :overlay("toolbar") }
   stack.open(Overlay { name: "colors", regions: [body], triggers: [trigger] })
   stack.open(Overlay { name: "toolbar", regions: [Rect(0.0, 40.0, 95.0, 300.0)], policy: toast })
-  pressed = stack.press(Point(60.0, 60.0))
-  released = stack.release(Point(60.0, 60.0))
+  Click { pressed, released } = click(edit stack, Point(60.0, 60.0))
   expect pressed.closed == ["colors"] and released.closed == []
   expect pressed.receiver is none and released.receiver is none
 }
@@ -135,8 +132,7 @@ test "a toast that hides part of a trigger gets the clicks on that part" {
   is_hidden = each(true, false)
   point = Point(if is_hidden { 60.0 } else { 80.0 }, 60.0)
   receiver: Layer? = if is_hidden { :overlay("undo") } else { none }
-  pressed = stack.press(point)
-  released = stack.release(point)
+  Click { pressed, released } = click(edit stack, point)
   expect pressed.closed == ["colors"] and released.closed == []
   expect pressed.receiver == receiver and released.receiver == receiver
 }
@@ -153,12 +149,12 @@ test "a dialog's trigger works through its own backdrop, and one that's drawn in
     policy: overlays.Policy { ..dialog, outside_press: :ignore },
   })
 
-  for outcome in [stack.press(Point(115.0, 115.0)), stack.release(Point(115.0, 115.0))] {
+  in_nav = click(edit stack, Point(115.0, 115.0))
+  for outcome in [in_nav.pressed, in_nav.released] {
     expect outcome.closed == [] and outcome.receiver == :overlay("nav")
   }
 
-  pressed = stack.press(Point(60.0, 60.0))
-  released = stack.release(Point(60.0, 60.0))
+  Click { pressed, released } = click(edit stack, Point(60.0, 60.0))
   expect pressed.closed == ["nav"] and released.closed == []
   expect pressed.receiver is none and released.receiver is none
 }
