@@ -1,7 +1,7 @@
 // Giving up the work that objected in an earlier outcome.
 
-import overlays { Focus, Overlay, Rect, Stack, dialog, toast }
-import ./scene { around, click, in_dialog, nowhere }
+import overlays { Focus, Overlay, Rect, Stack, dialog, drawer, popover, toast }
+import ./scene { around, click, in_dialog, nested, nowhere }
 
 test "work that becomes unsaved while the user is being asked isn't given up" {
   var stack = Stack.new()
@@ -75,4 +75,17 @@ test "saving the work doesn't finish the move that it stopped, and giving up onl
   outcome = stack.give_up(moved)
   expect outcome.closed == ["note"] and outcome.objectors == [] and outcome.receiver is none
   expect outcome.focus == Focus(:page, "add") and stack.focus() == outcome.focus
+}
+
+test "giving up a popup's work finishes the click on the backdrop that it objected to" {
+  var stack = nested(each(popover, drawer, dialog))
+  stack.set_unsaved_work("color", true)
+  pressed = stack.press(nowhere)
+  expect pressed.objectors == ["color"] and pressed.kept_open == ["color", "menu", "dialog"]
+
+  // The program asks at once, so its question is in the way of the release.
+  stack.open(Overlay { name: "confirm", policy: dialog })
+  expect stack.release(nowhere).closed == []
+  _ = stack.give_up(pressed)
+  expect stack.close("confirm").interactive == [:page]
 }

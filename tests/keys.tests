@@ -1,3 +1,5 @@
+// Which overlay takes a key, and who gets one that none takes.
+
 import overlays { Overlay, Policy, Stack }
 import ./scene { dialog_with_menu }
 

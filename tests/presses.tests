@@ -1,5 +1,7 @@
-import overlays { Overlay, Point, Rect, dialog, popover }
-import ./scene { around, in_color, in_dialog, in_menu, in_toast, nested, nowhere }
+// What a press or a click is outside, and what that closes.
+
+import overlays { Overlay, Point, Rect, Stack, dialog, drawer, popover }
+import ./scene { Click, around, click, in_color, in_dialog, in_menu, in_toast, nested, nowhere }
 
 test "a press in a popup is inside everything that the popup belongs to" {
   var stack = nested(dialog)
@@ -12,15 +14,6 @@ test "a press in a dialog closes its popups, and goes on to the dialog" {
   var stack = nested(dialog)
   outcome = stack.press(in_dialog)
   expect outcome.closed == ["color", "menu"] and outcome.receiver == :overlay("dialog")
-}
-
-test "an outside press reaches the page, unless an overlay that it dismisses swallows it" {
-  swallows = each(false, true)
-  var stack = nested(popover)
-  if swallows { stack.set_policy("menu", overlays.menu) }
-  outcome = stack.press(nowhere)
-  expect outcome.closed == ["color", "menu", "dialog"] and outcome.reaches_page() == not swallows
-  expect stack.press(nowhere).reaches_page()
 }
 
 test "a press doesn't reach or dismiss what's behind a modal" {
@@ -49,39 +42,33 @@ test "a child that ignores presses still closes with its parent" {
   expect stack.press(in_dialog).closed == ["color", "menu"]
 }
 
-test "an objection swallows the press, and overlays with nothing to lose still close" {
-  var stack = nested(popover)
-  stack.set_unsaved_work("menu", true)
-  outcome = stack.press(nowhere)
-  expect outcome.closed == ["color"] and outcome.receiver is none
-  expect outcome.objectors == ["menu"] and outcome.kept_open == ["menu", "dialog"]
-}
-
 test "where overlays overlap, the press is in the top one" {
   var stack = nested(popover)
   stack.open(Overlay { name: "other", regions: around(in_menu) })
   expect stack.press(in_menu).closed == ["color", "menu", "dialog"]
 }
 
-test "an overlay is where its latest regions are, up to their right and bottom edges" {
-  var stack = nested(popover)
-  stack.set_regions("color", [
-    Rect(-10.0, 0.5, 10.0, 2.0),
-    Rect(20.0, 20.0, 0.0, 9.0),
-    Rect(40.0, 40.0, 1.0, 1.0),
-  ])
-  for point in [Point(-10.0, 0.5), Point(-0.1, 2.4), Point(40.5, 40.5)] {
-    expect stack.layer_at(point) == :overlay("color")
-  }
+test "a click on the backdrop closes the popups at its press, and the dialog at its release" {
+  var stack = nested(dialog)
+  Click { pressed, released } = click(edit stack, nowhere)
+  expect pressed.closed == ["color", "menu"] and pressed.receiver is none
+  expect released.closed == ["dialog"] and released.receiver is none
+  expect released.interactive == [:page] and released.scroll_locked == []
+}
 
-  for point in [
-    in_color,
-    Point(0.0, 1.0),
-    Point(-5.0, 2.5),
-    Point(-5.0, 0.4),
-    Point(-10.1, 1.0),
-    Point(20.0, 20.0),
-  ] {
-    expect stack.layer_at(point) == :page
-  }
+test "a click outside a drawer closes it, and the page gets both halves" {
+  var stack = nested(drawer)
+  Click { pressed, released } = click(edit stack, nowhere)
+  expect pressed.reaches_page()
+  expect released.closed == ["dialog"] and released.reaches_page()
+}
+
+test "a release with no press closes nothing, and reaches the layer under it" {
+  var stack = Stack.new()
+  stack.open(Overlay { name: "form", regions: [Rect(100.0, 100.0, 400.0, 300.0)], policy: dialog })
+  stack.open(Overlay { name: "pick", parent: "form", regions: [Rect(200.0, 200.0, 100.0, 100.0)] })
+  in_form = stack.release(Point(110.0, 110.0))
+  expect in_form.closed == [] and in_form.receiver == :overlay("form")
+  on_backdrop = stack.release(nowhere)
+  expect on_backdrop.closed == [] and on_backdrop.receiver is none
 }

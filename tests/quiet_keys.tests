@@ -2,7 +2,7 @@
 
 import overlays { Focus, Keystroke, Overlay, Stack, dialog, tooltip }
 
-test "a quiet keystroke hides no tooltip, and raises no objection" {
+test "a quiet keystroke closes no tooltip, and raises no objection" {
   var stack = Stack.new()
   _ = stack.move_focus(Focus(:page, "city"))
   for name in ["tip", "format"] { stack.open(Overlay { name, policy: tooltip }) }

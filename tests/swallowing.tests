@@ -1,7 +1,7 @@
-// The presses that a popup swallows, when they land in what it belongs to.
+// Which presses `swallows_press` keeps from what they land on.
 
 import overlays { Overlay, Point, Policy, Rect, Stack, Trigger, dialog, menu, popover, toast }
-import ./scene { click, nowhere }
+import ./scene { click, nested, nowhere }
 
 const in_file: Point = Point(150.0, 250.0)
 
@@ -20,6 +20,15 @@ fn file_with_recent() -> Stack {
   stack.open(Overlay { name: "file", regions: [Rect(100.0, 100.0, 200.0, 200.0)], policy: menu })
   stack.open(recent())
   stack
+}
+
+test "an outside press reaches the page, unless an overlay that it dismisses swallows it" {
+  swallows = each(false, true)
+  var stack = nested(popover)
+  if swallows { stack.set_policy("menu", overlays.menu) }
+  outcome = stack.press(nowhere)
+  expect outcome.closed == ["color", "menu", "dialog"] and outcome.reaches_page() == not swallows
+  expect stack.press(nowhere).reaches_page()
 }
 
 test "a click in a menu closes its submenu and reaches the menu, unless it's on the trigger" {

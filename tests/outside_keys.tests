@@ -6,7 +6,7 @@ import overlays {
 
 const shy_toast: Policy = Policy { ..toast, closes_on_outside_key: true }
 
-test "a letter hides the tooltips, and leaves the suggestions and the focus alone" {
+test "a letter closes the tooltips, and leaves the suggestions and the focus alone" {
   var stack = Stack.new()
   _ = stack.move_focus(Focus(:page, "city"))
   stack.open(Overlay { name: "hints", policy: Policy { ..popover, takes_focus: false } })
@@ -18,7 +18,7 @@ test "a letter hides the tooltips, and leaves the suggestions and the focus alon
   expect stack.key(:other).closed == [] and stack.is_open("hints")
 }
 
-test "a repeat hides nothing" {
+test "a repeat closes nothing" {
   var stack = Stack.new()
   expect stack.key(:other).reaches_page()
   stack.open(Overlay { name: "tip", policy: tooltip })
@@ -40,7 +40,7 @@ test "typing in a tooltip's child keeps both open, and typing elsewhere closes b
   expect outside.closed == ["reply", "card"] and outside.reaches_page()
 }
 
-test "a letter hides neither a modal nor what's behind one" {
+test "a letter closes neither a modal nor what's behind one" {
   var stack = Stack.new()
   stack.open(Overlay { name: "old", policy: tooltip })
   stack.open(Overlay { name: "form", policy: dialog })
@@ -68,7 +68,7 @@ test "unsaved work objects to a letter, but not to its repeats, and other toolti
   expect held.closed == [] and held.objectors == [] and held.reaches_page()
 }
 
-test "a letter hides a tooltip that a pointer is down in, or was canceled in" {
+test "a letter closes a tooltip that a pointer is down in, or was canceled in" {
   var stack = Stack.new()
   stack.open(Overlay { name: "tip", regions: [Rect(100.0, 100.0, 200.0, 50.0)], policy: tooltip })
   in_tip = Point(150.0, 120.0)
@@ -84,7 +84,7 @@ test "a letter hides a tooltip that a pointer is down in, or was canceled in" {
   }
 }
 
-test "an Escape is used up by a tooltip that takes it, but not by a toast that it hides" {
+test "an Escape is used up by a tooltip that takes it, but not by a toast that it dismisses" {
   key = each(Keystroke.escape, Keystroke.back)
   var stack = Stack.new()
   stack.open(Overlay { name: "tip", policy: tooltip })
@@ -98,7 +98,7 @@ test "an Escape is used up by a tooltip that takes it, but not by a toast that i
   expect stack.key(key, is_repeat: true).reaches_page()
 }
 
-test "an Escape that closes an overlay hides no other" {
+test "an Escape that closes the overlay that takes it closes no other" {
   key = each(Keystroke.escape, Keystroke.back)
   var stack = Stack.new()
   for name in ["tip", "format"] { stack.open(Overlay { name, policy: tooltip }) }
@@ -112,7 +112,7 @@ test "an Escape that closes an overlay hides no other" {
   expect stack.key(key).closed == ["saved"]
 }
 
-test "Escapes that no overlay takes hide one each, from the top down, and reach the page" {
+test "Escapes that no overlay takes close one each, from the top down, and reach the page" {
   key = each(Keystroke.escape, Keystroke.back)
   var stack = Stack.new()
   for name in ["saved", "synced"] { stack.open(Overlay { name, policy: shy_toast }) }
@@ -124,7 +124,7 @@ test "Escapes that no overlay takes hide one each, from the top down, and reach 
   }
 }
 
-test "an Escape that meets unsaved work still hides one overlay" {
+test "an Escape that meets unsaved work still closes one overlay" {
   var stack = Stack.new()
   for name in ["tip", "format"] { stack.open(Overlay { name, policy: tooltip }) }
   stack.open(Overlay { name: "note", has_unsaved_work: true })
@@ -135,7 +135,7 @@ test "an Escape that meets unsaved work still hides one overlay" {
   }
 }
 
-test "what an Escape would hide objects in the same outcome, and doesn't take its repeats" {
+test "what an Escape would close objects in the same outcome, and doesn't take its repeats" {
   var stack = Stack.new()
   stack.open(Overlay { name: "card", policy: shy_toast })
   stack.open(Overlay { name: "draft", parent: "card", policy: toast, has_unsaved_work: true })
