@@ -4,23 +4,29 @@
 import overlays { Focus, Overlay, Point, Policy, Rect, Stack, Trigger }
 
 const depth = 10_000
+const first_cell: Rect = Rect(0.0, 0.0, 1.0, 1.0)
 
 fn check(holds: Bool, what: Str) {
   if not holds { panic("wrong outcome for {what}") }
 }
 
+// Opens the overlays "0", "1" and so on, each a child of the one before. `vary` is given each one's
+// number and a plain popover, and returns what to open.
+fn open_chain(edit stack: Stack, vary: fn(Int, Overlay) -> Overlay) {
+  for n in 0..depth {
+    parent: Text? = if n == 0 { none } else { "{n - 1}" }
+    stack.open(vary(n, Overlay { name: "{n}", parent }))
+  }
+}
+
 // Nested toasts in a dialog, each with a trigger at the same point of its parent.
 fn check_toasts() {
   var stack = Stack.new()
-  stack.open(Overlay { name: "0", regions: [Rect(0.0, 0.0, 1.0, 1.0)], policy: overlays.dialog })
-  for n in 1..depth {
-    stack.open(Overlay {
-      name: "{n}",
-      parent: "{n - 1}",
-      triggers: [Trigger { rect: Rect(0.0, 0.0, 1.0, 1.0) }],
-      policy: overlays.toast,
-    })
-  }
+  open_chain(edit stack, (n, plain) => if n == 0 {
+    Overlay { ..plain, regions: [first_cell], policy: overlays.dialog }
+  } else {
+    Overlay { ..plain, triggers: [Trigger { rect: first_cell }], policy: overlays.toast }
+  })
 
   for n in 1..=20 {
     check(stack.key(:escape).closed == ["{depth - n}"], "Escape over toasts")
@@ -33,10 +39,7 @@ fn check_toasts() {
 fn check_focus() {
   var stack = Stack.new()
   _ = stack.move_focus(Focus(:page, "start"))
-  for n in 0..depth {
-    parent: Text? = if n == 0 { none } else { "{n - 1}" }
-    stack.open(Overlay { name: "{n}", parent })
-  }
+  open_chain(edit stack, (_, plain) => plain)
 
   for n in 1..=20 {
     check(stack.tab_out().closed == ["{depth - n}"], "tabbing out")
@@ -53,18 +56,15 @@ fn check_focus() {
 }
 
 // Nested overlays that close on an outside key, with the focus halfway up.
-fn check_hiding() {
+fn check_outside_keys() {
   var stack = Stack.new()
   policy = Policy { ..overlays.toast, closes_on_outside_key: true }
-  for n in 0..depth {
-    parent: Text? = if n == 0 { none } else { "{n - 1}" }
-    stack.open(Overlay { name: "{n}", parent, policy })
-  }
+  open_chain(edit stack, (_, plain) => Overlay { ..plain, policy })
 
   half = depth / 2
   _ = stack.move_focus(Focus(:overlay("{half - 1}")))
   for n in 1..=20 {
-    check(stack.key(:escape).closed == ["{depth - n}"], "an Escape that hides")
+    check(stack.key(:escape).closed == ["{depth - n}"], "an Escape that no overlay takes")
   }
 
   check(stack.key(:escape, is_quiet: true).receiver == :overlay("{half - 1}"), "a quiet Escape")
@@ -80,10 +80,7 @@ fn check_hiding() {
 // Nested popovers that all object, and whose topmost only gets its work after the question.
 fn check_giving_up() {
   var stack = Stack.new()
-  for n in 0..depth {
-    parent: Text? = if n == 0 { none } else { "{n - 1}" }
-    stack.open(Overlay { name: "{n}", parent, has_unsaved_work: n < depth - 1 })
-  }
+  open_chain(edit stack, (n, plain) => Overlay { ..plain, has_unsaved_work: n < depth - 1 })
 
   refused = stack.close("0")
   stack.set_unsaved_work("{depth - 1}", true)
@@ -97,26 +94,17 @@ fn check_giving_up() {
 // Nested menus, with a click in the lowest.
 fn check_submenus() {
   var stack = Stack.new()
-  stack.open(Overlay { name: "0", regions: [Rect(0.0, 0.0, 1.0, 1.0)], policy: overlays.menu })
-  for n in 1..depth {
-    stack.open(Overlay { name: "{n}", parent: "{n - 1}", policy: overlays.menu })
-  }
+  open_chain(edit stack, (_, plain) => Overlay { ..plain, policy: overlays.menu })
+  stack.set_regions("0", [first_cell])
 
   pressed = stack.press(Point(0.0, 0.0))
   check(pressed.closed.size == depth - 1 and pressed.receiver == :overlay("0"), "a press in a menu")
 }
 
-fn main() {
-  check_toasts()
-  check_focus()
-  check_hiding()
-  check_giving_up()
-  check_submenus()
+// Nested popovers side by side, with drags out of the topmost and presses outside them all.
+fn check_pointers() {
   var stack = Stack.new()
-  for n in 0..depth {
-    parent: Text? = if n == 0 { none } else { "{n - 1}" }
-    stack.open(Overlay { name: "{n}", parent, regions: [Rect(F64(n), 0.0, 1.0, 1.0)] })
-  }
+  open_chain(edit stack, (n, plain) => Overlay { ..plain, regions: [Rect(F64(n), 0.0, 1.0, 1.0)] })
 
   in_top = Point(F64(depth - 1), 0.0)
   nowhere = Point(-1.0, -1.0)
@@ -134,4 +122,13 @@ fn main() {
     stack.press(nowhere).closed == List.filled_by(depth - 2, n => "{depth - 3 - n}"),
     "a press outside",
   )
+}
+
+fn main() {
+  check_toasts()
+  check_focus()
+  check_outside_keys()
+  check_giving_up()
+  check_submenus()
+  check_pointers()
 }
