@@ -22,16 +22,13 @@
 ## Other rules that a user would notice
 - A rectangle covers its left and top edges, and not its right and bottom ones.
 - Where overlays overlap, a point is in the top one only.
-- `:close_on_release` needs both the press and the release to be outside, and the overlay to have
-  been open since the press.
 - A child that ignores outside presses closes with its parent. To keep the parent open, the child has
   to be modal or have unsaved work.
 - If anything objects to a press, what would object to its release does so at the press instead.
 - A release goes to the layer that got the press, or to nobody if that has closed or been blocked. A
   release with no press closes nothing, and goes to the layer under it.
 - A second press by a pointer that's already down starts over, as if its release had been lost.
-- A scroll lock covers every layer below the overlay, including its ancestors. A scroll that a lock
-  stops still closes the overlays that close on an outside scroll.
+- A scroll that a lock stops still closes the overlays that close on an outside scroll.
 - An overlay that's dismissed by `closes_on_outside_key` doesn't take the key, even if it objects. So
   that key's repeats still get through.
 - Only an overlay's own parent decides whether it takes the focus. So the child of a popover that

@@ -1,12 +1,28 @@
 # overlays
-Decides which popovers, drawers and dialogs an outside press, Escape or back action should close,
-and whether that input also reaches the page. It also keeps track of the keyboard's focus. It draws
-nothing. You tell it what's open and where, pass it each input, and do what the outcome says.
+This package decides which popovers, drawers and dialogs an outside press, an Escape or the back
+action should close, and whether that input also reaches the page. It keeps track of the keyboard's
+focus too. It draws nothing. You tell it what's open and where, pass it each input, and do what the
+outcome says.
 
-Add it to a Stet program with `stet add PATH/TO/THIS/FOLDER ui/overlays`.
+## A first example
+Add the package to a Stet program with `stet add PATH/TO/THIS/FOLDER ui/overlays`, put this in
+src/main.stet, and run `stet run`. A color popup has opened from a menu inside a dialog, and the
+user backs out of all three.
 
 ```stet
-import ui/overlays { Overlay, Point, Rect, Stack }
+import ui/overlays { Outcome, Overlay, Point, Rect, Stack }
+
+// A real program would hide what closed, ask about what objected, and dispatch the input.
+fn show(input: Str, outcome: Outcome) {
+  Console.print(input)
+  for name in outcome.closed { Console.print("  close {name}") }
+  for name in outcome.objectors { Console.print("  ask before closing {name}") }
+  match outcome.receiver {
+    some(:page) => Console.print("  pass it to the page")
+    some(:overlay(name)) => Console.print("  pass it to {name}")
+    none => Console.print("  pass it to nobody")
+  }
+}
 
 fn main() {
   var stack = Stack.new()
@@ -16,50 +32,114 @@ fn main() {
     policy: overlays.dialog,
   })
 
-  stack.open(Overlay { name: "menu", parent: "dialog", regions: [Rect(420.0, 140.0, 160.0, 200.0)] })
+  stack.open(Overlay {
+    name: "menu",
+    parent: "dialog",
+    regions: [Rect(420.0, 140.0, 160.0, 200.0)],
+  })
+
   stack.open(Overlay { name: "color", parent: "menu", regions: [Rect(580.0, 160.0, 200.0, 200.0)] })
 
-  // A click on the dialog's backdrop closes color, menu and dialog, in that order.
   backdrop = Point(20.0, 20.0)
-  for outcome in [stack.press(backdrop), stack.release(backdrop)] {
-    for name in outcome.closed { Console.print("hide {name}") }
-    for name in outcome.objectors { Console.print("ask before closing {name}") }
-    if outcome.reaches_page() { Console.print("pass the input to the page") }
-  }
+  show("Press in the color popup", stack.press(Point(600.0, 200.0)))
+  show("Drag out, and release on the backdrop", stack.release(backdrop))
+  show("Press on the backdrop", stack.press(backdrop))
+  show("Release there", stack.release(backdrop))
+  show("Escape", stack.key(:escape))
 }
 ```
 
-[demo/main.stet](demo/main.stet) is a longer session, with a drag, a trigger and unsaved work. Run
-it with `stet run demo/main.stet`.
+The drag closes nothing, since it began inside the popup. The click on the backdrop closes all
+three, children first, and the page doesn't get it. So the program prints this:
 
-## Overlays
-An `Overlay` has a `name`, a logical `parent`, the `regions` where it's drawn, the `triggers` that
-toggle it, a `policy` and `has_unsaved_work`. Each opens on top of the others. A point in an overlay
-is also inside all of its ancestors, wherever they're drawn.
+```text
+Press in the color popup
+  pass it to color
+Drag out, and release on the backdrop
+  pass it to color
+Press on the backdrop
+  close color
+  close menu
+  pass it to nobody
+Release there
+  close dialog
+  pass it to nobody
+Escape
+  pass it to the page
+```
+
+[demo/main.stet](demo/main.stet) is a longer session, with a trigger and unsaved work. Run it with
+`stet run demo/main.stet`.
+
+## What every caller does
+This page uses three words in a special way:
+- A *layer* is the page, written `:page`, or an open overlay, written `:overlay(name)`.
+- An overlay's *family* is itself and its descendants.
+- To *dismiss* an overlay is to close its family, unless one of them has unsaved work. Then those
+  with the work *object*, and that dismissal closes none of the family.
+
+### Say what's open
+An `Overlay` has a `name`, a logical `parent`, the `regions` where it's drawn, the
+[`triggers`](#triggers) that toggle it, a [`policy`](#policies) and `has_unsaved_work`. Each opens on
+top of the others. A point in an overlay is also inside all of its ancestors, wherever they're drawn.
 
 | Call | What it does |
 |-|-|
-| `open(overlay)` | Opens it. Fails if the name is in use or the parent isn't open. |
-| `set_regions`, `set_triggers`, `set_policy`, `set_unsaved_work` | Change an overlay, by name. They fail if it isn't open. |
-| `close(name)` | Closes it and its descendants, unless one of them has unsaved work. |
-| `discard(name)` | Closes them regardless. |
-| `give_up(outcome)` | Gives up the [unsaved work](#unsaved-work) that objected in an earlier outcome. |
-| `overlays`, `is_open(name)`, `layer_at(point)`, `interactive()`, `scroll_locked()`, `focus()` | Read the stack. Read the last three again after `open` or `set_policy`. |
+| `open(overlay)` | It opens the overlay, and fails if the name is in use or the parent isn't open. |
+| `set_regions`, `set_triggers`, `set_policy`, `set_unsaved_work` | Each changes that field of the named overlay, and fails if that isn't open. |
+| `close(name)` | It dismisses the overlay. |
+| `discard(name)` | It closes the overlay's family, even if work is lost. |
+| `give_up(outcome)` | It gives up the [unsaved work](#unsaved-work) that objected in an earlier outcome. |
+| `overlays`, `is_open(name)`, `layer_at(point)`, `interactive()`, `scroll_locked()`, `focus()` | These read the stack. Read the last three again after `open` or `set_policy`. |
 
-A trigger is a `rect` and the `layer` that it's drawn in, which is `:page` or `:overlay(name)`, as
-in `Trigger { rect, layer: :overlay("toolbar") }`. One that names none is drawn in its popup's
-parent, or in the page if there's no parent. It counts at a point just when all of these are true:
-- Its rectangle covers the point.
-- Its layer is the top one drawn there. The page is drawn everywhere, and a modal's backdrop hides
-  nothing for this purpose.
-- Its layer is neither its popup nor a descendant of that popup.
-- Its popup isn't behind a modal.
+Coordinates have to be finite. Making a `Point` or a `Rect` from a NaN or an infinity panics, and
+`Coordinate.of(number)` returns none for those.
 
-So **include each trigger in its layer's `regions`**, since it doesn't count where it sticks out of
-them. It may name an overlay that isn't open, and counts only while one of that name is.
+### Pass in every input
+Pass in each input before you dispatch it, even while nothing is open, since the release of a press
+that closed the last overlay may have to be swallowed.
 
-A press on a trigger that counts closes its overlay whatever the policy, and the control never gets
-that click. So don't give triggers to a tooltip, or to a dialog that has to be answered.
+| Call | When to make it |
+|-|-|
+| `press(point, pointer = 0)`, `release(point, pointer = 0)` | A finger, a pen or a mouse button goes down or up. Give each its own number. |
+| `cancel(pointer = 0)` | A press will have no release, as after a right click. This closes nothing. |
+| `scroll(point)` | There's a wheel or a pan at that point. |
+| `key(key, is_repeat = false, is_quiet = false)` | There's a [keystroke](#keys), which is `:escape`, `:back` or `:other`. |
+| `move_focus(to, is_quiet = false)` | [The focus](#the-focus) moves. This fails if it names an overlay that isn't open. |
+| `tab_out()` | A Tab runs off either end of the focus's layer. |
+
+### Do what the outcome says
+Each input but `cancel` returns an `Outcome`, and so do `close`, `discard` and `give_up`.
+
+| Field | What to do with it |
+|-|-|
+| `closed` | Take these off the screen, in this order. They're already off the stack. |
+| `objectors` | These have unsaved work, and refused to close. Ask the user. |
+| `kept_open` | These stay open for that work. If the user gives it up, pass this outcome to `give_up`. |
+| `receiver` | Dispatch the input to this layer, or to nobody if it's none. `reaches_page()` is short for `receiver == :page`. |
+| `interactive` | Make every other layer inert. |
+| `scroll_locked` | Stop these layers from scrolling. |
+| `focus` | Put your own focus here, if it's elsewhere. This is where it is after the closures. |
+
+## Policies
+An overlay's `Policy` says how it responds to input. It has these settings:
+- `is_modal` blocks all input to what's below the overlay, scrolling included, and no input closes
+  what's there. The layers with no modal above them are *interactive*. Only its backdrop is outside
+  a modal.
+- `closes_on_escape` and `closes_on_back` let it take those [keys](#keys).
+- `outside_press` says when a click outside dismisses it. That's at once for `:close_on_press`, and
+  never for `:ignore`. With `:close_on_release`, both the press and the release have to be outside,
+  and the overlay has to have been open since the press.
+- `swallows_press` keeps a click that dismisses it from reaching anybody, except in a
+  [submenu's menu](#presses-drags-and-scrolls).
+- `outside_scroll` says what a scroll outside does. `:close` dismisses the overlay, `:lock` stops
+  every layer below it from scrolling, its ancestors included, and `:allow` does neither.
+- `takes_focus` gives it [the focus](#the-focus) as it opens.
+- `closes_on_outside_focus` dismisses it when the focus moves to outside its family.
+- `closes_on_outside_key` dismisses it when a key goes down while the focus is outside its family.
+
+The package has six ready-made policies. To vary one, write
+`Policy { ..overlays.drawer, is_modal: true }`.
 
 | Policy | `is_modal` | `closes_on_escape`, `closes_on_back` | `outside_press` | `swallows_press` | `outside_scroll` | `takes_focus` | `closes_on_outside_focus` | `closes_on_outside_key` |
 |-|-|-|-|-|-|-|-|-|
@@ -70,73 +150,76 @@ that click. So don't give triggers to a tooltip, or to a dialog that has to be a
 | `dialog` | yes | yes | `:close_on_release` | no | `:allow` | yes | no | no |
 | `toast` | no | no | `:ignore` | no | `:allow` | no | no | no |
 
-A modal blocks all input to what's below it, scrolling included. To vary a policy, write
-`Policy { ..overlays.drawer, is_modal: true }`.
-
-An overlay with `swallows_press` keeps a click that dismisses it from anybody, unless the press
-lands in one of its ancestors that has the setting too. So a click in a menu closes its submenu and
-reaches the menu, if no trigger, objection or other overlay stops it. **Give a submenu its
-trigger**, or a click on its item will close it and then open it again.
-
-A keystroke is inside the focus's layer and that layer's ancestors, and outside every other overlay.
-One that's neither a repeat nor [quiet](#quiet-keystrokes) dismisses each interactive overlay with
-`closes_on_outside_key` that it's outside as it goes down, whatever the pointers are doing. A modal
-ignores the setting. This doesn't use the key up, though if anything objects, the key reaches
-nobody. **Leave the setting off for a list of suggestions under a field**, since the focus stays in
-the field, and typing would close it.
-
-One Escape or back still closes at most one overlay. Where the setting would make it more, the key
-closes the one that it would without the setting, or if there's none, the topmost of them.
-
-## Input
-Pass in every input before you dispatch it, even while nothing is open, since the release of a press
-that closed the last overlay may have to be swallowed.
-
-| Call | For |
-|-|-|
-| `press(point, pointer = 0)`, `release(point, pointer = 0)` | A finger, a pen or a mouse button. Give each its own number. |
-| `cancel(pointer = 0)` | A press that will have no release. It closes nothing. |
-| `scroll(point)` | A wheel or a pan at that point. |
-| `key(:escape or :back or :other, is_repeat = false, is_quiet = false)` | A key or the back action. Mark [some keystrokes](#quiet-keystrokes) as quiet. |
-| `move_focus(to, is_quiet = false)` | A move of [the focus](#the-focus). Fails if it names an overlay that isn't open. |
-| `tab_out()` | A Tab that runs off either end of the focus's layer. |
+## Presses, drags and scrolls
+A drag that begins inside an overlay never dismisses it or its ancestors, wherever it's released.
 
 A press and its release close overlays, raise objections and are swallowed just as if no other
 pointer were down or had been canceled. So a second finger can dismiss what the first is in, and the
 first one's release then reaches nobody.
 
 A scroll names no pointer, so it can't be told from a drag. It spares what any pointer is down in,
-and what a canceled press began in until the next press. A move of the focus, or tabbing out, spares
-only what a pointer is down in.
+and what a canceled press began in until any pointer's next press. A move of the focus, or tabbing
+out, spares only what a pointer is down in.
 
 So **`cancel` a press whose release won't come**, as after a right click. Otherwise that pointer
 counts as down until it's pressed again, and no scroll or move dismisses what it's in.
 
-Coordinates have to be finite. All of these but `cancel` return an `Outcome`, as do `close`,
-`discard` and `give_up`:
+An overlay with `swallows_press` lets a press through if it lands in one of its ancestors that has
+the setting too. So a click in a menu closes its submenu and reaches the menu, if no trigger,
+objection or other overlay stops it. **Give a submenu its trigger**, or a click on its item will
+close it and then open it again.
 
-| Field | What to do with it |
-|-|-|
-| `closed` | Hide these, in this order. They're already off the stack. |
-| `objectors` | These have unsaved work, and refused to close. Ask the user. |
-| `kept_open` | These stay open for that work. If the user gives it up, pass this outcome to `give_up`. |
-| `receiver` | Dispatch the input to this layer, `:page` or `:overlay(name)`, or to nobody if it's none. For a key, that's the focus's layer. `reaches_page()` is short for `receiver == :page`. |
-| `interactive` | Make every other layer inert. |
-| `scroll_locked` | Stop these layers from scrolling. |
-| `focus` | Put your own focus here, if it's elsewhere. This is where it is after the closures. |
+## Triggers
+A trigger is a control that toggles a popup. Register it in the popup's `triggers`, as a `rect` and
+the `layer` that it's drawn in, as in `Trigger { rect, layer: :overlay("toolbar") }`. One that names
+no layer is drawn in its popup's parent, or in the page if there's no parent.
 
-## Quiet keystrokes
-No overlay takes a keystroke that's passed with `is_quiet: true`. It closes nothing, raises no
-objection and reaches the focus's layer, unless it's a repeat of a keystroke that an overlay took.
-Then it reaches nobody.
+A press on a trigger that counts dismisses its popup whatever the policy, and isn't outside the
+popup's ancestors. Nobody gets that press or its release, so the control can't open the popup again.
+**Don't give triggers to a tooltip, or to a dialog that has to be answered.**
 
-**Pass an Escape that the focused control needs as a quiet Escape**, as when it cancels a
-composition: `key(:escape, is_quiet: true)`. Pass its repeats that way too, and never as `:other`.
+A trigger counts at a point just when all of these are true:
+- Its rectangle covers the point.
+- Its layer is the top one drawn there. The page is drawn everywhere, and a modal's backdrop hides
+  nothing for this purpose.
+- Its layer isn't in its popup's family.
+- Its popup isn't behind a modal.
 
-**Mark a Tab, a copy or a modifier alone as quiet too.** The move that a Tab makes decides what
-closes, and Ctrl or Ctrl+C would hide the tooltip that the user is copying from.
+It may name an overlay that isn't open, and counts only while one of that name is.
+
+**Include each trigger in its layer's `regions`, and name the right layer.** Where it sticks out of
+them, or if it's given the wrong layer, it doesn't count. A click there can close the popup and then
+reach the control, which opens it again.
+
+## Keys
+**Escape and back** are taken by the top overlay whose policy has that key, passing over others but
+never a modal. The key dismisses the topmost of that overlay's family, whatever that one's policy. A
+key that an overlay takes reaches nobody, and nor do its repeats. Any other key reaches the focus's
+layer, unless something objects.
+
+**A repeat** is a keystroke that's sent by holding a key down. Pass it with `is_repeat: true`. It
+closes nothing, and raises no objection.
+
+**Any new keystroke** also dismisses each interactive overlay with `closes_on_outside_key`, if the
+focus is outside its family as the key goes down, whatever the pointers are doing. A modal ignores
+the setting. This doesn't use the key up. **Leave the setting off for a list of suggestions under a
+field**, since the focus stays in the field, and typing would close it.
+
+One Escape or back still closes at most one overlay. Where the setting would make it more, the key
+closes the one that it would without the setting, or if there's none, the topmost of them.
+
+**A quiet keystroke** is one that's passed with `is_quiet: true`. No overlay takes it, and it
+dismisses nothing. It reaches the focus's layer, unless it's a repeat of a keystroke that an overlay
+took, which reaches nobody. Use it in two cases:
+- **Pass an Escape that the focused control needs as a quiet Escape**, as when it cancels a
+  composition: `key(:escape, is_quiet: true)`. Pass its repeats that way too, and never as `:other`.
+- **Mark a Tab, a copy or a modifier alone as quiet too.** The move that a Tab makes decides what
+  closes, and Ctrl or Ctrl+C would close the tooltip that the user is copying from.
 
 ## Unsaved work
+Unsaved work keeps its overlay and that overlay's ancestors open, and an input that raises an
+objection reaches nobody. The other overlays that the input dismisses still close.
+
 When an outcome has `objectors`, keep it and ask the user. **Ask after the release, in a dialog or a
 child of the objector.** A dialog that opens in mid-click keeps the release from closing what's
 behind it, and a click in any other overlay can raise the objection again. If several object, use a
@@ -216,83 +299,73 @@ layer is behind a modal, the move is to the top modal instead. From a modal or t
 stays where it is. Then wrap around, and pass that in as a move.
 
 ## What's proved
-These hold for any stack and any policy. An overlay's *family* is itself and its descendants. To
-*dismiss* an overlay is to close its family, unless one of them has unsaved work. Then those with
-the work are listed in `objectors`, and all that stay open in `kept_open`.
+The compiler proves the following for any stack and any policy. The exact terms are in
+[rules/](rules/), and the laws about several calls in a row are in [proved.stet](proved.stet).
 
-- **Escape and back.** One closes at most one overlay. Unless it's quiet, the top overlay whose
-  policy has that key takes it, passing over others but never a modal. The key dismisses the topmost
-  of that overlay's family, whatever that one's policy. A key that an overlay takes reaches nobody,
-  and nor do its repeats, quiet or not.
-- **Any key.** Beyond that, a key dismisses just what `closes_on_outside_key` calls for, as
-  [Overlays](#overlays) says. A key passed as `:other` never closes the focus's layer or an ancestor
-  of it. A key that no overlay takes reaches the focus's layer, unless unsaved work objects. A held
-  key's repeats close nothing and raise no objection, and nor does a quiet keystroke. A keystroke
-  that isn't a repeat always closes an overlay, raises an objection or reaches a layer.
-- **Order.** `closed` lists exactly the overlays that left the stack, once each, with children
-  before their parents. Every open overlay's parent is open.
-- **Unsaved work.** Only `discard` and `give_up` close an overlay that's marked as having it, and
-  only `set_unsaved_work` clears the mark. `give_up` does just what [Unsaved work](#unsaved-work)
-  says, and never loses work in an overlay that the outcome doesn't name as an objector. An input
-  that raises an objection reaches nobody.
-- **Drags.** The overlay that a press lands in, and its ancestors, are still open after the release,
-  wherever that is, unless a key, `close`, `discard`, `give_up` or another pointer's press or
-  release closed them. Any calls may come between, except another press by the same pointer. If the
-  press is canceled instead, the same holds until any pointer's next press, except that a move of
-  the focus that isn't quiet, or tabbing out, may close them too.
-- **Triggers.** A trigger counts just where [Overlays](#overlays) says. A press on one that counts
-  dismisses its popup, and nobody gets that press or its release. Any calls may come between, except
-  another press or a `cancel` by that pointer. Only `open` brings the popup back. A trigger that's
-  hidden doesn't take the press from the overlay that hides it.
-- **No reopening.** A click on a trigger whose layer is the top one drawn there either leaves its
-  popup open or reaches nobody, even if the trigger doesn't count. **That doesn't cover a trigger
-  that sticks out of its layer's `regions`, or that's given the wrong layer.** A click there can
-  close the popup and then reach the control, which opens it again.
-- **Outside input.** A press, a release or a scroll dismisses just the overlays that it should, and
-  goes to the right layer, which is still open. [rules/](rules/) has the
-  exact rules. Only a scroll depends on other pointers, down or canceled. A click outside an overlay
-  dismisses it, unless it ignores presses, or the click is on a trigger of its family that counts.
-  Only its backdrop is outside a modal, and no point is outside an overlay that's behind one.
-- **The focus.** It's always in a layer that's open and isn't behind a modal, and an outcome's
-  `focus` is what `focus()` then returns. `open` gives it to a modal, and to an overlay that takes
-  it and whose parent isn't behind a modal. Otherwise only a move changes it, until its layer closes
-  or falls behind a modal. Then it returns just as [The focus](#the-focus) says. A layer's control
-  is forgotten when it closes, and changed only by a move into it. So opening an overlay, moving
-  quietly into it and discarding it puts the focus back where it was.
-- **Moves.** `move_focus` and `tab_out` do just what [The focus](#the-focus) says. Neither closes an
-  overlay that a pointer is down in, and neither spares one for a canceled press. A quiet move
-  closes nothing. Tabbing out always reaches the layer that then has the focus, or raises an
-  objection.
-- **Modals.** A layer that's behind a modal gets no input, and no input closes it.
-- **Layers.** `interactive()` lists just the layers with no modal above them, and `scroll_locked()`
-  just those with a modal or a lock above them. So do an outcome's fields, for the stack as it is
-  after the closures.
-- **The program's calls.** `open` and the `set_` calls fail just when [Overlays](#overlays) says,
-  and then change nothing. A `set_` call changes only that field of that overlay, and the focus if
-  it falls behind a modal. `discard` closes just the named family, and `close` dismisses it.
+**Each call does just what this page says.** That covers:
+- What each press, release, scroll, key, move and `tab_out` dismisses, and which layer gets it.
+- Where a trigger counts.
+- What `close`, `discard` and `give_up` close, keep open and report.
+- Where the focus goes, and which control each layer remembers.
+- Which layers `interactive()` and `scroll_locked()` list, and that an outcome has the same layers
+  and focus as the stack has after the closures.
+- When `open` and the `set_` calls fail, and that they then change nothing. Otherwise a `set_` call
+  changes only its field, and the focus if that falls behind a modal.
+
+**These promises are proved as well,** in case one of those rules is itself mistaken:
+- `closed` lists exactly the overlays that left the stack, once each, with children before their
+  parents. Every open overlay's parent is open.
+- Only `discard` and `give_up` close an overlay that has unsaved work, and only `set_unsaved_work`
+  clears the mark. `give_up` never loses work in an overlay that the outcome doesn't name as an
+  objector.
+- No input reaches or closes a layer that's behind a modal. The focus is always in a layer that's
+  open and isn't behind one.
+- One Escape or back closes at most one overlay, and a key passed as `:other` never closes the
+  focus's layer or an ancestor of it.
+- A keystroke that isn't a repeat always closes an overlay, raises an objection or reaches a layer.
+  Tabbing out always reaches the layer that then has the focus, or raises an objection.
+- The overlay that a press lands in, and its ancestors, are still open after the release, unless a
+  key, `close`, `discard`, `give_up` or another pointer's press or release closed them. Any calls may
+  come between, except another press by the same pointer. If the press is canceled instead, the same
+  holds until any pointer's next press, except that a move that isn't quiet, or tabbing out, may
+  close them too.
+- Nobody gets a press on a trigger that counts, or its release, and only `open` brings its popup
+  back. Any calls may come between, except another press or a `cancel` by that pointer. A trigger
+  that's hidden doesn't take the press from the overlay that hides it.
+- A click on a trigger whose layer is the top one drawn there either leaves its popup open or
+  reaches nobody, even if the trigger doesn't count. **That doesn't cover a trigger that sticks out
+  of its layer's `regions`, or that's given the wrong layer.**
+- A click outside an interactive overlay dismisses it, unless it ignores presses, or the click is on
+  a trigger of its family that counts.
+- Opening an overlay, moving quietly into it and discarding it puts the focus back where it was.
 
 A *click* here is a press and a release at one point, with no other call between. If you open a
 modal between them, as to ask about unsaved work, the release closes nothing that's behind it.
 
+## What's only tested
 The proofs stop at `covers`, which says whether a point is in a rectangle or a list of them. The
 claims and the code share it, so it's only tested, on a grid and at the edges. These are only tested
 too:
-- The ready-made policies, which a test compares with the table above.
-- The order of each list but `closed`.
-- That one click raises all of its objections together, and that giving them up leaves just what
-  the click would have left with no unsaved work.
-- That one more question settles it: giving up `give_up`'s own outcome closes all that it kept open.
-- That `Point(…)`, `Rect(…)` and `Focus(…)` put their arguments in the right fields.
-- Which `Problem` a call fails with.
+- The ready-made policies are as the table says.
+- Each list but `closed` is in the right order.
+- One click raises all of its objections together, and giving them up leaves just what the click
+  would have left with no unsaved work.
+- One more question settles it: giving up `give_up`'s own outcome closes all that it kept open.
+- `Point(…)`, `Rect(…)` and `Focus(…)` put their arguments in the right fields.
+- A call that fails gives the right `Problem`.
 
 Besides examples, random sessions with three pointers and the focus are compared with a plain model,
 random clicks are compared with the same clicks with no other pointers, and a script runs 10,000
-nested overlays.
-
-That a coordinate is finite is checked at run time: making a `Point` or a `Rect` from a NaN or an
-infinity panics. `Coordinate.of(number)` returns none for those.
+nested overlays. Tests also hold this page's two examples to the programs in demo/. That a
+coordinate is finite is checked at run time.
 
 ## Changing the package
+Each subject has a file of code, such as keys.stet, with its claims. The terms that those claims use
+are in the file of the same name in rules/, and any lemmas are in lemmas/. The tests are in tests/ by
+subject, and share the helpers in tests/scene.tests. Keep rules/ and the slow model in
+tests/model.tests apart from the code that they check. [NOTES.md](NOTES.md) has the rules that must
+always hold, and the small ones that this page leaves out.
+
 `stet add` doesn't copy `proofs/found/`, so a program has to find each proof for itself.
 `stet test --scripts` runs `test/prove_from_source.sh`, which proves the claims with nothing saved
 and without `--thorough`. If one fails only there, give it a proof step, with a comment so that

@@ -27,12 +27,17 @@ passes() {
   if grep -iE 'not proved|unproved' "$work/log"; then fail "stet $1 left something unproved"; fi
 }
 
+# Prints README.md's nth block in a language.
+block() {
+  awk -v fence="\`\`\`$1" -v n="$2" '/^```/ { is_inside = $0 == fence && ++seen == n; next } is_inside' \
+    "$work/package/README.md"
+}
+
 # Makes README.md's nth example the program, in place of the starter's code and its tests.
 use_example() {
   rm -rf src test
   mkdir src
-  awk -v n="$1" '/^```/ { is_inside = /stet/ && ++seen == n; next } is_inside' \
-    "$work/package/README.md" > src/main.stet
+  block stet "$1" > src/main.stet
 }
 
 prints() {
@@ -46,7 +51,7 @@ passes prove deps
 
 echo "== README.md's examples work there"
 use_example 1
-prints "hide color" "hide menu" "hide dialog"
+prints "$(block text 1)"
 passes release
 use_example 2
 prints "focus edit" "focus title" "focus style" "focus bold" "hide styles" "focus style" \
