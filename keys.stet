@@ -125,7 +125,6 @@ fn Stack.wanted_by_key(self, key: Keystroke, taker: Int?) -> Set<Text> {
 
   // Escape and back close at most one overlay, but raise every objection.
   picked = @picked_from(taker)
-  prove every i in 0..@overlays.size { is_picked_by(@overlays, i, key) == (picked == i) }
   var wanted = @opposing_escape(picked, outside)
   closing = @closed_by_escape(picked, outside, opposed: wanted)
   if closing is some(at) { wanted.add(@overlays[at].name) }

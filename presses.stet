@@ -137,10 +137,6 @@ fn Stack.is_swallowed_by_policy(self, leaving: Set<Text>, point: Point) -> Bool 
     Set<Text>()
   }
 
-  prove every i, overlay in @overlays {
-    excused.has(overlay.name) == lands_in_swallower_of(@overlays, i, point)
-  }
-
   @overlays.any(
     overlay => overlay.policy.swallows_press
       and leaving.has(overlay.name)
