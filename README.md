@@ -75,8 +75,8 @@ Escape
 This page uses three words in a special way:
 - A *layer* is the page, written `:page`, or an open overlay, written `:overlay(name)`.
 - An overlay's *family* is itself and its descendants.
-- To *dismiss* an overlay is to close its family, unless one of them has unsaved work. Then those
-  with the work *object*, and that dismissal closes none of the family.
+- To *dismiss* an overlay is to close its family, unless one of them has unsaved work. Then the
+  family is kept open, and those with the work *object*.
 
 ### Say what's open
 An `Overlay` has a `name`, a logical `parent`, the `regions` where it's drawn, the
@@ -194,16 +194,17 @@ reach the control, which opens it again.
 ## Keys
 **Escape and back** are taken by the top overlay whose policy has that key, passing over others but
 never a modal. The key dismisses the topmost of that overlay's family, whatever that one's policy. A
-key that an overlay takes reaches nobody, and nor do its repeats. Any other key reaches the focus's
-layer, unless something objects.
+key that an overlay takes reaches nobody, and nor do its repeats. A key that no overlay takes
+reaches the focus's layer, unless something objects.
 
 **A repeat** is a keystroke that's sent by holding a key down. Pass it with `is_repeat: true`. It
 closes nothing, and raises no objection.
 
-**Any new keystroke** also dismisses each interactive overlay with `closes_on_outside_key`, if the
-focus is outside its family as the key goes down, whatever the pointers are doing. A modal ignores
-the setting. This doesn't use the key up. **Leave the setting off for a list of suggestions under a
-field**, since the focus stays in the field, and typing would close it.
+**A keystroke that's neither a repeat nor quiet** also dismisses each interactive overlay with
+`closes_on_outside_key`, if the focus is outside that overlay's family as the key goes down, whatever
+the pointers are doing. A modal ignores the setting. This doesn't use the key up, though if anything
+objects, the key reaches nobody. **Leave the setting off for a list of suggestions under a field**,
+since the focus stays in the field, and typing would close it.
 
 One Escape or back still closes at most one overlay. Where the setting would make it more, the key
 closes the one that it would without the setting, or if there's none, the topmost of them.
@@ -302,7 +303,7 @@ stays where it is. Then wrap around, and pass that in as a move.
 The compiler proves the following for any stack and any policy. The exact terms are in
 [rules/](rules/), and the laws about several calls in a row are in [proved.stet](proved.stet).
 
-**Each call does just what this page says.** That covers:
+**These are exactly as this page says:**
 - What each press, release, scroll, key, move and `tab_out` dismisses, and which layer gets it.
 - Where a trigger counts.
 - What `close`, `discard` and `give_up` close, keep open and report.
